@@ -1,0 +1,19 @@
+// The tables. The tests check every statement in the program against them.
+import server/db
+import server/idempotency_sql
+import server/members_sql
+import server/session_sql
+
+pub type Migrations {}
+
+// At startup the server runs any of these that it hasn't run before. To change a table, add a step
+// at the end, and never edit one that has run.
+pub Migrations is db.Schema {
+  steps = [
+    // Another app has another id, so neither starts on the other's database.
+    db.app_id("3aec3bf44c4e57a4"),
+    idempotency_sql.create_table,
+    members_sql.create_table,
+    session_sql.create_table,
+  ]
+}

@@ -1,0 +1,46 @@
+// Keeps a fleet's boot configs, and upgrades them through each schema version. Any number of copies
+// can share the database. NOTES.md lists the rules that must always hold.
+
+import cores
+import settings
+import system
+import server/account
+import server/config
+import server/db { Db }
+import server/http
+import server/members
+import server/session
+import server/session_sql
+import ./access
+import ./admins
+import ./database
+
+fn add_routes(edit router: http.Router<Text>) {
+  admins.add_routes(edit router)
+  router.health("/healthz", () => true)
+}
+
+// HOSTS lists the names that the server answers to, and DATABASE_URL names the database.
+fn main() {
+  system.private_file_modes()
+  host = settings.host("HOST") else "127.0.0.1"
+  port = settings.port("PORT") else 8080
+  http_config = http.Config { max_body: 65_536, staff_role: access.admin_role }
+
+  // Check the settings first, since a migration can't be undone.
+  http_config.validate(host)
+  session.bearer_only()
+  account.reserve_hash_memory()
+
+  // Transactions behave as if they ran one at a time, across all copies of the server. So what a
+  // handler has checked is still true when it commits.
+  var opened = db.open_from_settings(db.all_serializable())
+  opened.migrate<database.Migrations>()
+
+  with Db = opened, session.Sessions = session_sql.in_db() {
+    members.add_admin_from_env("ADMIN_NAME", "ADMIN_PASSWORD", access.accounts)
+    cores.each(config.core_count(port), _ => {
+      http.serve(host, port, http_config, access.sign_in, http.json_errors, add_routes)
+    })
+  }
+}
