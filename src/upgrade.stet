@@ -1,0 +1,113 @@
+// Upgrading a config through each version's step in turn.
+import json { Json }
+import ./step { Conflict, Keys, Name, Step }
+
+pub const first_version = 1
+
+pub type Version = Int where first_version <= it <= 1_000
+
+pub data Config is Json { version: Version, keys: Keys }
+
+// Each step is filed under the version that it leads to, so the first version has none.
+pub type Steps = Map<Int, Step>
+
+pub type Refusal = downgrade | no_step(Version) | conflict(Version, Conflict)
+
+pub type Outcome = upgraded(Config) | refused(Refusal)
+
+// Takes a config to the next version.
+fn advance(steps: Steps, config: Config, next: Version) -> Outcome {
+  declared = steps.get(next) else return :refused(:no_step(next))
+  match declared.apply(config.keys) {
+    :applied(keys) => :upgraded(Config { version: next, keys })
+    :conflict(conflict) => :refused(:conflict(next, conflict))
+  }
+}
+
+spec fn stepwise(steps: Steps, config: Config, target: Version) -> Outcome {
+  if target < config.version { return :refused(:downgrade) }
+  if target == config.version { return :upgraded(config) }
+  match stepwise(steps, config, target - 1) {
+    :upgraded(previous) => advance(steps, previous, target)
+    :refused(refusal) => :refused(refusal)
+  }
+}
+
+pub fn upgrade(steps: Steps, config: Config, target: Version) -> Outcome {
+  claim identical(result, stepwise(steps, config, target))
+
+  // A config is never downgraded, and only reaches the version that was asked for.
+  claim (result is :refused(:downgrade)) == (target < config.version)
+  claim if result is :upgraded(after) { after.version == target }
+
+  // One that's already there is returned unchanged.
+  claim if target == config.version { identical(result, :upgraded(config)) }
+
+  // A key keeps its name and its value, unless a step on the way declares otherwise.
+  claim if result is :upgraded(after) {
+    every name, value in config.keys {
+      after.keys.get(name) == value or is_declared(steps, name, config.version, target)
+    }
+  }
+
+  if target < config.version { return :refused(:downgrade) }
+
+  var current = copy config
+  while current.version < target {
+    invariant config.version <= current.version <= target
+    invariant identical(stepwise(steps, config, current.version), :upgraded(current))
+    invariant every name, value in config.keys {
+      current.keys.get(name) == value or is_declared(steps, name, config.version, current.version)
+    }
+
+    match advance(steps, current, current.version + 1) {
+      :upgraded(next) => current = next
+      :refused(refusal) => {
+        proof refusal_is_final(steps, config, current.version + 1, target)
+        return :refused(refusal)
+      }
+    }
+  }
+
+  :upgraded(current)
+}
+
+spec fn is_declared(steps: Steps, name: Name, from: Int, to: Int) -> Bool {
+  any version, declared in steps { from < version <= to and declared.declares(name) }
+}
+
+proof fn refusal_is_final(steps: Steps, config: Config, at: Version, target: Version) {
+  require config.version <= at <= target, stepwise(steps, config, at) is :refused(_)
+  claim identical(stepwise(steps, config, target), stepwise(steps, config, at))
+
+  if at < target { refusal_is_final(steps, config, at, target - 1) }
+}
+
+pub proof fn upgrading_again_changes_nothing(steps: Steps, config: Config, target: Version) {
+  claim if upgrade(steps, config, target) is :upgraded(once) {
+    identical(upgrade(steps, once, target), :upgraded(once))
+  }
+}
+
+// Going by way of `middle` gives the same config as going directly, or the same refusal.
+pub proof fn upgrades_compose(steps: Steps, config: Config, middle: Version, target: Version) {
+  require config.version <= middle <= target
+
+  claim match upgrade(steps, config, middle) {
+    :upgraded(halfway) => identical(upgrade(steps, config, target), upgrade(steps, halfway, target))
+    :refused(refusal) => identical(upgrade(steps, config, target), :refused(refusal))
+  }
+
+  match stepwise(steps, config, middle) {
+    :upgraded(halfway) => resumes(steps, config, halfway, target)
+    :refused(_) => refusal_is_final(steps, config, middle, target)
+  }
+}
+
+proof fn resumes(steps: Steps, config: Config, halfway: Config, target: Version) {
+  require config.version <= halfway.version <= target
+  require identical(stepwise(steps, config, halfway.version), :upgraded(halfway))
+  claim identical(stepwise(steps, config, target), stepwise(steps, halfway, target))
+
+  if halfway.version < target { resumes(steps, config, halfway, target - 1) }
+}
