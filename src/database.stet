@@ -15,5 +15,15 @@ pub Migrations is db.Schema {
     idempotency_sql.create_table,
     members_sql.create_table,
     session_sql.create_table,
+    db.step(
+      "create_upgrade_step",
+      """
+        create table upgrade_step (
+          version bigint primary key check (version >= 2),
+          previous bigint generated always as (nullif(version - 1, 1)) stored references upgrade_step,
+          revision bigint not null default 1,
+          step json not null)
+        """,
+    ),
   ]
 }

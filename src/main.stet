@@ -14,9 +14,14 @@ import server/session_sql
 import ./access
 import ./admins
 import ./database
+import ./schema
 
 fn add_routes(edit router: http.Router<Text>) {
+  // A write that's sent twice is caught by its name, version or revision.
+  router.ignore_idempotency_keys()
+
   admins.add_routes(edit router)
+  schema.add_routes(edit router)
   router.health("/healthz", () => true)
 }
 

@@ -1,8 +1,9 @@
 // These tests run the real server beside an empty database, on a simulated network and clock.
 import json
 import keys { FakeKeys }
+import tasks
 import server/db { Schema }
-import server/scenarios { Reply, anonymous }
+import server/scenarios { Reply, TestClient, anonymous, as_user }
 import server/test_db
 
 with scenarios
@@ -21,10 +22,66 @@ fn try_login(name: Str, given: Str) -> Reply {
   anonymous().post("/login", json.object().put("name", name).put("password", given).finish())
 }
 
+fn log_in(name: Str) -> TestClient { as_user(name).with_login(try_login(name, password)) }
+
+fn expect_error(reply: Reply, status: Int, code: Str) {
+  expect reply.status() == status
+  expect reply.text_at("code") == code
+}
+
 test "the first admin signs in with the password from the settings" {
   with_server(() => {
     expect try_login("root", password).text_at("token") != ""
     expect try_login("root", "some other password").status() == 401
     expect try_login("nobody", password).status() == 401
+  })
+}
+
+// ## Steps
+
+fn add_step(admin: TestClient, version: Int, step: Str) -> Reply {
+  admin.post("/steps", "\{\"version\":{version},\"step\":{step}}")
+}
+
+fn edit_step(admin: TestClient, version: Int, revision: Int, step: Str) -> Reply {
+  admin.put("/steps/{version}", "\{\"revision\":{revision},\"step\":{step}}")
+}
+
+test "steps are added in order, with no gaps" {
+  with_server(() => {
+    admin = log_in("root")
+    expect_error(add_step(admin, 1, `{}`), 409, "not_next_version")
+    expect_error(add_step(admin, 3, `{}`), 409, "not_next_version")
+    expect add_step(admin, 2, `{"renames":{"a":"b"}}`).status() == 201
+    expect_error(add_step(admin, 2, `{}`), 409, "not_next_version")
+    expect add_step(admin, 3, `{}`).status() == 201
+
+    expect admin.get("/steps").int_at("items.size") == 2
+    expect admin.get("/steps/2").json_at("step.renames") == `{"a":"b"}`
+    expect admin.get("/steps/4").status() == 404
+  })
+}
+
+test "a step that's misspelled or contradicts itself is refused" {
+  with_server(() => {
+    admin = log_in("root")
+    expect add_step(admin, 2, `{"renmaes":{"a":"b"}}`).status() == 400
+    expect add_step(admin, 2, `{"renames":{"a":"b","a":"c"}}`).status() == 400
+    expect add_step(admin, 2, `{"renames":{"a":"b"},"removals":["a"]}`).status() == 400
+    expect admin.get("/steps").int_at("items.size") == 0
+  })
+}
+
+test "of two admins who add or edit a step at once, one wins and the other is told" {
+  with_server(() => {
+    admin = log_in("root")
+    steps: List<Text> = [`{"removals":["a"]}`, `{"removals":["b"]}`]
+    added = tasks.map_index(2, i => add_step(admin, 2, steps[i]).status())
+    expect added.sorted() == [201, 409]
+
+    edited = tasks.map_index(2, i => edit_step(admin, 2, 1, steps[i]).status())
+    expect edited.sorted() == [200, 409]
+    expect admin.get("/steps/2").text_at("step.removals.0")
+      == if edited[0] == 200 { "a" } else { "b" }
   })
 }

@@ -1,0 +1,65 @@
+// The schema's versions, and the routes by which admins write each one's upgrade step.
+import error
+import json { Json }
+import sql { Row }
+import server/db { Page, Tx }
+import server/http { Created }
+import server/owned
+import server/row
+import server/verbs { Verbs }
+import ./access { Admin }
+import ./step { Step }
+import ./upgrade { Version, first_version }
+
+pub fn add_routes(edit router: http.Router<Text>) {
+  router.read("GET /steps", list_steps)
+  router.change("POST /steps", add_step)
+  router.query("GET /steps/:version", show_step)
+  router.change("PUT /steps/:version", replace_step)
+}
+
+// `version` is the one that the step leads to, and `revision` goes up at each edit.
+data StoredStep is Json, Row { version: Version, revision: Int, step: json.AsText<Step> }
+
+pub fn latest_version(edit tx: Tx) -> Version {
+  row.required(tx.one<Version?>("select max(version) from {access.steps()}")) else first_version
+}
+
+fn list_steps(_: Admin, paging: owned.Wanted<100>) -> Page<StoredStep> {
+  db.page<StoredStep>(access.steps(), "version", paging.page())
+}
+
+fn show_step(_: Admin, edit tx: Tx, version: Version) -> StoredStep { find_step(edit tx, version) }
+
+fn find_step(edit tx: Tx, version: Version) -> StoredStep {
+  error.found(tx.one<StoredStep>("select * from {access.steps()} where version = {version}"))
+}
+
+data NewStep is Json { version: Version, step: Step }
+
+fn add_step(admin: Admin, edit tx: Tx, new: NewStep) -> Created<StoredStep> {
+  next = latest_version(edit tx) + 1
+  if new.version != next {
+    fail error.conflict("The next version is {next}.", code: "not_next_version")
+  }
+
+  Created(row.required(tx.execute_one<StoredStep>("""
+    insert into {access.steps_for_admin(admin)} (version, step)
+    values ({new.version}, {json.AsText(new.step)}) returning *
+    """)))
+}
+
+data StepEdit is Json { revision: Int, step: Step }
+
+fn replace_step(admin: Admin, edit tx: Tx, version: Version, edited: StepEdit) -> StoredStep {
+  stored = find_step(edit tx, version)
+  if edited.revision != stored.revision {
+    fail error.conflict("The step has changed since you read it.", code: "stale_revision")
+  }
+
+  row.required(tx.execute_one<StoredStep>("""
+    update {access.steps_for_admin(admin)}
+    set step = {json.AsText(edited.step)}, revision = revision + 1
+    where version = {version} returning *
+    """))
+}
