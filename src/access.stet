@@ -30,3 +30,8 @@ UpgradeSteps is tables.Shared {
 pub fn steps() -> sql.Rows<UpgradeSteps> { UpgradeSteps.rows().read_only() }
 
 pub fn steps_for_admin(_: Admin) -> sql.Writable<UpgradeSteps, sql.Everyone> { UpgradeSteps.rows() }
+
+pub type Machines {}
+Machines is tables.Shared { name = "machine" }
+
+pub fn machines_for_admin(_: Admin) -> sql.Writable<Machines, sql.Everyone> { Machines.rows() }

@@ -1,5 +1,6 @@
 // The tables. The tests check every statement in the program against them.
 import server/db
+import server/db_rules
 import server/idempotency_sql
 import server/members_sql
 import server/session_sql
@@ -25,5 +26,18 @@ pub Migrations is db.Schema {
           step json not null)
         """,
     ),
+    db.step(
+      "create_machine",
+      """
+        create table machine (
+          id bigserial primary key,
+          name text not null unique,
+          revision bigint not null default 1,
+          version bigint not null,
+          last_step bigint generated always as (nullif(version, 1)) stored references upgrade_step,
+          keys json not null)
+        """,
+    ),
+    db_rules.on_update("never_downgraded", "machine", "new.version >= old.version"),
   ]
 }

@@ -14,6 +14,7 @@ import server/session_sql
 import ./access
 import ./admins
 import ./database
+import ./machines
 import ./schema
 
 fn add_routes(edit router: http.Router<Text>) {
@@ -22,6 +23,7 @@ fn add_routes(edit router: http.Router<Text>) {
 
   admins.add_routes(edit router)
   schema.add_routes(edit router)
+  machines.add_routes(edit router)
   router.health("/healthz", () => true)
 }
 

@@ -3,7 +3,7 @@ import json
 import keys { FakeKeys }
 import tasks
 import server/db { Schema }
-import server/scenarios { Reply, TestClient, anonymous, as_user }
+import server/scenarios { Reply, TestClient, anonymous, as_user, kill, start }
 import server/test_db
 
 with scenarios
@@ -83,5 +83,79 @@ test "of two admins who add or edit a step at once, one wins and the other is to
     expect edited.sorted() == [200, 409]
     expect admin.get("/steps/2").text_at("step.removals.0")
       == if edited[0] == 200 { "a" } else { "b" }
+  })
+}
+
+// ## Machines
+
+fn try_add_machine(admin: TestClient, name: Str, version: Int, held: Str) -> Reply {
+  admin.post("/machines", "\{\"name\":\"{name}\",\"version\":{version},\"keys\":{held}}")
+}
+
+// Returns the machine's path.
+fn add_machine(admin: TestClient, name: Str, version: Int, held: Str) -> Text {
+  "/machines/{try_add_machine(admin, name, version, held).int_at("id")}"
+}
+
+fn edit_config(admin: TestClient, machine: Str, revision: Int, version: Int, held: Str) -> Reply {
+  admin.put(machine, "\{\"revision\":{revision},\"version\":{version},\"keys\":{held}}")
+}
+
+test "an admin adds, edits and deletes a machine, which outlasts a restart" {
+  with_server(() => {
+    admin = log_in("root")
+    machine = add_machine(admin, "gate", 1, `{"zone":"é\n\"","a":""}`)
+    expect_error(try_add_machine(admin, "gate", 1, `{}`), 409, "name_taken")
+
+    kill()
+    start([])
+    expect admin.get(machine).json_at("keys") == `{"zone":"é\n\"","a":""}`
+    expect edit_config(admin, machine, 1, 1, `{"b":"2"}`).int_at("revision") == 2
+    expect admin.get(machine).json_at("keys") == `{"b":"2"}`
+    expect admin.get("/machines").text_at("items.0.name") == "gate"
+
+    expect admin.delete(machine).status() == 204
+    expect admin.get(machine).status() == 404 and admin.delete(machine).status() == 404
+  })
+}
+
+test "a config can only be written for a version that exists, and never for an older one" {
+  with_server(() => {
+    admin = log_in("root")
+    expect_error(try_add_machine(admin, "gate", 2, `{}`), 409, "unknown_version")
+    _ = add_step(admin, 2, `{}`)
+    machine = add_machine(admin, "gate", 2, `{}`)
+    expect_error(edit_config(admin, machine, 1, 3, `{}`), 409, "unknown_version")
+    expect_error(edit_config(admin, machine, 1, 1, `{}`), 409, "downgrade")
+    expect admin.get(machine).int_at("revision") == 1
+  })
+}
+
+fn many_keys(count: Int) -> Text {
+  json.encode(Map.of_pairs(List.filled_by(count, n => ("k{n}", "v"))))
+}
+
+test "keys that couldn't all be kept as they were sent are refused" {
+  with_server(() => {
+    admin = log_in("root")
+    too_long = json.object().put("a", "x".repeat(4_097)).finish()
+    for held in [`{"a":"1","a":"2"}`, `{"a":1}`, `{"a":null}`, `{"":"1"}`, `{"a":"\u0000"}`] {
+      expect try_add_machine(admin, "gate", 1, held).status() == 400
+    }
+
+    expect try_add_machine(admin, "gate", 1, too_long).status() == 400
+    expect try_add_machine(admin, "gate", 1, many_keys(501)).status() == 400
+    expect try_add_machine(admin, "gate", 1, many_keys(500)).status() == 201
+  })
+}
+
+test "of two admins who edit a config at once, one wins and the other is told" {
+  with_server(() => {
+    admin = log_in("root")
+    machine = add_machine(admin, "gate", 1, `{}`)
+    edits: List<Text> = [`{"a":"1"}`, `{"b":"2"}`]
+    statuses = tasks.map_index(2, i => edit_config(admin, machine, 1, 1, edits[i]).status())
+    expect statuses.sorted() == [200, 409]
+    expect admin.get(machine).json_at("keys") == edits[if statuses[0] == 200 { 0 } else { 1 }]
   })
 }

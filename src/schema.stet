@@ -21,8 +21,14 @@ pub fn add_routes(edit router: http.Router<Text>) {
 // `version` is the one that the step leads to, and `revision` goes up at each edit.
 data StoredStep is Json, Row { version: Version, revision: Int, step: json.AsText<Step> }
 
-pub fn latest_version(edit tx: Tx) -> Version {
+fn latest_version(edit tx: Tx) -> Version {
   row.required(tx.one<Version?>("select max(version) from {access.steps()}")) else first_version
+}
+
+pub fn check_version_exists(edit tx: Tx, version: Version) {
+  if version > latest_version(edit tx) {
+    fail error.conflict("No step leads to version {version}.", code: "unknown_version")
+  }
 }
 
 fn list_steps(_: Admin, paging: owned.Wanted<100>) -> Page<StoredStep> {

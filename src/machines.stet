@@ -1,0 +1,88 @@
+// The machines, and the routes by which admins keep each one's config.
+import error
+import json { Json }
+import sql { Row }
+import server/db { Page, Tx }
+import server/http { Created }
+import server/owned
+import server/row
+import server/verbs { Verbs }
+import ./access { Admin }
+import ./schema
+import ./step { Keys, Name, max_keys }
+import ./upgrade { Config, Version }
+
+// The largest config fits, even if JSON escapes every byte of it.
+const whole_configs = http.Options { max_body: 16 << 20 }
+
+pub fn add_routes(edit router: http.Router<Text>) {
+  router.read("GET /machines", list_machines)
+  router.query("GET /machines/:id", find)
+  router.change("DELETE /machines/:id", delete_machine)
+  router.with(whole_configs, group => {
+    group.change("POST /machines", add_machine)
+    group.change("PUT /machines/:id", replace_config)
+  })
+}
+
+// `revision` goes up each time that the config is saved.
+pub data Machine is Json, Row {
+  id: Int,
+  name: Name,
+  revision: Int,
+  version: Version,
+  keys: json.AsText<Keys>,
+}
+
+pub fn find(admin: Admin, edit tx: Tx, id: Int) -> Machine {
+  error.found(tx.find<Machine>(access.machines_for_admin(admin), id))
+}
+
+// Every change to a stored config goes through here.
+pub fn save_config(admin: Admin, edit tx: Tx, machine: Machine, config: Config) -> Machine {
+  if config.version < machine.version {
+    fail error.conflict("The config is at version {machine.version}.", code: "downgrade")
+  }
+
+  schema.check_version_exists(edit tx, config.version)
+  row.required(tx.execute_one<Machine>("""
+    update {access.machines_for_admin(admin)}
+    set version = {config.version}, keys = {json.AsText(config.keys)}, revision = revision + 1
+    where id = {machine.id} returning *
+    """))
+}
+
+data Listed is Json, Row { id: Int, name: Name, revision: Int, version: Version }
+
+fn list_machines(admin: Admin, paging: owned.Wanted<1_000>) -> Page<Listed> {
+  db.page<Listed>(access.machines_for_admin(admin), "id", paging.page())
+}
+
+type SentKeys = Keys where it.size <= max_keys, "can't have over 500 keys"
+
+data NewMachine is Json { name: Name, version: Version, keys: SentKeys }
+
+fn add_machine(admin: Admin, edit tx: Tx, new: NewMachine) -> Created<Machine> {
+  schema.check_version_exists(edit tx, new.version)
+  added = tx.execute_one<Machine>("""
+    insert into {access.machines_for_admin(admin)} (name, version, keys)
+    values ({new.name}, {new.version}, {json.AsText<Keys>(new.keys)})
+    on conflict (name) do nothing returning *
+    """)
+  Created(added else fail error.conflict("Another machine has that name.", code: "name_taken"))
+}
+
+data ConfigEdit is Json { revision: Int, version: Version, keys: SentKeys }
+
+fn replace_config(admin: Admin, edit tx: Tx, id: Int, edited: ConfigEdit) -> Machine {
+  machine = find(admin, edit tx, id)
+  if edited.revision != machine.revision {
+    fail error.conflict("The config has changed since you read it.", code: "stale_revision")
+  }
+
+  save_config(admin, edit tx, machine, Config { version: edited.version, keys: edited.keys })
+}
+
+fn delete_machine(admin: Admin, edit tx: Tx, id: Int) {
+  tx.must_change("delete from {access.machines_for_admin(admin)} where id = {id}")
+}
