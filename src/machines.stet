@@ -34,16 +34,15 @@ pub data Machine is Json, Row {
   keys: json.AsText<Keys>,
 }
 
+pub fn Machine.config(self) -> Config { Config { version: @version, keys: @keys.value } }
+
 pub fn find(admin: Admin, edit tx: Tx, id: Int) -> Machine {
   error.found(tx.find<Machine>(access.machines_for_admin(admin), id))
 }
 
 // Every change to a stored config goes through here.
 pub fn save_config(admin: Admin, edit tx: Tx, machine: Machine, config: Config) -> Machine {
-  if config.version < machine.version {
-    fail error.conflict("The config is at version {machine.version}.", code: "downgrade")
-  }
-
+  if config.version < machine.version { fail schema.error_for(:downgrade) }
   schema.check_version_exists(edit tx, config.version)
   row.required(tx.execute_one<Machine>("""
     update {access.machines_for_admin(admin)}

@@ -15,6 +15,7 @@ import ./access
 import ./admins
 import ./database
 import ./machines
+import ./previews
 import ./schema
 
 fn add_routes(edit router: http.Router<Text>) {
@@ -24,6 +25,7 @@ fn add_routes(edit router: http.Router<Text>) {
   admins.add_routes(edit router)
   schema.add_routes(edit router)
   machines.add_routes(edit router)
+  previews.add_routes(edit router)
   router.health("/healthz", () => true)
 }
 

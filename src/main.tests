@@ -159,3 +159,124 @@ test "of two admins who edit a config at once, one wins and the other is told" {
     expect admin.get(machine).json_at("keys") == edits[if statuses[0] == 200 { 0 } else { 1 }]
   })
 }
+
+// ## Upgrades
+
+const first_keys: Str = `{"tty":"ttyS0,9600","quiet":"yes","root":"sda1"}`
+const second_keys: Str = `{"console":"ttyS0,9600","root":"sda1","timeout":"5"}`
+const third_keys: Str = `{"port":"ttyS0","baud":"9600","root":"sda1","timeout":"5"}`
+
+// Returns a signed-in admin, and a machine at the first of three versions.
+fn set_up_fleet() -> (TestClient, Text) {
+  admin = log_in("root")
+  _ = add_step(
+    admin,
+    2,
+    `{"renames":{"tty":"console"},"removals":["quiet"],"defaults":{"timeout":"5"}}`,
+  )
+  _ = add_step(admin, 3, `{"splits":{"console":{"separator":",","into":["port","baud"]}}}`)
+  machine = add_machine(admin, "gate", 1, first_keys)
+  (admin, machine)
+}
+
+fn preview(admin: TestClient, machine: Str, version: Int) -> Reply {
+  admin.get("{machine}/upgrade?version={version}")
+}
+
+fn save(admin: TestClient, machine: Str, version: Int, seen: Reply) -> Reply {
+  body = json.object().put("version", version).put("preview_id", seen.text_at("preview_id"))
+  admin.post("{machine}/upgrade", body.finish())
+}
+
+fn preview_and_save(admin: TestClient, machine: Str, version: Int) -> Reply {
+  save(admin, machine, version, preview(admin, machine, version))
+}
+
+test "a preview shows the diff and saves nothing, and saving it twice is saving it once" {
+  with_server(() => {
+    (admin, machine) = set_up_fleet()
+    seen = preview(admin, machine, 2)
+    expect seen.int_at("from") == 1 and seen.int_at("to") == 2 and seen.int_at("changes.size") == 4
+    expect seen.json_at("changes.0") == `{"key":"console","before":null,"after":"ttyS0,9600"}`
+    expect seen.json_at("changes.1") == `{"key":"quiet","before":"yes","after":null}`
+    expect admin.get(machine).json_at("keys") == first_keys
+
+    saved = save(admin, machine, 2, seen)
+    expect saved.json_at("keys") == second_keys and saved.int_at("version") == 2
+    expect save(admin, machine, 2, seen).body == saved.body
+    expect admin.get(machine).body == saved.body
+    expect preview(admin, machine, 2).int_at("changes.size") == 0
+  })
+}
+
+test "saving two short upgrades gives the same config as saving one long one" {
+  with_server(() => {
+    (admin, direct) = set_up_fleet()
+    stepped = add_machine(admin, "door", 1, first_keys)
+    _ = preview_and_save(admin, stepped, 2)
+    expect preview_and_save(admin, stepped, 3).json_at("keys") == third_keys
+    expect preview_and_save(admin, direct, 3).json_at("keys") == third_keys
+  })
+}
+
+test "an upgrade that goes backward, skips a step or would lose a key is refused" {
+  with_server(() => {
+    (admin, machine) = set_up_fleet()
+    seen = preview(admin, machine, 2)
+    _ = preview_and_save(admin, machine, 3)
+    expect_error(preview(admin, machine, 2), 409, "downgrade")
+    expect_error(save(admin, machine, 2, seen), 409, "downgrade")
+    expect_error(preview(admin, machine, 4), 409, "unknown_version")
+
+    crowded = add_machine(admin, "door", 1, `{"tty":"a,1","console":"b,2"}`)
+    expect_error(save(admin, crowded, 2, seen), 409, "collision")
+    expect preview(admin, crowded, 3).text_at("field") == "keys.console"
+    expect admin.get(crowded).int_at("revision") == 1
+
+    expect_error(preview(admin, add_machine(admin, "lamp", 1, `{"tty":"a"}`), 3), 409, "bad_split")
+    full = add_machine(admin, "pump", 1, many_keys(500))
+    expect_error(preview(admin, full, 2), 409, "too_many_keys")
+  })
+}
+
+test "a preview only approves the upgrade that it showed" {
+  with_server(() => {
+    (admin, machine) = set_up_fleet()
+    seen = preview(admin, machine, 3)
+    twin = add_machine(admin, "door", 1, first_keys)
+    expect_error(save(admin, twin, 3, seen), 409, "stale_preview")
+    expect_error(save(admin, machine, 2, seen), 409, "stale_preview")
+
+    _ = edit_step(admin, 2, 1, `{"removals":["root"]}`)
+    expect_error(save(admin, machine, 3, seen), 409, "stale_preview")
+
+    seen_again = preview(admin, machine, 3)
+    _ = edit_config(admin, machine, 1, 1, `{"root":"sda2"}`)
+    expect_error(save(admin, machine, 3, seen_again), 409, "stale_preview")
+  })
+}
+
+test "when an upgrade and an edit are saved at once, neither wipes out the other" {
+  with_server(() => {
+    (admin, machine) = set_up_fleet()
+    seen = preview(admin, machine, 3)
+    statuses = tasks.map_index(2, i => {
+      if i == 0 { return save(admin, machine, 3, seen).status() }
+      edit_config(admin, machine, 1, 1, `{"a":"1"}`).status()
+    })
+
+    expect statuses.sorted() == [200, 409]
+    expect admin.get(machine).json_at("keys")
+      == if statuses[0] == 200 { third_keys } else { `{"a":"1"}` }
+  })
+}
+
+test "an upgrade is saved once, even if a reply is lost and it's sent again" {
+  with_server(() => {
+    (admin, machine) = set_up_fleet()
+    seen = preview(admin, machine, 3)
+    _ = simulate(only: [:lost_reply], () => save(admin, machine, 3, seen))
+    saved = save(admin, machine, 3, seen)
+    expect saved.json_at("keys") == third_keys and saved.int_at("revision") == 2
+  })
+}

@@ -1,4 +1,4 @@
-// The schema's versions, and the routes by which admins write each one's upgrade step.
+// The schema's stored steps: upgrading by them, and the routes by which admins write them.
 import error
 import json { Json }
 import sql { Row }
@@ -8,8 +8,8 @@ import server/owned
 import server/row
 import server/verbs { Verbs }
 import ./access { Admin }
-import ./step { Step }
-import ./upgrade { Version, first_version }
+import ./step { Step, max_keys }
+import ./upgrade { Config, Refusal, Version, first_version }
 
 pub fn add_routes(edit router: http.Router<Text>) {
   router.read("GET /steps", list_steps)
@@ -25,11 +25,51 @@ fn latest_version(edit tx: Tx) -> Version {
   row.required(tx.one<Version?>("select max(version) from {access.steps()}")) else first_version
 }
 
+// ## Upgrading
+
 pub fn check_version_exists(edit tx: Tx, version: Version) {
-  if version > latest_version(edit tx) {
-    fail error.conflict("No step leads to version {version}.", code: "unknown_version")
+  if version > latest_version(edit tx) { fail error_for(:no_step(version)) }
+}
+
+// `step_revisions` is the total over the steps that were used. A revision only goes up, so it
+// changes whenever one of them is edited.
+pub data Upgraded { config: Config, step_revisions: Int }
+
+// Saves nothing, and fails with 409 if the upgrade is refused.
+pub fn upgraded(edit tx: Tx, config: Config, target: Version) -> Upgraded {
+  stored = tx.all<StoredStep>(
+    "select * from {access.steps()} where version > {config.version} and version <= {target}"
+  )
+  step_revisions = stored.sum(each_step => each_step.revision)
+
+  var steps = upgrade.Steps()
+  for StoredStep { version, step: declared, .. } in take stored { steps[version] = declared.value }
+
+  match upgrade.upgrade(steps, config, target) {
+    :upgraded(after) => Upgraded { config: after, step_revisions }
+    :refused(refusal) => fail error_for(refusal)
   }
 }
+
+pub fn error_for(refusal: Refusal) -> error.Error {
+  match refusal {
+    :downgrade => error.conflict("The stored config is newer than that.", code: "downgrade")
+    :no_step(version) =>
+      error.conflict("No step leads to version {version}.", code: "unknown_version")
+    :conflict(version, :collision(name)) => error.with_field(
+      error.conflict("would get two values in version {version}", code: "collision"),
+      "keys.{name}",
+    )
+    :conflict(version, :bad_split(name)) => error.with_field(
+      error.conflict("has the wrong number of pieces for version {version}", code: "bad_split"),
+      "keys.{name}",
+    )
+    :conflict(version, :too_many_keys) =>
+      error.conflict("Version {version} would have over {max_keys} keys.", code: "too_many_keys")
+  }
+}
+
+// ## Routes
 
 fn list_steps(_: Admin, paging: owned.Wanted<100>) -> Page<StoredStep> {
   db.page<StoredStep>(access.steps(), "version", paging.page())
