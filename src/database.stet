@@ -39,5 +39,10 @@ pub Migrations is db.Schema {
         """,
     ),
     db_rules.on_update("never_downgraded", "machine", "new.version >= old.version"),
+    db.step(
+      "add_step_is_frozen",
+      "alter table upgrade_step add column is_frozen boolean not null default false",
+    ),
+    db_rules.on_update("frozen_step_is_final", "upgrade_step", "not old.is_frozen"),
   ]
 }

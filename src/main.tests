@@ -280,3 +280,44 @@ test "an upgrade is saved once, even if a reply is lost and it's sent again" {
     expect saved.json_at("keys") == third_keys and saved.int_at("revision") == 2
   })
 }
+
+test "a step can be edited until a saved upgrade has gone through it" {
+  with_server(() => {
+    (admin, machine) = set_up_fleet()
+    _ = preview_and_save(admin, add_machine(admin, "door", 2, `{}`), 3)
+    expect_error(edit_step(admin, 3, 1, `{}`), 409, "step_frozen")
+
+    _ = preview(admin, machine, 2)
+    expect edit_step(admin, 2, 1, `{}`).status() == 200
+    _ = preview_and_save(admin, machine, 2)
+    expect_error(edit_step(admin, 2, 2, `{}`), 409, "step_frozen")
+  })
+}
+
+test "when a step is edited as an upgrade is saved through it, only one of them happens" {
+  with_server(() => {
+    (admin, machine) = set_up_fleet()
+    seen = preview(admin, machine, 2)
+    statuses = simulate(only: [], () => tasks.map_index(2, i => {
+      if i == 0 { return save(admin, machine, 2, seen).status() }
+      edit_step(admin, 2, 1, `{"removals":["root"]}`).status()
+    }))
+
+    expect statuses.sorted() == [200, 409]
+    expect admin.get(machine).json_at("keys")
+      == if statuses[0] == 200 { second_keys } else { first_keys }
+    expect admin.get("/steps/2").int_at("revision") == if statuses[0] == 200 { 1 } else { 2 }
+  })
+}
+
+test "the database itself refuses a downgrade, or a change to a frozen step" {
+  with_server(() => {
+    (admin, machine) = set_up_fleet()
+    _ = preview_and_save(admin, machine, 2)
+    with db.Pool = db.new_pool(), db.Db = test_db.of_scene() {
+      expect db.transaction(tx => tx.execute("update machine set version = 1")) fails _
+      expect db.transaction(tx => tx.execute("update upgrade_step set is_frozen = false")) fails _
+      db.transaction(tx => tx.must_change("update machine set version = 3"))
+    }
+  })
+}

@@ -47,5 +47,6 @@ fn save(admin: Admin, edit tx: Tx, id: Int, approval: Approval) -> Machine {
     fail error.conflict("That isn't the current preview of this upgrade.", code: "stale_preview")
   }
 
+  schema.freeze_steps(admin, edit tx, machine.version, approval.version)
   machines.save_config(admin, edit tx, machine, upgraded.config)
 }

@@ -19,7 +19,12 @@ pub fn add_routes(edit router: http.Router<Text>) {
 }
 
 // `version` is the one that the step leads to, and `revision` goes up at each edit.
-data StoredStep is Json, Row { version: Version, revision: Int, step: json.AsText<Step> }
+data StoredStep is Json, Row {
+  version: Version,
+  revision: Int,
+  is_frozen: Bool,
+  step: json.AsText<Step>,
+}
 
 fn latest_version(edit tx: Tx) -> Version {
   row.required(tx.one<Version?>("select max(version) from {access.steps()}")) else first_version
@@ -49,6 +54,14 @@ pub fn upgraded(edit tx: Tx, config: Config, target: Version) -> Upgraded {
     :upgraded(after) => Upgraded { config: after, step_revisions }
     :refused(refusal) => fail error_for(refusal)
   }
+}
+
+// Once one config has been saved through a step, every other has to go through the same one.
+pub fn freeze_steps(admin: Admin, edit tx: Tx, from: Version, to: Version) {
+  tx.execute("""
+    update {access.steps_for_admin(admin)} set is_frozen = true
+    where version > {from} and version <= {to} and not is_frozen
+    """)
 }
 
 pub fn error_for(refusal: Refusal) -> error.Error {
@@ -99,6 +112,10 @@ data StepEdit is Json { revision: Int, step: Step }
 
 fn replace_step(admin: Admin, edit tx: Tx, version: Version, edited: StepEdit) -> StoredStep {
   stored = find_step(edit tx, version)
+  if stored.is_frozen {
+    fail error.conflict("A saved upgrade has used this step. Add a new one.", code: "step_frozen")
+  }
+
   if edited.revision != stored.revision {
     fail error.conflict("The step has changed since you read it.", code: "stale_revision")
   }
