@@ -1,5 +1,6 @@
 // Who is calling, and which rows they may reach. A statement takes each table from a function here.
 import sql
+import server/api_keys_sql
 import server/auth
 import server/http
 import server/members
@@ -14,8 +15,13 @@ pub type Admin = http.Staff<Text>
 
 pub const accounts = members_sql.Accounts { options: members.Options { idle_timeout: 12h } }
 
+// A machine's key is never staff, and only works on routes that have these options.
+pub const machines_only = http.Options { caller_kinds: ["device"] }
+
 pub fn sign_in(request: http.SignInRequest) -> auth.SignIn<Text> {
-  members_sql.identify_caller(request, accounts)
+  by_session = members_sql.identify_caller(request, accounts)
+  if by_session is not :unknown { return by_session }
+  api_keys_sql.by_api_key(request.bearer(), members_sql.account_of)
 }
 
 // ## Tables
@@ -35,3 +41,9 @@ pub type Machines {}
 Machines is tables.Shared { name = "machine" }
 
 pub fn machines_for_admin(_: Admin) -> sql.Writable<Machines, sql.Everyone> { Machines.rows() }
+
+// Fails with 401 unless the caller signed in with a machine's key.
+pub fn own_machine(caller: http.SignedIn<Text>) -> sql.Rows<Machines> {
+  id = api_keys_sql.device_of(caller).to_int() else panic("a key's device is a machine's id")
+  Machines.rows().where("id = {id}").read_only()
+}

@@ -1,4 +1,5 @@
 // The tables. The tests check every statement in the program against them.
+import server/api_keys_sql
 import server/db
 import server/db_rules
 import server/idempotency_sql
@@ -44,5 +45,6 @@ pub Migrations is db.Schema {
       "alter table upgrade_step add column is_frozen boolean not null default false",
     ),
     db_rules.on_update("frozen_step_is_final", "upgrade_step", "not old.is_frozen"),
+    api_keys_sql.create_table,
   ]
 }

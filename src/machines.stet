@@ -2,6 +2,7 @@
 import error
 import json { Json }
 import sql { Row }
+import server/api_keys_sql
 import server/db { Page, Tx }
 import server/http { Created }
 import server/owned
@@ -84,4 +85,5 @@ fn replace_config(admin: Admin, edit tx: Tx, id: Int, edited: ConfigEdit) -> Mac
 
 fn delete_machine(admin: Admin, edit tx: Tx, id: Int) {
   tx.must_change("delete from {access.machines_for_admin(admin)} where id = {id}")
+  api_keys_sql.revoke_device_keys(edit tx, "{id}")
 }

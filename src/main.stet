@@ -13,7 +13,9 @@ import server/session
 import server/session_sql
 import ./access
 import ./admins
+import ./boot
 import ./database
+import ./machine_keys
 import ./machines
 import ./previews
 import ./schema
@@ -26,6 +28,8 @@ fn add_routes(edit router: http.Router<Text>) {
   schema.add_routes(edit router)
   machines.add_routes(edit router)
   previews.add_routes(edit router)
+  machine_keys.add_routes(edit router)
+  boot.add_routes(edit router)
   router.health("/healthz", () => true)
 }
 

@@ -321,3 +321,84 @@ test "the database itself refuses a downgrade, or a change to a frozen step" {
     }
   })
 }
+
+// ## Booting
+
+fn issue_key(admin: TestClient, machine: Str, given: Str = password) -> Reply {
+  body = json.object().put("label", "factory").put("password", given)
+  admin.post("{machine}/api-keys", body.finish())
+}
+
+fn with_key(issued: Reply) -> TestClient {
+  as_user("machine").with_header("authorization", "Bearer {issued.text_at("key")}")
+}
+
+test "a machine gets its config at any version from the stored one on, and nothing is saved" {
+  with_server(() => {
+    (admin, machine) = set_up_fleet()
+    gate = with_key(issue_key(admin, machine))
+    expect gate.get("/boot?version=3").body == "\{\"version\":3,\"keys\":{third_keys}}"
+    expect gate.get("/boot?version=2").json_at("keys") == second_keys
+    expect gate.get("/boot?version=1").json_at("keys") == first_keys
+    expect admin.get(machine).int_at("revision") == 1
+
+    _ = preview_and_save(admin, machine, 2)
+    expect gate.get("/boot?version=3").json_at("keys") == third_keys
+    expect_error(gate.get("/boot?version=1"), 409, "downgrade")
+    expect_error(gate.get("/boot?version=4"), 409, "unknown_version")
+    for query in ["", "?version=0", "?version=two", "?version=1001"] {
+      expect gate.get("/boot{query}").status() == 400
+    }
+  })
+}
+
+test "a machine is refused a config that would lose a key" {
+  with_server(() => {
+    (admin, _) = set_up_fleet()
+    door = with_key(issue_key(admin, add_machine(admin, "door", 1, `{"tty":"a","console":"b"}`)))
+    expect_error(door.get("/boot?version=2"), 409, "collision")
+  })
+}
+
+test "a machine that boots while its upgrade is saved gets the same config either way" {
+  with_server(() => {
+    (admin, machine) = set_up_fleet()
+    (gate, seen) = (with_key(issue_key(admin, machine)), preview(admin, machine, 2))
+    replies = simulate(only: [], () => tasks.map_index(3, i => {
+      if i == 1 { save(admin, machine, 2, seen) } else { gate.get("/boot?version=3") }
+    }))
+
+    expect replies[0].json_at("keys") == third_keys and replies[2].json_at("keys") == third_keys
+    expect replies[1].json_at("keys") == second_keys
+  })
+}
+
+test "a key reaches only its own machine, until it's revoked or the machine is deleted" {
+  with_server(() => {
+    (admin, gate) = set_up_fleet()
+    door = add_machine(admin, "door", 1, `{"root":"sdb1"}`)
+    (gate_key, spare, door_key) =
+      (issue_key(admin, gate), issue_key(admin, gate), issue_key(admin, door))
+    expect with_key(door_key).get("/boot?version=1").json_at("keys") == `{"root":"sdb1"}`
+
+    listed = admin.get("{gate}/api-keys")
+    expect listed.int_at("items.size") == 2 and not listed.contains(gate_key.text_at("key"))
+    expect admin.delete("{door}/api-keys/{spare.text_at("id")}").status() == 404
+    expect admin.delete("{gate}/api-keys/{gate_key.text_at("id")}").status() == 204
+    expect with_key(gate_key).get("/boot?version=1").status() == 401
+    expect with_key(spare).get("/boot?version=1").json_at("keys") == first_keys
+
+    _ = admin.delete(door)
+    _ = add_machine(admin, "door", 1, `{}`)
+    expect with_key(door_key).get("/boot?version=1").status() == 401
+  })
+}
+
+test "issuing a key takes the admin's password, and a machine that exists" {
+  with_server(() => {
+    (admin, machine) = set_up_fleet()
+    expect issue_key(admin, machine, "some other password").status() == 403
+    expect issue_key(admin, "/machines/999").status() == 404
+    expect admin.get("{machine}/api-keys").int_at("items.size") == 0
+  })
+}
