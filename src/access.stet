@@ -1,4 +1,5 @@
 // Who is calling, and which rows they may reach. A statement takes each table from a function here.
+import error
 import sql
 import server/api_keys_sql
 import server/auth
@@ -11,7 +12,14 @@ import server/tables
 
 pub const admin_role = 1
 
+// An owner is an admin who was named in the settings, and who can also add and remove the others.
+pub const owner_role = 2
+
 pub type Admin = http.Staff<Text>
+
+pub fn check_is_owner(admin: Admin) {
+  if admin.role < owner_role { fail error.forbidden("Only an owner may do that.") }
+}
 
 pub const accounts = members_sql.Accounts { options: members.Options { idle_timeout: 12h } }
 

@@ -51,7 +51,7 @@ fn main() {
   opened.migrate<database.Migrations>()
 
   with Db = opened, session.Sessions = session_sql.in_db() {
-    members.add_admin_from_env("ADMIN_NAME", "ADMIN_PASSWORD", access.accounts)
+    members.add_admin_from_env("ADMIN_NAME", "ADMIN_PASSWORD", access.accounts, access.owner_role)
     cores.each(config.core_count(port), _ => {
       http.serve(host, port, http_config, access.sign_in, http.json_errors, add_routes)
     })

@@ -37,6 +37,46 @@ test "the first admin signs in with the password from the settings" {
   })
 }
 
+// ## Admins
+
+fn add_admin(by: TestClient, name: Str, given: Str = password) -> Reply {
+  body = json.object().put("name", name).put("first_password", password).put("password", given)
+  by.post("/admins", body.finish())
+}
+
+test "a session ends at a logout or a new password" {
+  with_server(() => {
+    (laptop, desk, phone) = (log_in("root"), log_in("root"), log_in("root"))
+    expect laptop.post("/logout", "").status() == 204
+    expect laptop.get("/steps").status() == 401 and desk.get("/steps").status() == 200
+
+    body = json.object().put("password", password).put("new_password", "a newer password")
+    renewed = as_user("root").with_login(desk.post("/password", body.finish()))
+    expect phone.get("/steps").status() == 401 and renewed.get("/steps").status() == 200
+    expect try_login("root", password).status() == 401
+    expect try_login("root", "a newer password").status() == 200
+  })
+}
+
+test "only an owner adds and removes admins, and a removed admin's machines still boot" {
+  with_server(() => {
+    root = log_in("root")
+    (ann_id, bo_id) = (add_admin(root, "ann").text_at("id"), add_admin(root, "bo").text_at("id"))
+    expect add_admin(root, "ann").status() == 409
+    expect add_admin(root, "cy", "some other password").status() == 403
+
+    ann = log_in("ann")
+    gate = with_key(issue_key(ann, add_machine(ann, "gate", 1, `{}`)))
+    expect add_admin(ann, "cy").status() == 403 and ann.delete("/admins/{bo_id}").status() == 403
+    expect root.delete("/admins/{root.get("/admins").text_at("items.0.id")}").status() == 403
+
+    expect root.delete("/admins/{ann_id}").status() == 204
+    expect ann.get("/machines").status() == 401 and try_login("ann", password).status() == 401
+    expect root.get("/admins").int_at("items.size") == 2
+    expect gate.get("/boot?version=1").status() == 200
+  })
+}
+
 // ## Steps
 
 fn add_step(admin: TestClient, version: Int, step: Str) -> Reply {
