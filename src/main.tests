@@ -2,6 +2,7 @@
 import json
 import keys { FakeKeys }
 import tasks
+import server/access_test { Customer }
 import server/db { Schema }
 import server/scenarios { Reply, TestClient, anonymous, as_user, kill, start }
 import server/test_db
@@ -440,5 +441,51 @@ test "issuing a key takes the admin's password, and a machine that exists" {
     expect issue_key(admin, machine, "some other password").status() == 403
     expect issue_key(admin, "/machines/999").status() == 404
     expect admin.get("{machine}/api-keys").int_at("items.size") == 0
+  })
+}
+
+// ## Access
+
+fn set_up_machine(name: Str) -> Customer {
+  _ = add_admin(log_in("root"), "{name}-admin")
+  renewal = json.object().put("password", password).put("new_password", password).finish()
+  admin = as_user("admin").with_login(log_in("{name}-admin").post("/password", renewal))
+
+  step = `{"renames":{"a":"b","c":"d"},"removals":["e"],"defaults":{"f":"1","g":"2"},`
+    + `"splits":{"console":{"separator":",","into":["port","baud"]}}}`
+  version = admin.get("/steps").int_at("items.size") + 2
+  _ = add_step(admin, version, step)
+  _ = edit_step(admin, version, 1, step)
+
+  machine = add_machine(admin, name, 1, json.object().put("host", "{name}.example").finish())
+  booting = with_key(issue_key(admin, machine))
+  _ = booting.get("/boot?version=2")
+  Customer {
+    people: [booting],
+    staff: [log_in("root"), admin],
+    staff_only: ["/steps/*", "/machines/*", "/admins/*", "/password", "/logout"],
+    never_changes: [
+      ([booting], "select id, version, keys::text from machine"),
+      ([booting], "select version, step::text from upgrade_step"),
+    ],
+  }
+}
+
+// This finds each route by itself, including any that's added later.
+test "each route keeps machines apart, and away from what's for admins" {
+  set_time_limit(5m)
+  access_test.run(with_server, set_up_machine, read_rows: test_db.rows)
+}
+
+test "a stranger gets nothing, and neither a session nor a key stands in for the other" {
+  with_server(() => {
+    (admin, machine) = set_up_fleet()
+    for path in ["/boot?version=1", "/steps", "/steps/2", "/machines", "/admins", machine] {
+      expect anonymous().get(path).status() == 401
+    }
+
+    expect admin.get("/boot?version=1").status() == 401
+    expect add_step(with_key(issue_key(admin, machine)), 4, `{}`).status() == 401
+    expect admin.get("/steps/4").status() == 404
   })
 }
