@@ -9,7 +9,9 @@ import ./schema
 import ./upgrade { Config, Version }
 
 pub fn add_routes(edit router: http.Router<Text>) {
-  router.with(access.machines_only, group => group.read("GET /boot", fetch_config))
+  router.with(access.machines_only, for_machines => {
+    for_machines.with(schema.long_upgrades, group => group.read("GET /boot", fetch_config))
+  })
 }
 
 data Wanted is http.Query { version: Version }

@@ -14,14 +14,14 @@ import ./step { Keys, Name, max_keys }
 import ./upgrade { Config, Version }
 
 // The largest config fits, even if JSON escapes every byte of it.
-const whole_configs = http.Options { max_body: 16 << 20 }
+const whole_configs = http.Options { max_body: 16 << 20, cpu: 2s }
 
 pub fn add_routes(edit router: http.Router<Text>) {
   router.read("GET /machines", list_machines)
-  router.query("GET /machines/:id", find)
   router.change("DELETE /machines/:id", delete_machine)
   router.with(whole_configs, group => {
     group.change("POST /machines", add_machine)
+    group.query("GET /machines/:id", find)
     group.change("PUT /machines/:id", replace_config)
   })
 }

@@ -456,6 +456,8 @@ fn set_up_machine(name: Str) -> Customer {
   version = admin.get("/steps").int_at("items.size") + 2
   _ = add_step(admin, version, step)
   _ = edit_step(admin, version, 1, step)
+  _ = add_step(admin, version + 1, `{}`)
+  _ = admin.get("/steps?after={admin.get("/steps?limit=1").text_at("next")}")
 
   machine = add_machine(admin, name, 1, json.object().put("host", "{name}.example").finish())
   booting = with_key(issue_key(admin, machine))

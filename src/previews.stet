@@ -11,8 +11,10 @@ import ./schema { Upgraded }
 import ./upgrade { Version }
 
 pub fn add_routes(edit router: http.Router<Text>) {
-  router.query("GET /machines/:id/upgrade", preview)
-  router.change("POST /machines/:id/upgrade", save)
+  router.with(schema.long_upgrades, group => {
+    group.query("GET /machines/:id/upgrade", preview)
+    group.change("POST /machines/:id/upgrade", save)
+  })
 }
 
 // Names all that an upgrade's result depends on, so two upgrades with one id have one diff.

@@ -32,6 +32,9 @@ fn latest_version(edit tx: Tx) -> Version {
 
 // ## Upgrading
 
+// For a route that upgrades. The largest config takes half a second to go through every version.
+pub const long_upgrades = http.Options { cpu: 5s }
+
 pub fn check_version_exists(edit tx: Tx, version: Version) {
   if version > latest_version(edit tx) { fail error_for(:no_step(version)) }
 }
@@ -102,10 +105,12 @@ fn add_step(admin: Admin, edit tx: Tx, new: NewStep) -> Created<StoredStep> {
     fail error.conflict("The next version is {next}.", code: "not_next_version")
   }
 
-  Created(row.required(tx.execute_one<StoredStep>("""
+  added = row.required(tx.execute_one<StoredStep>("""
     insert into {access.steps_for_admin(admin)} (version, step)
     values ({new.version}, {json.AsText(new.step)}) returning *
-    """)))
+    """))
+  check_quota(edit tx)
+  Created(added)
 }
 
 data StepEdit is Json { revision: Int, step: Step }
@@ -120,9 +125,22 @@ fn replace_step(admin: Admin, edit tx: Tx, version: Version, edited: StepEdit) -
     fail error.conflict("The step has changed since you read it.", code: "stale_revision")
   }
 
-  row.required(tx.execute_one<StoredStep>("""
+  replaced = row.required(tx.execute_one<StoredStep>("""
     update {access.steps_for_admin(admin)}
     set step = {json.AsText(edited.step)}, revision = revision + 1
     where version = {version} returning *
     """))
+  check_quota(edit tx)
+  replaced
+}
+
+// One upgrade may read every step, so together they have to fit in a request's memory and time.
+const max_schema_bytes = 4 << 20
+
+// Call this after writing a step. Its failure rolls that write back.
+fn check_quota(edit tx: Tx) {
+  used = row.required(tx.one<Int?>("select sum(octet_length(step::text)) from {access.steps()}"))
+  if (used else 0) > max_schema_bytes {
+    fail error.conflict("The steps would take over {max_schema_bytes} bytes.", code: "schema_full")
+  }
 }
