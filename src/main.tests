@@ -351,13 +351,17 @@ test "when a step is edited as an upgrade is saved through it, only one of them 
   })
 }
 
-test "the database itself refuses a downgrade, or a change to a frozen step" {
+test "the database itself refuses a downgrade, a gap in the versions, or a change to a frozen step" {
   with_server(() => {
     (admin, machine) = set_up_fleet()
     _ = preview_and_save(admin, machine, 2)
     with db.Pool = db.new_pool(), db.Db = test_db.of_scene() {
       expect db.transaction(tx => tx.execute("update machine set version = 1")) fails _
       expect db.transaction(tx => tx.execute("update upgrade_step set is_frozen = false")) fails _
+      expect db.transaction(
+        tx => tx.execute("insert into upgrade_step (version, step) values (5, '\{}')")
+      ) fails _
+      db.transaction(tx => tx.execute("insert into upgrade_step (version, step) values (4, '\{}')"))
       db.transaction(tx => tx.must_change("update machine set version = 3"))
     }
   })

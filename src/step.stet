@@ -48,7 +48,7 @@ spec fn Step.sends(self, name: Name, target: Name) -> Bool {
 }
 
 // Whether `after` has all of an old key's value where it belongs, unless the step removes it.
-spec fn Step.accounts_for(self, name: Name, value: Value, after: Keys) -> Bool {
+pub spec fn Step.accounts_for(self, name: Name, value: Value, after: Keys) -> Bool {
   if @splits.get(name) is some(split) {
     pieces = value.text_parts(split.separator)
     return pieces.size == split.into.size and every at in 0..pieces.size {

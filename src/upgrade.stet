@@ -17,6 +17,13 @@ pub type Outcome = upgraded(Config) | refused(Refusal)
 
 // Takes a config to the next version.
 fn advance(steps: Steps, config: Config, next: Version) -> Outcome {
+  // `upgrade` and its spec both call this, so it needs a claim of its own.
+  claim if result is :upgraded(after) {
+    after.version == next
+      and steps.get(next) is some(used)
+      and every name, value in config.keys { used.accounts_for(name, value, after.keys) }
+  }
+
   declared = steps.get(next) else return :refused(:no_step(next))
   match declared.apply(config.keys) {
     :applied(keys) => :upgraded(Config { version: next, keys })
@@ -24,6 +31,7 @@ fn advance(steps: Steps, config: Config, next: Version) -> Outcome {
   }
 }
 
+// What an upgrade means: reach the version before the target, and then take one more step.
 spec fn stepwise(steps: Steps, config: Config, target: Version) -> Outcome {
   if target < config.version { return :refused(:downgrade) }
   if target == config.version { return :upgraded(config) }
@@ -72,6 +80,7 @@ pub fn upgrade(steps: Steps, config: Config, target: Version) -> Outcome {
   :upgraded(current)
 }
 
+// Whether a step between these two versions renames, splits or removes the key.
 spec fn is_declared(steps: Steps, name: Name, from: Int, to: Int) -> Bool {
   any version, declared in steps { from < version <= to and declared.declares(name) }
 }
