@@ -13,3 +13,16 @@
 4. A config is never downgraded.
 5. An upgrade that I save is the one that I previewed, and my save never wipes out an edit that I haven't seen.
 6. A machine gets only its own config, and only an admin changes anything.
+
+## Other rules
+- Versions run from 1 to 1,000. Version 1 has no step, steps are added in order, and none is ever deleted.
+- A step's renames, splits and removals all name keys of the old version and happen at once, so two keys can swap names. One key can be in only one of the three. A declaration about a key that the config lacks does nothing.
+- Defaults come last, and only fill in missing keys. So a key that's both removed and given a default is reset.
+- Two values that would land on one key are refused, even if they're equal.
+- Editing a step that isn't frozen changes what machines get at their next boot. Only a saved upgrade freezes a step: a fetch, a preview or a config written by hand doesn't.
+- An edit replaces all of a config's keys. It may raise the version, for a config that was rewritten by hand, and then no step is applied.
+- Saving an upgrade to the version that's already stored returns the stored config and saves nothing, whatever the `preview_id`.
+- A key's or a machine's name is 1 to 128 ASCII letters, digits, dots, dashes or underscores, and case matters. A value is text of up to 4,096 bytes, with no NUL.
+- A config has at most 500 keys, at every version that it passes through. A step's request is at most 64 KiB, and all the steps together at most 4 MiB.
+- Only an owner, who is an admin named by `ADMIN_NAME`, adds and removes admins, and no owner can remove an owner. An owner chooses a new admin's first password, and so can sign in as them until they change it.
+- A session ends after 12 idle hours, or 30 days. A machine's key works until it's revoked or the machine is deleted, even if the admin who issued it is removed.
