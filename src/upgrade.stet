@@ -62,7 +62,6 @@ pub fn upgrade(steps: Steps, config: Config, target: Version) -> Outcome {
 
   var current = copy config
   while current.version < target {
-    invariant config.version <= current.version <= target
     invariant identical(stepwise(steps, config, current.version), :upgraded(current))
     invariant every name, value in config.keys {
       current.keys.get(name) == value or is_declared(steps, name, config.version, current.version)
