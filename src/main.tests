@@ -297,6 +297,28 @@ test "a preview only approves the upgrade that it showed" {
   })
 }
 
+test "an edit to any step on the way makes a preview stale, and an edit to another step doesn't" {
+  with_server(() => {
+    admin = log_in("root")
+    for version in 2..=6 { expect add_step(admin, version, `{}`).status() == 201 }
+    machine = add_machine(admin, "gate", 2, `{}`)
+
+    // Step 3 goes first and stays the most edited, so the later edits can't hide behind it.
+    for (version, revision) in [(3, 1), (3, 2), (4, 1), (5, 1)] {
+      stale = preview(admin, machine, 5)
+      expect edit_step(admin, version, revision, `{"defaults":{"a":"1"}}`).status() == 200
+      expect_error(save(admin, machine, 5, stale), 409, "stale_preview")
+    }
+
+    seen = preview(admin, machine, 5)
+    for version in [2, 6] {
+      expect edit_step(admin, version, 1, `{"defaults":{"b":"2"}}`).status() == 200
+    }
+
+    expect save(admin, machine, 5, seen).json_at("keys") == `{"a":"1"}`
+  })
+}
+
 test "when an upgrade and an edit are saved at once, neither wipes out the other" {
   with_server(() => {
     (admin, machine) = set_up_fleet()
@@ -332,6 +354,46 @@ test "a step can be edited until a saved upgrade has gone through it" {
     expect edit_step(admin, 2, 1, `{}`).status() == 200
     _ = preview_and_save(admin, machine, 2)
     expect_error(edit_step(admin, 2, 2, `{}`), 409, "step_frozen")
+  })
+}
+
+fn frozen_versions(admin: TestClient) -> List<Int> {
+  listed = admin.get("/steps")
+  List
+    .filled_by(listed.int_at("items.size"), at => at)
+    .filter(at => listed.json_at("items.{at}.is_frozen") == "true")
+    .map(at => listed.int_at("items.{at}.version"))
+}
+
+test "a saved upgrade freezes every step that it went through, and no other" {
+  with_server(() => {
+    admin = log_in("root")
+    for version in 2..=6 { expect add_step(admin, version, `{}`).status() == 201 }
+    expect preview_and_save(admin, add_machine(admin, "gate", 2, `{}`), 5).status() == 200
+    expect frozen_versions(admin) == [3, 4, 5]
+    for version in [3, 4, 5] {
+      expect_error(edit_step(admin, version, 1, `{}`), 409, "step_frozen")
+    }
+
+    for version in [2, 6] { expect edit_step(admin, version, 1, `{}`).status() == 200 }
+  })
+}
+
+test "a fetch, a preview, a refused save and a config written by hand freeze nothing" {
+  with_server(() => {
+    (admin, machine) = set_up_fleet()
+    gate = with_key(issue_key(admin, machine))
+    expect gate.get("/boot?version=3").json_at("keys") == third_keys
+    expect_error(save(admin, machine, 3, preview(admin, machine, 2)), 409, "stale_preview")
+
+    // No step is applied to a config whose version is raised by hand.
+    by_hand = add_machine(admin, "door", 1, `{}`)
+    expect edit_config(admin, by_hand, 1, 3, first_keys).json_at("keys") == first_keys
+    expect preview_and_save(admin, by_hand, 3).int_at("revision") == 2
+    expect frozen_versions(admin).is_empty()
+
+    expect edit_step(admin, 3, 1, `{}`).status() == 200
+    expect gate.get("/boot?version=3").json_at("keys") == second_keys
   })
 }
 
