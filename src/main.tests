@@ -4,7 +4,7 @@ import keys { FakeKeys }
 import tasks
 import server/access_test { Customer }
 import server/db { Schema }
-import server/scenarios { Reply, TestClient, anonymous, as_user, kill, start }
+import server/scenarios { Reply, TestClient, anonymous, as_user, day, kill, move_clock, start }
 import server/test_db
 
 with scenarios
@@ -56,6 +56,29 @@ test "a session ends at a logout or a new password" {
     expect phone.get("/steps").status() == 401 and renewed.get("/steps").status() == 200
     expect try_login("root", password).status() == 401
     expect try_login("root", "a newer password").status() == 200
+  })
+}
+
+test "a session ends after 12 idle hours" {
+  with_server(() => {
+    (used, idle) = (log_in("root"), log_in("root"))
+    move_clock(12h - 1m)
+    expect used.get("/steps").status() == 200
+    move_clock(2m)
+    expect idle.get("/steps").status() == 401 and used.get("/steps").status() == 200
+  })
+}
+
+test "a session ends after 30 days, however much it's used" {
+  with_server(() => {
+    admin = log_in("root")
+    for _ in 0..72 {
+      move_clock(10h - 1s)
+      expect admin.get("/steps").status() == 200
+    }
+
+    move_clock(2m)
+    expect admin.get("/steps").status() == 401
   })
 }
 
@@ -498,6 +521,17 @@ test "a key reaches only its own machine, until it's revoked or the machine is d
     _ = admin.delete(door)
     _ = add_machine(admin, "door", 1, `{}`)
     expect with_key(door_key).get("/boot?version=1").status() == 401
+  })
+}
+
+test "a key outlasts its issuer's session and password, and years without a boot" {
+  with_server(() => {
+    (admin, machine) = set_up_fleet()
+    gate = with_key(issue_key(admin, machine))
+    body = json.object().put("password", password).put("new_password", "a newer password")
+    expect admin.post("/password", body.finish()).status() == 200
+    move_clock(day * 365 * 20)
+    expect gate.get("/boot?version=1").json_at("keys") == first_keys
   })
 }
 
