@@ -60,6 +60,37 @@ pub spec fn Step.accounts_for(self, name: Name, value: Value, after: Keys) -> Bo
   @removals.has(name) or after.get(name) == value
 }
 
+// How many keys the step makes of the old key `name`.
+spec fn Step.target_count(self, name: Name) -> Int {
+  if @splits.get(name) is some(split) { return split.into.size }
+  if @removals.has(name) { 0 } else { 1 }
+}
+
+// Whether some old key's value goes to the new key `target`.
+spec fn Step.fills(self, before: Keys, target: Name) -> Bool {
+  any name, _ in before { @sends(name, target) }
+}
+
+// How many keys the config has after the step, if no two values collide.
+spec fn Step.size_after(self, before: Keys) -> Int {
+  before.keys().sum(name => @target_count(name))
+    + @defaults.keys().count(name => not @fills(before, name))
+}
+
+// Whether this really stands in the step's way.
+pub spec fn Step.has_conflict(self, before: Keys, conflict: Conflict) -> Bool {
+  match conflict {
+    :collision(target) => any one, _ in before {
+      @sends(one, target) and any other, _ in before { other != one and @sends(other, target) }
+    }
+    :bad_split(name) => before.get(name) is some(value)
+      and @splits.get(name) is some(split)
+      and value.text_parts(split.separator).size != split.into.size
+    // The limit is written out, so that a slip in `max_keys` can't change it here too.
+    :too_many_keys => @size_after(before) > 500
+  }
+}
+
 pub fn Step.apply(self, before: Keys) -> Applied {
   // No key is dropped silently.
   claim if result is :applied(after) {
@@ -77,18 +108,15 @@ pub fn Step.apply(self, before: Keys) -> Applied {
     }
   }
 
-  // A conflict that's reported is a real one.
-  claim if result is :conflict(:collision(target)) {
-    any one, _ in before {
-      @sends(one, target) and any other, _ in before { other != one and @sends(other, target) }
-    }
+  // A conflict that's reported is a real one, so a step that has none is applied.
+  claim if result is :conflict(conflict) { @has_conflict(before, conflict) }
+
+  // None is overlooked, not even a collision of two equal values.
+  claim if result is :applied(_) {
+    every conflict: Conflict { not @has_conflict(before, conflict) }
   }
 
-  claim if result is :conflict(:bad_split(name)) {
-    before.get(name) is some(value)
-      and @splits.get(name) is some(split)
-      and value.text_parts(split.separator).size != split.into.size
-  }
+  claim if result is :applied(after) { after.size == @size_after(before) }
 
   removed = Set.of(@removals)
   var out = Keys()
@@ -98,6 +126,27 @@ pub fn Step.apply(self, before: Keys) -> Applied {
       any done, _ in before { not _rest.has(done) and @sends(done, target) }
     }
 
+    invariant every one, _ in before {
+      every target: Name {
+        if not _rest.has(one) and @sends(one, target) { out.has(target) }
+      }
+    }
+
+    invariant every one, _ in before {
+      every other, _ in before {
+        every target: Name {
+          _rest.has(one)
+            or _rest.has(other)
+            or one == other
+            or not @sends(one, target)
+            or not @sends(other, target)
+        }
+      }
+    }
+
+    invariant out.size + _rest.keys().sum(key => @target_count(key))
+      == before.keys().sum(key => @target_count(key))
+
     spec earlier = out
     if @splits.get(name) is some(split) {
       pieces = value.split_text(split.separator)
@@ -106,6 +155,8 @@ pub fn Step.apply(self, before: Keys) -> Applied {
         invariant every key, held in earlier { out.get(key) == held }
         invariant every key, _ in out { earlier.has(key) or split.into[..at].has(key) }
         invariant every i in 0..at { out.get(split.into[i]) == pieces[i] }
+        invariant every i in 0..at { not earlier.has(split.into[i]) }
+        invariant out.size == earlier.size + at
 
         if out.has(target) { return :conflict(:collision(target)) }
         out[target] = pieces[at]
@@ -120,6 +171,8 @@ pub fn Step.apply(self, before: Keys) -> Applied {
   spec carried = out
   for name, value in @defaults {
     invariant every key, held in carried { out.get(key) == held }
+    invariant every key, _ in _rest { out.has(key) == @fills(before, key) }
+    invariant out.size + _rest.keys().count(key => not @fills(before, key)) == @size_after(before)
 
     if not out.has(name) { out[name] = value }
   }
