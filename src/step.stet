@@ -77,6 +77,17 @@ spec fn Step.size_after(self, before: Keys) -> Int {
     + @defaults.keys().count(name => not @fills(before, name))
 }
 
+// Whether `after` has each old value where it belongs, each default that's needed, and no more.
+pub spec fn Step.turns(self, before: Keys, after: Keys) -> Bool {
+  keeps_values = every name, value in before { @accounts_for(name, value, after) }
+  has_defaults = every name, _ in @defaults { after.has(name) }
+  invents_none = every target, value in after {
+    @fills(before, target) or @defaults.get(target) == value
+  }
+
+  keeps_values and has_defaults and invents_none
+}
+
 // Whether this really stands in the step's way.
 pub spec fn Step.has_conflict(self, before: Keys, conflict: Conflict) -> Bool {
   match conflict {

@@ -15,14 +15,31 @@ pub type Refusal = downgrade | no_step(Version) | conflict(Version, Conflict)
 
 pub type Outcome = upgraded(Config) | refused(Refusal)
 
+// Whether this really keeps the keys from going on to version `next`.
+spec fn is_blocked(steps: Steps, before: Keys, next: Int, refusal: Refusal) -> Bool {
+  match refusal {
+    :downgrade => false
+    :no_step(version) => version == next and not steps.has(next)
+    :conflict(version, conflict) =>
+      version == next and steps.get(next) is some(used) and used.has_conflict(before, conflict)
+  }
+}
+
+// Whether the step to `after`'s version has no conflict with the keys, and turns them into its own.
+spec fn follows(steps: Steps, before: Keys, after: Config) -> Bool {
+  steps.get(after.version) is some(used)
+    and used.turns(before, after.keys)
+    and every conflict: Conflict { not used.has_conflict(before, conflict) }
+}
+
 // Takes a config to the next version.
 fn advance(steps: Steps, config: Config, next: Version) -> Outcome {
-  // `upgrade` and its spec both call this, so it needs a claim of its own.
+  // `upgrade` and its spec both call this, so it needs claims of its own.
   claim if result is :upgraded(after) {
-    after.version == next
-      and steps.get(next) is some(used)
-      and every name, value in config.keys { used.accounts_for(name, value, after.keys) }
+    after.version == next and follows(steps, config.keys, after)
   }
+
+  claim if result is :refused(refusal) { is_blocked(steps, config.keys, next, refusal) }
 
   declared = steps.get(next) else return :refused(:no_step(next))
   match declared.apply(config.keys) {
@@ -58,6 +75,21 @@ pub fn upgrade(steps: Steps, config: Config, target: Version) -> Outcome {
     }
   }
 
+  // One that succeeds has ended with the target's own step, applied as it's declared.
+  claim if config.version < target and result is :upgraded(after) {
+    stepwise(steps, config, target - 1) is :upgraded(previous)
+      and follows(steps, previous.keys, after)
+  }
+
+  // One that can be done is done: it's only refused at a version where something really stops it.
+  claim if config.version <= target and result is :refused(refusal) {
+    any reached: Version {
+      config.version <= reached < target
+        and stepwise(steps, config, reached) is :upgraded(stuck)
+        and is_blocked(steps, stuck.keys, reached + 1, refusal)
+    }
+  }
+
   if target < config.version { return :refused(:downgrade) }
 
   var current = copy config
@@ -65,6 +97,11 @@ pub fn upgrade(steps: Steps, config: Config, target: Version) -> Outcome {
     invariant identical(stepwise(steps, config, current.version), :upgraded(current))
     invariant every name, value in config.keys {
       current.keys.get(name) == value or is_declared(steps, name, config.version, current.version)
+    }
+
+    invariant if config.version < current.version {
+      stepwise(steps, config, current.version - 1) is :upgraded(previous)
+        and follows(steps, previous.keys, current)
     }
 
     match advance(steps, current, current.version + 1) {

@@ -28,6 +28,19 @@ test "a refusal says which step stopped the upgrade" {
     == :refused(:conflict(3, :bad_split("console")))
 }
 
+test "a config has to fit at every version that it passes through" {
+  steps: Steps = Map.of_pairs([
+    (2, json.decode<Step>(`{"defaults":{"extra":""}}`)),
+    (3, json.decode<Step>(`{"removals":["extra"]}`)),
+  ])
+
+  var keys = Keys()
+  for n in 0..499 { keys["k{n}"] = "" }
+  expect upgrade(steps, Config { version: 1, keys }, 3) == :upgraded(Config { version: 3, keys })
+  keys["last"] = ""
+  expect upgrade(steps, Config { version: 1, keys }, 3) == :refused(:conflict(2, :too_many_keys))
+}
+
 // ## A plain model
 // With so few names and values, random steps often meet the same keys.
 
