@@ -35,7 +35,12 @@ pub data Machine is Json, Row {
   keys: json.AsText<Keys>,
 }
 
-pub fn Machine.config(self) -> Config { Config { version: @version, keys: @keys.value } }
+pub fn Machine.config(self) -> Config {
+  // The routes and their claims both call this, so it needs a claim of its own.
+  claim result.version == @version and identical(result.keys, @keys.value)
+
+  Config { version: @version, keys: @keys.value }
+}
 
 pub fn find(admin: Admin, edit tx: Tx, id: Int) -> Machine {
   error.found(tx.find<Machine>(access.machines_for_admin(admin), id))

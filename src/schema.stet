@@ -39,21 +39,56 @@ pub fn check_version_exists(edit tx: Tx, version: Version) {
   if version > latest_version(edit tx) { fail error_for(:no_step(version)) }
 }
 
+// The steps that lead from one version to the other.
+fn read_steps(edit tx: Tx, from: Version, to: Version) -> List<StoredStep> {
+  tx.all<StoredStep>("select * from {access.steps()} where version > {from} and version <= {to}")
+}
+
+fn by_version(take rows: List<StoredStep>) -> upgrade.Steps {
+  // `upgraded` and its claims both call this, so it needs claims of its own.
+  claim every stored in rows { result.has(stored.version) }
+  claim every version, declared in result {
+    any stored in rows {
+      stored.version == version and identical(stored.step.value, declared)
+    }
+  }
+
+  var steps = upgrade.Steps()
+  for StoredStep { version, step: declared, .. } in take rows { steps[version] = declared.value }
+  steps
+}
+
 // `step_revisions` is the total over the steps that were used. A revision only goes up, so it
 // changes whenever one of them is edited.
 pub data Upgraded { config: Config, step_revisions: Int }
 
+// Whether the steps from the config's version to the target were read, and give this upgrade.
+pub spec fn stored_steps_give(config: Config, target: Version, given: Upgraded) -> Bool {
+  any read_steps(_, from, to) returned rows {
+    from == config.version
+      and to == target
+      and identical(upgrade.upgrade(by_version(rows), config, target), :upgraded(given.config))
+      and given.step_revisions == rows.sum(stored => stored.revision)
+  }
+}
+
+// Whether those steps were read and refuse the upgrade, or couldn't be read.
+pub spec fn stored_steps_fail(config: Config, target: Version) -> Bool {
+  read_steps failed _ or any read_steps(_, from, to) returned rows {
+    from == config.version
+      and to == target
+      and upgrade.upgrade(by_version(rows), config, target) is :refused(_)
+  }
+}
+
 // Saves nothing, and fails with 409 if the upgrade is refused.
 pub fn upgraded(edit tx: Tx, config: Config, target: Version) -> Upgraded {
-  stored = tx.all<StoredStep>(
-    "select * from {access.steps()} where version > {config.version} and version <= {target}"
-  )
-  step_revisions = stored.sum(each_step => each_step.revision)
+  claim if succeeds { stored_steps_give(config, target, result) }
+  claim if fails { stored_steps_fail(config, target) }
 
-  var steps = upgrade.Steps()
-  for StoredStep { version, step: declared, .. } in take stored { steps[version] = declared.value }
-
-  match upgrade.upgrade(steps, config, target) {
+  rows = read_steps(edit tx, config.version, target)
+  step_revisions = rows.sum(stored => stored.revision)
+  match upgrade.upgrade(by_version(rows), config, target) {
     :upgraded(after) => Upgraded { config: after, step_revisions }
     :refused(refusal) => fail error_for(refusal)
   }
