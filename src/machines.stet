@@ -46,8 +46,15 @@ pub fn find(admin: Admin, edit tx: Tx, id: Int) -> Machine {
   error.found(tx.find<Machine>(access.machines_for_admin(admin), id))
 }
 
+// Whether this is what was read for the machine that has this id.
+pub spec fn was_found(id: Int, machine: Machine) -> Bool {
+  any find(_, _, asked) returned found { asked == id and identical(found, machine) }
+}
+
 // Every change to a stored config goes through here.
 pub fn save_config(admin: Admin, edit tx: Tx, machine: Machine, config: Config) -> Machine {
+  claim before Tx.execute_one<Machine> { config.version >= machine.version }
+
   if config.version < machine.version { fail schema.error_for(:downgrade) }
   schema.check_version_exists(edit tx, config.version)
   row.required(tx.execute_one<Machine>("""

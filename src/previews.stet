@@ -8,7 +8,7 @@ import ./access { Admin }
 import ./diff
 import ./machines { Machine }
 import ./schema { Upgraded }
-import ./upgrade { Version }
+import ./upgrade { Config, Version }
 
 pub fn add_routes(edit router: http.Router<Text>) {
   router.with(schema.long_upgrades, group => {
@@ -22,10 +22,38 @@ fn preview_id(machine: Machine, upgraded: Upgraded) -> Text {
   "{machine.id}-{machine.revision}-{upgraded.config.version}-{upgraded.step_revisions}"
 }
 
+// Whether the stored steps take the machine's config to `after`, in the upgrade that has this id.
+spec fn is_upgrade(machine: Machine, target: Version, id: Str, after: Config) -> Bool {
+  any schema.upgraded returned upgraded {
+    schema.stored_steps_give(machine.config(), target, upgraded)
+      and identical(after, upgraded.config)
+      and id == preview_id(machine, upgraded)
+  }
+}
+
 data Target is http.Query { version: Version }
 data Preview is Json { preview_id: Text, from: Version, to: Version, changes: List<diff.Change> }
 
 fn preview(admin: Admin, edit tx: Tx, id: Int, target: Target) -> Preview {
+  // It shows the diff from the stored config to its upgrade by the stored steps, and that one's id.
+  claim if succeeds {
+    any machines.find(_, _, asked) returned machine {
+      asked == id and any schema.upgraded returned upgraded {
+        is_upgrade(machine, target.version, result.preview_id, upgraded.config)
+          and result.from == machine.version
+          and result.to == target.version
+          and result.changes == diff.between(machine.keys.value, upgraded.config.keys)
+      }
+    }
+  }
+
+  // It's only refused if the machine can't be found, or its upgrade can't be done.
+  claim if fails {
+    machines.find failed _ or any machines.find returned machine {
+      schema.stored_steps_fail(machine.config(), target.version)
+    }
+  }
+
   machine = machines.find(admin, edit tx, id)
   upgraded = schema.upgraded(edit tx, machine.config(), target.version)
   Preview {
@@ -39,6 +67,38 @@ fn preview(admin: Admin, edit tx: Tx, id: Int, target: Target) -> Preview {
 data Approval is Json { version: Version, preview_id: Text }
 
 fn save(admin: Admin, edit tx: Tx, id: Int, approval: Approval) -> Machine {
+  // What's stored is that machine's upgrade by the stored steps, and has the id that was approved.
+  claim before machines.save_config(_, _, machine, config) {
+    machines.was_found(id, machine)
+      and is_upgrade(machine, approval.version, approval.preview_id, config)
+  }
+
+  // The steps that it goes through are frozen, and no others.
+  claim before machines.save_config { schema.freeze_steps returned _ }
+  claim before schema.freeze_steps(_, _, from, to) {
+    to == approval.version and any machines.find returned machine { from == machine.version }
+  }
+
+  // A success means that it was stored, unless the config was at that version already.
+  claim if succeeds {
+    (any machines.save_config returned saved { identical(result, saved) })
+      or (machines.was_found(id, result) and result.version == approval.version)
+  }
+
+  claim if any machines.find returned machine { machine.version == approval.version } {
+    machines.save_config never called and succeeds
+  }
+
+  // An upgrade that can be done, and has the approved id, is only refused if writing it fails.
+  claim if fails {
+    machines.find failed _ or machines.save_config failed _ or any machines.find returned machine {
+      schema.stored_steps_fail(machine.config(), approval.version)
+        or any schema.upgraded returned upgraded {
+          approval.preview_id != preview_id(machine, upgraded)
+        }
+    }
+  }
+
   machine = machines.find(admin, edit tx, id)
 
   // There's nothing to save or to approve, as when a save is sent again after a lost reply.
