@@ -87,6 +87,18 @@ fn add_machine(admin: Admin, edit tx: Tx, new: NewMachine) -> Created<Machine> {
 data ConfigEdit is Json { revision: Int, version: Version, keys: SentKeys }
 
 fn replace_config(admin: Admin, edit tx: Tx, id: Int, edited: ConfigEdit) -> Machine {
+  // What's stored is what was sent, and it only replaces the revision that the admin last read.
+  claim before save_config(_, _, machine, config) {
+    was_found(id, machine)
+      and machine.revision == edited.revision
+      and config.version == edited.version
+      and identical(config.keys, edited.keys)
+  }
+
+  claim if succeeds {
+    any save_config returned saved { identical(result, saved) }
+  }
+
   machine = find(admin, edit tx, id)
   if edited.revision != machine.revision {
     fail error.conflict("The config has changed since you read it.", code: "stale_revision")

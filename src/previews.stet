@@ -19,6 +19,16 @@ pub fn add_routes(edit router: http.Router<Text>) {
 
 // Names all that an upgrade's result depends on, so two upgrades with one id have one diff.
 fn preview_id(machine: Machine, upgraded: Upgraded) -> Text {
+  // Each of the four can be read back from it, so it changes if any of them does.
+  claim if machine.id >= 0 and machine.revision >= 0 and upgraded.step_revisions >= 0 {
+    result.bytes.parts('-').map(part => parsed_int(part)) == [
+      some(machine.id),
+      some(machine.revision),
+      some(upgraded.config.version),
+      some(upgraded.step_revisions),
+    ]
+  }
+
   "{machine.id}-{machine.revision}-{upgraded.config.version}-{upgraded.step_revisions}"
 }
 

@@ -62,13 +62,34 @@ fn by_version(take rows: List<StoredStep>) -> upgrade.Steps {
 // changes whenever one of them is edited.
 pub data Upgraded { config: Config, step_revisions: Int }
 
+spec fn total_revisions(rows: [StoredStep]) -> Int { rows.sum(stored => stored.revision) }
+
+// Why a total is enough: if it's the same at two moments, then no step was edited in between.
+pub proof fn any_edit_changes_the_total(seen: [StoredStep], now: [StoredStep]) {
+  // A revision never falls, and goes up whenever its step is edited.
+  require seen.size == now.size,
+    every at in 0..seen.size {
+      now[at].revision > seen[at].revision
+        or (now[at].revision == seen[at].revision and identical(now[at].step, seen[at].step))
+    }
+
+  claim total_revisions(now) >= total_revisions(seen)
+  claim if total_revisions(now) == total_revisions(seen) {
+    every at in 0..seen.size { identical(now[at].step, seen[at].step) }
+  }
+
+  if seen.size > 0 {
+    any_edit_changes_the_total(seen[..seen.size - 1], now[..seen.size - 1])
+  }
+}
+
 // Whether the steps from the config's version to the target were read, and give this upgrade.
 pub spec fn stored_steps_give(config: Config, target: Version, given: Upgraded) -> Bool {
   any read_steps(_, from, to) returned rows {
     from == config.version
       and to == target
       and identical(upgrade.upgrade(by_version(rows), config, target), :upgraded(given.config))
-      and given.step_revisions == rows.sum(stored => stored.revision)
+      and given.step_revisions == total_revisions(rows)
   }
 }
 
@@ -151,6 +172,13 @@ fn add_step(admin: Admin, edit tx: Tx, new: NewStep) -> Created<StoredStep> {
 data StepEdit is Json { revision: Int, step: Step }
 
 fn replace_step(admin: Admin, edit tx: Tx, version: Version, edited: StepEdit) -> StoredStep {
+  // Only a step that isn't frozen is replaced, and only at the revision that the admin last read.
+  claim before Tx.execute_one<StoredStep> {
+    any find_step(_, asked) returned stored {
+      asked == version and not stored.is_frozen and stored.revision == edited.revision
+    }
+  }
+
   stored = find_step(edit tx, version)
   if stored.is_frozen {
     fail error.conflict("A saved upgrade has used this step. Add a new one.", code: "step_frozen")
