@@ -46,5 +46,25 @@ pub Migrations is db.Schema {
     ),
     db_rules.on_update("frozen_step_is_final", "upgrade_step", "not old.is_frozen"),
     api_keys_sql.create_table,
+
+    // A stale edit or preview is noticed by revisions alone, so no write may go uncounted. Older
+    // builds keep these rules too.
+    db_rules.on_update(
+      "config_edit_is_counted",
+      "machine",
+      """
+        new.revision > old.revision
+          or (new.revision = old.revision and new.version = old.version and new.keys::text = old.keys::text)
+        """,
+    ).ignorable(),
+    db_rules.on_update(
+      "step_edit_is_counted",
+      "upgrade_step",
+      """
+        new.revision > old.revision
+          or (new.revision = old.revision and new.step::text = old.step::text)
+        """,
+    ).ignorable(),
+    db_rules.on_delete("step_is_kept", "upgrade_step", "false").ignorable(),
   ]
 }

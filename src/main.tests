@@ -441,13 +441,31 @@ test "the database itself refuses a downgrade, a gap in the versions, or a chang
     (admin, machine) = set_up_fleet()
     _ = preview_and_save(admin, machine, 2)
     with db.Pool = db.new_pool(), db.Db = test_db.of_scene() {
-      expect db.transaction(tx => tx.execute("update machine set version = 1")) fails _
+      expect db.transaction(
+        tx => tx.execute("update machine set version = 1, revision = 3")
+      ) fails _
       expect db.transaction(tx => tx.execute("update upgrade_step set is_frozen = false")) fails _
       expect db.transaction(
         tx => tx.execute("insert into upgrade_step (version, step) values (5, '\{}')")
       ) fails _
       db.transaction(tx => tx.execute("insert into upgrade_step (version, step) values (4, '\{}')"))
-      db.transaction(tx => tx.must_change("update machine set version = 3"))
+      db.transaction(tx => tx.must_change("update machine set version = 3, revision = 3"))
+    }
+  })
+}
+
+test "the database itself refuses an edit that isn't counted, or to delete a step" {
+  with_server(() => {
+    _ = set_up_fleet()
+    with db.Pool = db.new_pool(), db.Db = test_db.of_scene() {
+      expect db.transaction(tx => tx.execute("update machine set keys = '\{}'")) fails _
+      expect db.transaction(tx => tx.execute("update machine set version = 2")) fails _
+      expect db.transaction(tx => tx.execute("update machine set revision = 0")) fails _
+      expect db.transaction(tx => tx.execute("update upgrade_step set step = '\{}'")) fails _
+      expect db.transaction(tx => tx.execute("update upgrade_step set revision = 0")) fails _
+      expect db.transaction(tx => tx.execute("delete from upgrade_step where version = 3")) fails _
+      db.transaction(tx => tx.must_change("update machine set keys = '\{}', revision = 2"))
+      db.transaction(tx => tx.must_change("update upgrade_step set step = '\{}', revision = 2"))
     }
   })
 }

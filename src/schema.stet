@@ -66,7 +66,7 @@ spec fn total_revisions(rows: [StoredStep]) -> Int { rows.sum(stored => stored.r
 
 // Why a total is enough: if it's the same at two moments, then no step was edited in between.
 pub proof fn any_edit_changes_the_total(seen: [StoredStep], now: [StoredStep]) {
-  // A revision never falls, and goes up whenever its step is edited.
+  // A revision never falls, and goes up whenever its step is edited. The database checks that.
   require seen.size == now.size,
     every at in 0..seen.size {
       now[at].revision > seen[at].revision
