@@ -20,7 +20,34 @@ import ./machines
 import ./previews
 import ./schema
 
+// Only these write the machines and the steps, so that a new route can't go round their claims.
+claim never uses Db.write except [
+  machines.add_machine,
+  machines.save_config,
+  machines.delete_machine,
+  schema.add_step,
+  schema.replace_step,
+  schema.freeze_steps,
+]
+
+// A stored config is only replaced by an admin's edit or an approved upgrade, and only in the
+// transaction that read it. Only an approved upgrade freezes a step.
+claim never uses machines.save_config except [machines.replace_config, previews.save]
+claim never uses schema.freeze_steps except [previews.save]
+
+claim before machines.save_config(_, _, machine, _) inside db.change {
+  any machines.find returned found { identical(found, machine) }
+}
+
 fn add_routes(edit router: http.Router<Text>) {
+  // Every route is for admins alone, apart from signing in and two that only read.
+  claim before http.Router.adds(_, route, _) {
+    route.entry is :staff
+      or route.text == "POST /login"
+      or (not route.writes and route.text == "GET /boot" and route.entry is :credential)
+      or (not route.writes and route.text == "GET /healthz")
+  }
+
   // A write that's sent twice is caught by its name, version or revision.
   router.ignore_idempotency_keys()
 
