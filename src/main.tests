@@ -6,6 +6,7 @@ import server/access_test { Customer }
 import server/db { Schema }
 import server/scenarios { Reply, TestClient, anonymous, as_user, day, kill, move_clock, start }
 import server/test_db
+import server/two_worlds
 
 with scenarios
 
@@ -595,6 +596,23 @@ fn set_up_machine(name: Str) -> Customer {
 test "each route keeps machines apart, and away from what's for admins" {
   set_time_limit(5m)
   access_test.run(with_server, set_up_machine, read_rows: test_db.rows)
+}
+
+test "a machine can't tell what's in another's config, even from a refusal" {
+  set_time_limit(5m)
+  two_worlds.run(with_server, worlds => {
+    (admin, gate) = set_up_fleet()
+    door = with_key(issue_key(admin, add_machine(admin, "door", 1, `{"tty":"unsplit"}`)))
+    _ = worlds.secretly_either(
+      owner: admin,
+      outsiders: [door, anonymous()],
+      () => edit_config(admin, gate, 1, 1, `{"tty":"hunter2,1"}`),
+      () => edit_config(admin, gate, 1, 3, `{"disk":"swordfish","root":"sdb"}`),
+    )
+
+    // The door gets a config at the first two, and a refusal at the others.
+    worlds.also_get(["/boot?version=1", "/boot?version=2", "/boot?version=3", "/boot?version=4"])
+  })
 }
 
 test "a stranger gets nothing, and neither a session nor a key stands in for the other" {
