@@ -7,6 +7,7 @@ import server/db { Schema }
 import server/scenarios { Reply, TestClient, anonymous, as_user, day, kill, move_clock, start }
 import server/test_db
 import server/two_worlds
+import ./fleet_model { Fleet, ModelMachine, ModelStep, Refused }
 
 with scenarios
 
@@ -560,6 +561,129 @@ test "issuing a key takes the admin's password, and a machine that exists" {
     expect issue_key(admin, machine, "some other password").status() == 403
     expect issue_key(admin, "/machines/999").status() == 404
     expect admin.get("{machine}/api-keys").int_at("items.size") == 0
+  })
+}
+
+// ## The server beside a model
+// In each round, an admin previews an upgrade, others make some changes, and the first then saves.
+
+type Which = gate | door
+type StepVersion = Int where 2 <= it <= 4
+type AnyVersion = Int where 1 <= it <= 5  // No step leads to the last.
+type Contents = only_a | only_b | both
+
+type Change =
+  | edit_step(version: StepVersion, is_renaming: Bool, is_stale: Bool)
+  | edit_config(which: Which, version: AnyVersion, contents: Contents, is_stale: Bool)
+  | upgrade(which: Which, target: AnyVersion)
+
+type Changes = List<Change> where it.size <= 2
+data Round { which: Which, target: AnyVersion, meanwhile: Changes }
+type Rounds = List<Round> where 1 <= it.size <= 4
+
+fn keys_of(which: Which, contents: Contents) -> Map<Text, Text> {
+  var held = Map<Text, Text>()
+  if contents is not :only_b { held["a"] = "{which}-a" }
+  if contents is not :only_a { held["b"] = "{which}-b" }
+  held
+}
+
+// The server's clients and paths, and what it should be holding.
+type Twins { admin: TestClient, paths: List<Text>, booting: List<TestClient>, model: Fleet }
+
+fn Twins.new() -> Twins {
+  var twins = Twins {
+    admin: log_in("root"),
+    paths: [],
+    booting: [],
+    model: Fleet { steps: Map(), machines: [] },
+  }
+
+  for version in 2..=4 {
+    step = ModelStep { is_renaming: version == 3 }
+    expect add_step(twins.admin, version, step.to_json(version)).status() == 201
+    twins.model.steps[version] = step
+  }
+
+  for which in Which.all {
+    held = keys_of(which, :only_a)
+    path = add_machine(twins.admin, which.name, 1, json.encode(held))
+    twins.booting.push(with_key(issue_key(twins.admin, path)))
+    twins.paths.push(path)
+    twins.model.machines.push(ModelMachine { version: 1, keys: held })
+  }
+
+  twins
+}
+
+// Expects the server to have refused just if the model does, and for the same reason.
+fn expect_same(reply: Reply, in_model: fn() fails Refused) {
+  in_model() catch refused { return expect_error(reply, 409, refused.code) }
+  expect reply.status() == 200
+}
+
+fn keys_in(reply: Reply) -> Map<Text, Text> {
+  json.decode<Map<Text, Text>>(reply.json_at("keys")) catch e { panic("{e}") }
+}
+
+fn Twins.change(edit self, change: Change) {
+  match change {
+    :edit_step(version, is_renaming, is_stale) => {
+      revision = @model.steps[version].revision - if is_stale { 1 } else { 0 }
+      step = ModelStep { is_renaming, revision: revision + 1 }
+      reply = edit_step(@admin, version, revision, step.to_json(version))
+      expect_same(reply, () => @model.edit_step(version, revision, is_renaming))
+    }
+    :edit_config(which, version, contents, is_stale) => {
+      (at, held) = (Int(which), keys_of(which, contents))
+      revision = @model.machines[at].revision - if is_stale { 1 } else { 0 }
+      reply = edit_config(@admin, @paths[at], revision, version, json.encode(held))
+      expect_same(reply, () => @model.edit_config(at, revision, version, held))
+    }
+    :upgrade(which, target) => @play(Round { which, target, meanwhile: [] })
+  }
+}
+
+fn Twins.play(edit self, round: Round) {
+  (at, target, as_seen) = (Int(round.which), round.target, copy @model)
+  seen = preview(@admin, @paths[at], target)
+  expect_same(seen, () => { _ = @model.keys_at(at, target) })
+  for change in round.meanwhile { @change(change) }
+  if seen.status() == 200 {
+    reply = save(@admin, @paths[at], target, seen)
+    expect_same(reply, () => @model.save_upgrade(at, target, as_seen))
+  }
+}
+
+fn Twins.compare(self, boot_version: Int) {
+  expect frozen_versions(@admin)
+    == @model.steps.keys().filter(version => @model.steps[version].is_frozen)
+  for at, machine in @model.machines {
+    stored = @admin.get(@paths[at])
+    expect machine == ModelMachine {
+      version: stored.int_at("version"),
+      keys: keys_in(stored),
+      revision: stored.int_at("revision"),
+    }
+
+    booted = @booting[at].get("/boot?version={boot_version}")
+    expect_same(booted, () => {
+      expected = @model.keys_at(at, boot_version)
+      expect keys_in(booted) == expected and booted.int_at("version") == boot_version
+    })
+  }
+}
+
+test "the server stores, sends and refuses what the model does" (rounds: Rounds) {
+  set_time_limit(5m)
+  with_server(() => {
+    var twins = Twins()
+    for round in rounds {
+      twins.play(round)
+      twins.compare(round.target)
+    }
+
+    twins.compare(4)
   })
 }
 

@@ -1,0 +1,74 @@
+// A plain model of what the server stores, written from SPEC.md and NOTES.md. It shares no code
+// with the server. A refusal is a failure that has the reply's code.
+
+pub data Refused { code: Text }
+
+// Each step adds a key that names its version and revision, so a config shows which steps it has
+// been through. Some also rename `a` to `b`, which is a collision if the config has both.
+pub data ModelStep { is_renaming: Bool, revision: Int = 1, is_frozen: Bool = false }
+
+pub fn ModelStep.to_json(self, version: Int) -> Text {
+  renames = if @is_renaming { `{"a":"b"}` } else { `{}` }
+  "\{\"renames\":{renames},\"defaults\":\{\"v{version}\":\"r{@revision}\"}}"
+}
+
+pub data ModelMachine { version: Int, keys: Map<Text, Text>, revision: Int = 1 }
+
+// Steps are filed under the version that they lead to.
+pub data Fleet { steps: Map<Int, ModelStep>, machines: List<ModelMachine> }
+
+fn Fleet.check_version(self, machine: Int, version: Int) {
+  if version < @machines[machine].version { fail Refused { code: "downgrade" } }
+}
+
+pub fn Fleet.keys_at(self, machine: Int, target: Int) -> Map<Text, Text> {
+  @check_version(machine, target)
+  var keys = copy @machines[machine].keys
+  for version in @machines[machine].version + 1..=target {
+    step = @steps.get(version) else fail Refused { code: "unknown_version" }
+    if step.is_renaming and keys.swap_remove("a") is some(value) {
+      if keys.has("b") { fail Refused { code: "collision" } }
+      keys["b"] = value
+    }
+
+    if not keys.has("v{version}") { keys["v{version}"] = "r{step.revision}" }
+  }
+
+  keys
+}
+
+pub fn Fleet.edit_step(edit self, version: Int, revision: Int, is_renaming: Bool) {
+  step = @steps[version]
+  if step.is_frozen { fail Refused { code: "step_frozen" } }
+  if revision != step.revision { fail Refused { code: "stale_revision" } }
+  @steps[version] = ModelStep { is_renaming, revision: revision + 1 }
+}
+
+pub fn Fleet.edit_config(
+  edit self,
+  machine: Int,
+  revision: Int,
+  version: Int,
+  keys: Map<Text, Text>,
+) {
+  if revision != @machines[machine].revision { fail Refused { code: "stale_revision" } }
+  @check_version(machine, version)
+  if version > @steps.size + 1 { fail Refused { code: "unknown_version" } }
+  @machines[machine] = ModelMachine { version, keys, revision: revision + 1 }
+}
+
+// `seen` is the fleet as it was at the preview.
+pub fn Fleet.save_upgrade(edit self, machine: Int, target: Int, seen: Fleet) {
+  stored = @machines[machine]
+  if target == stored.version { return }
+  keys = @keys_at(machine, target)
+  if stored != seen.machines[machine] { fail Refused { code: "stale_preview" } }
+  for version in stored.version + 1..=target {
+    if @steps[version].revision != seen.steps[version].revision {
+      fail Refused { code: "stale_preview" }
+    }
+  }
+
+  for version in stored.version + 1..=target { @steps[version].is_frozen = true }
+  @machines[machine] = ModelMachine { version: target, keys, revision: stored.revision + 1 }
+}
