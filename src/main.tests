@@ -103,6 +103,22 @@ test "only an owner adds and removes admins, and a removed admin's machines stil
   })
 }
 
+test "no owner can remove another" {
+  with_server(() => {
+    kill()
+    start(["ADMIN_NAME=second"])
+    second = log_in("second")
+    listed = second.get("/admins")
+    expect listed.int_at("items.size") == 2
+    for at in 0..2 {
+      expect second.delete("/admins/{listed.text_at("items.{at}.id")}").status() == 403
+    }
+
+    expect add_admin(second, "ann").status() == 201
+      and add_admin(log_in("root"), "bo").status() == 201
+  })
+}
+
 // ## Steps
 
 fn add_step(admin: TestClient, version: Int, step: Str) -> Reply {
@@ -135,6 +151,16 @@ test "a step that's misspelled or contradicts itself is refused" {
     expect add_step(admin, 2, `{"renames":{"a":"b","a":"c"}}`).status() == 400
     expect add_step(admin, 2, `{"renames":{"a":"b"},"removals":["a"]}`).status() == 400
     expect admin.get("/steps").int_at("items.size") == 0
+  })
+}
+
+test "a step's request is at most 64 KiB, and its defaults are values like any other" {
+  with_server(() => {
+    admin = log_in("root")
+    body: Str = `{"version":2,"step":{}}`
+    expect add_step(admin, 2, `{"defaults":{"a":"\u0000"}}`).status() == 400
+    expect admin.post("/steps", body.pad_end(65_537)).status() == 413
+    expect admin.post("/steps", body.pad_end(65_536)).status() == 201
   })
 }
 
@@ -212,6 +238,37 @@ test "keys that couldn't all be kept as they were sent are refused" {
     expect try_add_machine(admin, "gate", 1, too_long).status() == 400
     expect try_add_machine(admin, "gate", 1, many_keys(501)).status() == 400
     expect try_add_machine(admin, "gate", 1, many_keys(500)).status() == 201
+  })
+}
+
+test "a name is 1 to 128 letters, digits, dots, dashes or underscores, and case matters" {
+  with_server(() => {
+    admin = log_in("root")
+    for name in ["", "x".repeat(129), "a b", "a/b", "é"] {
+      expect try_add_machine(admin, name, 1, `{}`).status() == 400
+      expect try_add_machine(admin, "gate", 1, json.object().put(name, "1").finish()).status()
+        == 400
+    }
+
+    for name in ["x".repeat(128), "azAZ09._-", "gate", "Gate"] {
+      held = json.object().put(name, "1").put("a", "2").put("A", "3").finish()
+      expect try_add_machine(admin, name, 1, held).json_at("keys") == held
+    }
+  })
+}
+
+test "an edit has the same limits as a new config, and touches no other machine" {
+  with_server(() => {
+    admin = log_in("root")
+    (gate, door) = (add_machine(admin, "gate", 1, `{}`), add_machine(admin, "door", 1, `{"a":"1"}`))
+    untouched = admin.get(door).body
+    longest = json.object().put("a", "é".repeat(2_048)).finish()
+    expect edit_config(admin, gate, 1, 1, many_keys(501)).status() == 400
+    expect edit_config(admin, gate, 1, 1, longest.replace(`é"`, `éx"`)).status() == 400
+    expect edit_config(admin, gate, 1, 1, longest).json_at("keys") == longest
+    expect_error(edit_config(admin, gate, 3, 1, `{}`), 409, "stale_revision")
+    expect admin.delete(gate).status() == 204
+    expect admin.get(door).body == untouched
   })
 }
 
@@ -356,6 +413,23 @@ test "when an upgrade and an edit are saved at once, neither wipes out the other
     expect statuses.sorted() == [200, 409]
     expect admin.get(machine).json_at("keys")
       == if statuses[0] == 200 { third_keys } else { `{"a":"1"}` }
+  })
+}
+
+test "when two upgrades of one machine are saved at once, it ends at the version that won" {
+  with_server(() => {
+    (admin, machine) = set_up_fleet()
+    seen = [preview(admin, machine, 2), preview(admin, machine, 3)]
+    statuses = simulate(
+      only: [],
+      () => tasks.map_index(2, i => save(admin, machine, i + 2, seen[i]).status()),
+    )
+
+    expect statuses.sorted() == [200, 409]
+    (stored, is_short) = (admin.get(machine), statuses[0] == 200)
+    expect stored.json_at("keys") == if is_short { second_keys } else { third_keys }
+    expect stored.int_at("revision") == 2
+    expect frozen_versions(admin).size == if is_short { 1 } else { 2 }
   })
 }
 

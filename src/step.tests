@@ -23,6 +23,10 @@ test "a default never replaces a value, even a renamed or an empty one" {
   expect apply(`{"renames":{"a":"b"},"defaults":{"b":"new"}}`, `{"a":""}`) == keys(`{"b":""}`)
 }
 
+test "a key that's both removed and given a default is reset" {
+  expect apply(`{"removals":["a"],"defaults":{"a":"new"}}`, `{"a":"old"}`) == keys(`{"a":"new"}`)
+}
+
 test "two values can't land on one key" {
   before = each(`{"a":"1","b":"2"}`, `{"b":"2","a":"1"}`, `{"a":"same","b":"same"}`)
   expect apply(`{"renames":{"a":"b"}}`, before) == :conflict(:collision("b"))
@@ -36,6 +40,11 @@ test "a split needs exactly one piece for each new key" {
 
   before = each(`{"console":""}`, `{"console":"ttyS0"}`, `{"console":"ttyS0,9600,n8"}`)
   expect apply(split_console, before) == :conflict(:bad_split("console"))
+}
+
+test "a separator can be several bytes long" {
+  step = `{"splits":{"a":{"separator":"→ ","into":["a","b"]}}}`
+  expect apply(step, `{"a":"é→→ x y"}`) == keys(`{"a":"é→","b":"x y"}`)
 }
 
 test "a step can fill a config, but not overfill it" {
