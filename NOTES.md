@@ -21,6 +21,7 @@
 - Two values that would land on one key are refused, even if they're equal.
 - Editing a step that isn't frozen changes what machines get at their next boot. Only a saved upgrade freezes a step: a fetch, a preview or a config written by hand doesn't.
 - An edit replaces all of a config's keys. It may raise the version, for a config that was rewritten by hand, and then no step is applied.
+- Deleting a machine takes no revision, so it also deletes an edit that the admin hasn't seen.
 - Saving an upgrade to the version that's already stored returns the stored config and saves nothing, whatever the `preview_id`.
 - A key's or a machine's name is 1 to 128 ASCII letters, digits, dots, dashes or underscores, and case matters. A value is text of up to 4,096 bytes, with no NUL.
 - A config has at most 500 keys, at every version that it passes through. A step's request is at most 64 KiB, and all the steps together at most 4 MiB.

@@ -72,16 +72,39 @@ These hold for every config and every set of steps, in the functions that upgrad
 - A config that's already at the target version comes back unchanged, and upgrading a result again changes nothing.
 - Upgrading from a to c gives the same config, or the same refusal, as going from a to b and then to c.
 - No key is dropped silently. Unless the upgrade is refused, a key keeps its name and value, or a step on the way renames, splits or removes it. Each step puts a renamed key's value, or all of a split key's pieces, under the declared names.
-- A step supplies all of its defaults' keys, and invents no others. A collision or a bad split that it reports is a real one.
+- A step fills in each default that's missing, and invents no other key.
 - An upgrade to an older version is refused.
+- Any other upgrade is done, unless it gets to a version where the step is missing, two values would land on one key, a split has the wrong number of pieces, or there would be over 500 keys. Then it's always refused, with that version and a reason that's true.
 - A diff has every key that differs, with its true values, and no other key.
 
-## What's only tested, or checked at run time
+These hold in the routes, whatever rows the database returns:
+- A machine is sent the config that was read for it, upgraded by the steps that were read, to the version that it asked for. Once those are read, the upgrade is only refused for the reasons above.
+- A preview is the diff from the machine's config to that same upgrade.
+- What a save hands over to be stored is that upgrade too, and only if its `preview_id` is the one that was sent. If the upgrade can be done and the id matches, it's handed over. A save to the version that's already stored writes no config.
+- A `preview_id` changes with the machine, its revision, the target version, and the total of the revisions of the steps on the way. An edit to any of those steps changes that total, given that each edit raises a revision.
+- An edit to a config or a step is only written if it names the revision that's stored, and a step only if it isn't frozen.
 
-The tests cover all that's around those functions: HTTP, JSON, reading the right steps from the database and saving the result. They also cover:
-- That an upgrade is refused only when it has to be, by comparing it with a plain model.
-- That a save is the upgrade that was previewed, and that admins who write at once don't overwrite each other.
-- That a machine gets only its own config, and that only admins change anything.
-- The largest config, through the most versions, on the built server.
+These hold for the whole server, including routes that are added later:
+- Every route asks for an admin, except `POST /login` and the read-only `GET /boot` and `GET /healthz`.
+- Only the six functions that main.stet lists write machines or steps. The one that replaces a config is only called by an edit or an approved upgrade, in the transaction that read the machine.
 
-On every write, the database checks that a machine's version never falls, that versions have no gaps, and that a frozen step isn't edited.
+## Where the proofs stop
+
+A proof can't see what a SQL statement does. So it's only tested that the statements find the right machine and the right steps, store what they're handed, and freeze just the steps that a saved upgrade went through. Adding and deleting a machine, adding a step, and the check that a config's version exists are only tested too.
+
+The proofs also stop at a handler's inputs and its result. They trust Postgres to run transactions as if one at a time, and Stet's server library to route requests, read and write JSON, and tell who is calling.
+
+## What's checked at run time
+
+On every write, the database checks that:
+- A machine's version never falls, and versions have no gaps.
+- No step is deleted, and a frozen one isn't edited.
+- Each edit to a config or a step raises its revision, and no revision falls.
+
+## What's only tested
+
+- That the whole server stores, sends and refuses what a plain model does, with the same codes, while edits come between a preview and its save.
+- That admins who write at once don't overwrite each other, and that a save which is sent twice is made once.
+- That a machine gets only its own config, and can't tell what's in another's, even from a refusal.
+- Signing in, when a session or a key ends, and what only an owner may do.
+- The limits on names, values and steps, and the largest config, through the most versions, on the built server.

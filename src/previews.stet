@@ -83,7 +83,7 @@ fn save(admin: Admin, edit tx: Tx, id: Int, approval: Approval) -> Machine {
       and is_upgrade(machine, approval.version, approval.preview_id, config)
   }
 
-  // The steps that it goes through are frozen, and no others.
+  // It first asks for the steps that it goes through to be frozen, and never for any others.
   claim before machines.save_config { schema.freeze_steps returned _ }
   claim before schema.freeze_steps(_, _, from, to) {
     to == approval.version and any machines.find returned machine { from == machine.version }
@@ -99,7 +99,7 @@ fn save(admin: Admin, edit tx: Tx, id: Int, approval: Approval) -> Machine {
     machines.save_config never called and succeeds
   }
 
-  // An upgrade that can be done, and has the approved id, is only refused if writing it fails.
+  // An upgrade that can be done, and has the approved id, only fails in `save_config`.
   claim if fails {
     machines.find failed _ or machines.save_config failed _ or any machines.find returned machine {
       schema.stored_steps_fail(machine.config(), approval.version)
