@@ -39,15 +39,15 @@ claim before machines.save_config(_, _, machine, _) inside db.change {
   any machines.find returned found { identical(found, machine) }
 }
 
-fn add_routes(edit router: http.Router<Text>) {
-  // Every route is for admins alone, apart from signing in and two that only read.
-  claim before http.Router.adds(_, route, _) {
-    route.entry is :staff
-      or route.text == "POST /login"
-      or (not route.writes and route.text == "GET /boot" and route.entry is :credential)
-      or (not route.writes and route.text == "GET /healthz")
-  }
+// Every route is for admins alone, apart from signing in and two that only read.
+claim before http.Router.adds(_, route, _) {
+  route.entry is :staff
+    or route.text == "POST /login"
+    or (not route.writes and route.text == "GET /boot" and route.entry is :credential)
+    or (not route.writes and route.text == "GET /healthz")
+}
 
+fn add_routes(edit router: http.Router<Text>) {
   // A write that's sent twice is caught by its name, version or revision.
   router.ignore_idempotency_keys()
 
