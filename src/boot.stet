@@ -28,6 +28,9 @@ fn fetch_config(caller: http.SignedIn<Text>, wanted: Wanted) -> Config {
     }
   }
 
+  // Nothing refuses it but the check of its key and the snapshot, whose own claim is below.
+  claim if fails { access.own_machine failed _ or db.snapshot failed _ }
+
   own = access.own_machine(caller)
   db.snapshot(tx => {
     // A machine that exists is only refused if its steps refuse the upgrade, or the database fails.
