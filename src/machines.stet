@@ -3,7 +3,7 @@ import error
 import json { Json }
 import sql { Row }
 import server/api_keys_sql
-import server/db { Page, Tx }
+import server/db { Db, Page, Tx }
 import server/http { Created }
 import server/owned
 import server/row
@@ -53,7 +53,7 @@ pub spec fn was_found(id: Int, machine: Machine) -> Bool {
 
 // Every change to a stored config goes through here.
 pub fn save_config(admin: Admin, edit tx: Tx, machine: Machine, config: Config) -> Machine {
-  claim before Tx.execute_one<Machine> { config.version >= machine.version }
+  claim before Db.write { config.version >= machine.version }
 
   if config.version < machine.version { fail schema.error_for(:downgrade) }
   schema.check_version_exists(edit tx, config.version)

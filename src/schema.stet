@@ -2,7 +2,7 @@
 import error
 import json { Json }
 import sql { Row }
-import server/db { Page, Tx }
+import server/db { Db, Page, Tx }
 import server/http { Created }
 import server/owned
 import server/row
@@ -173,7 +173,7 @@ data StepEdit is Json { revision: Int, step: Step }
 
 fn replace_step(admin: Admin, edit tx: Tx, version: Version, edited: StepEdit) -> StoredStep {
   // Only a step that isn't frozen is replaced, and only at the revision that the admin last read.
-  claim before Tx.execute_one<StoredStep> {
+  claim before Db.write {
     any find_step(_, asked) returned stored {
       asked == version and not stored.is_frozen and stored.revision == edited.revision
     }
