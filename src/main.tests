@@ -144,6 +144,23 @@ test "steps are added in order, with no gaps" {
   })
 }
 
+test "an edit to a step changes no other, however often they've been edited" {
+  with_server(() => {
+    admin = log_in("root")
+    for version in 2..=4 { _ = add_step(admin, version, `{}`) }
+    for revision in 1..=5 {
+      for version in 2..=4 {
+        step = "\{\"removals\":[\"v{version}r{revision}\"]}"
+        expect edit_step(admin, version, revision, step).int_at("revision") == revision + 1
+      }
+
+      for version in 2..=4 {
+        expect admin.get("/steps/{version}").text_at("step.removals.0") == "v{version}r{revision}"
+      }
+    }
+  })
+}
+
 test "a step that's misspelled or contradicts itself is refused" {
   with_server(() => {
     admin = log_in("root")
@@ -272,6 +289,37 @@ test "an edit has the same limits as a new config, and touches no other machine"
   })
 }
 
+test "deleting a machine leaves every other machine, and its keys" {
+  with_server(() => {
+    admin = log_in("root")
+    names: List<Text> = ["gate", "door", "lamp"]
+    paths = names.map(name => add_machine(admin, name, 1, "\{\"host\":\"{name}\"}"))
+    booting = paths.map(path => with_key(issue_key(admin, path)))
+    expect admin.delete(paths[1]).status() == 204
+    for at in [0, 2] {
+      expect admin.get(paths[at]).text_at("keys.host") == names[at]
+      expect booting[at].get("/boot?version=1").text_at("keys.host") == names[at]
+    }
+  })
+}
+
+test "the pages of machines have each one once, with its version and revision" {
+  with_server(() => {
+    admin = log_in("root")
+    _ = add_step(admin, 2, `{}`)
+    _ = edit_config(admin, add_machine(admin, "gate", 1, `{}`), 1, 2, `{}`)
+    _ = add_machine(admin, "door", 1, `{}`)
+    _ = add_machine(admin, "lamp", 2, `{}`)
+
+    first = admin.get("/machines?limit=2")
+    expect first.json_at("items")
+      == `[{"id":1,"name":"gate","revision":2,"version":2},`
+        + `{"id":2,"name":"door","revision":1,"version":1}]`
+    expect admin.get("/machines?limit=2&after={first.text_at("next")}").json_at("items")
+      == `[{"id":3,"name":"lamp","revision":1,"version":2}]`
+  })
+}
+
 test "of two admins who edit a config at once, one wins and the other is told" {
   with_server(() => {
     admin = log_in("root")
@@ -356,7 +404,9 @@ test "an upgrade that goes backward, skips a step or would lose a key is refused
     expect preview(admin, crowded, 3).text_at("field") == "keys.console"
     expect admin.get(crowded).int_at("revision") == 1
 
-    expect_error(preview(admin, add_machine(admin, "lamp", 1, `{"tty":"a"}`), 3), 409, "bad_split")
+    unsplit = preview(admin, add_machine(admin, "lamp", 1, `{"tty":"a"}`), 3)
+    expect_error(unsplit, 409, "bad_split")
+    expect unsplit.text_at("field") == "keys.console"
     full = add_machine(admin, "pump", 1, many_keys(500))
     expect_error(preview(admin, full, 2), 409, "too_many_keys")
   })
