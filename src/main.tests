@@ -4,7 +4,9 @@ import keys { FakeKeys }
 import tasks
 import server/access_test { Customer }
 import server/db { Schema }
-import server/scenarios { Reply, TestClient, anonymous, as_user, day, kill, move_clock, start }
+import server/scenarios {
+  Reply, TestClient, anonymous, as_user, day, kill, move_clock, set_peer, start, wait,
+}
 import server/test_db
 import server/two_worlds
 import ./fleet_model { Fleet, ModelMachine, ModelStep, Refused }
@@ -676,6 +678,24 @@ test "a key outlasts its issuer's session and password, and years without a boot
     expect admin.post("/password", body.finish()).status() == 200
     move_clock(day * 365 * 20)
     expect gate.get("/boot?version=1").json_at("keys") == first_keys
+  })
+}
+
+// A machine that got a 401 or a 404 would take its key for revoked, or itself for deleted.
+test "while the database is down, callers are told to try again, and then they get in as before" {
+  with_server(() => {
+    (admin, machine) = set_up_fleet()
+    (gate, seen) = (with_key(issue_key(admin, machine)), preview(admin, machine, 2))
+
+    set_peer("sql", :down)
+    expect gate.get("/boot?version=3").status() == 503
+    expect save(admin, machine, 2, seen).status() == 503
+    expect try_login("root", password).status() == 503
+
+    set_peer("sql", :ok)
+    wait(1m)
+    expect gate.get("/boot?version=1").json_at("keys") == first_keys
+    expect save(admin, machine, 2, seen).json_at("keys") == second_keys
   })
 }
 
