@@ -9,7 +9,7 @@ Build it with `stet build`, which writes tmp/main, or with `stet release` to dep
     export DATABASE_URL=postgres://localhost/fleet
     ADMIN_NAME=root ADMIN_PASSWORD='choose a long password' tmp/main
 
-`ADMIN_NAME` and `ADMIN_PASSWORD` add the first admin. It listens on `HOST` and `PORT` (127.0.0.1:8080), and `HOSTS` lists the names that it answers to. It speaks plain HTTP, so put TLS in front of it.
+`ADMIN_NAME` and `ADMIN_PASSWORD` add an owner, who can add the other admins. Each name is used once, so they never reset a password or promote an admin who exists. The server listens on `HOST` and `PORT` (127.0.0.1:8080), and `HOSTS` lists the names that it answers to. It speaks plain HTTP, so put a TLS proxy in front of it, and set `STET_BEHIND_PROXY=https`. Without that, everyone behind the proxy counts as one client, and a stranger's wrong passwords hold up every admin's login.
 
     field() { python3 -c "import json, sys; print(json.load(sys.stdin)['$1'])"; }
     api() { curl -s -H "Authorization: Bearer $TOKEN" "127.0.0.1:8080$@"; }
@@ -49,7 +49,7 @@ Build it with `stet build`, which writes tmp/main, or with `stet release` to dep
 | `POST /password` | `password`, `new_password` | Changes your password |
 | `GET`, `POST /admins` | `name`, `first_password`, your `password` | Lists admins, or adds one |
 | `DELETE /admins/:id` | | Removes an admin |
-| `GET /healthz` | | For anyone: whether the server is up |
+| `GET /healthz` | | For anyone: whether the server is up. It doesn't ask the database |
 
 A `revision` is the one that you last read. To page through machines or steps, pass a reply's `next` as `?after=`.
 
@@ -92,7 +92,7 @@ These hold for the whole server, including routes that are added later:
 
 A proof can't see what a SQL statement does. So it's only tested that the statements find the right machine and the right steps, store what they're handed, and freeze just the steps that a saved upgrade went through. Adding and deleting a machine, adding a step, and the check that a config's version exists are only tested too.
 
-The proofs also stop at a handler's inputs and its result. They trust Postgres to run transactions as if one at a time, and Stet's server library to route requests, read and write JSON, and tell who is calling.
+The proofs also stop at a handler's inputs and its result. They trust Postgres to run transactions as if one at a time, and Stet's server library to route requests, read and write JSON, and look up sessions and keys. The proof about routes says that they ask for an admin. Who counts as one is up to `sign_in` in access.stet and the roles that main.stet sets, which are only tested.
 
 ## What's checked at run time
 
@@ -105,6 +105,8 @@ On every write, the database checks that:
 
 - That the whole server stores, sends and refuses what a plain model does, with the same codes, while edits come between a preview and its save.
 - That admins who write at once don't overwrite each other, and that a save which is sent twice is made once.
+- That editing or deleting one machine or step leaves the others as they were.
 - That a machine gets only its own config, and can't tell what's in another's, even from a refusal.
 - Signing in, when a session or a key ends, and what only an owner may do.
+- That callers get 503 while the database is down, and lose no session or key by it.
 - The limits on names, values and steps, and the largest config, through the most versions, on the built server.
