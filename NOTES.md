@@ -1,6 +1,12 @@
 # Notes
 
 ## Open questions
+- **How is an owner shut out, once they've left or their password has leaked?** No route can do it, even for a second owner, and a new `ADMIN_PASSWORD` resets nothing. So they keep full access until someone edits the database. Owners could be allowed to remove each other, but then a stolen owner's account could remove the rest.
+- **Should removing an admin revoke the machine keys that they issued?** It doesn't, so that the fleet goes on booting. But an admin who kept a copy of a key can go on reading that machine's config. Each machine's list of keys shows who issued them, and they have to be revoked one at a time.
+- **Should deleting a machine name the revision that the admin last read?** It takes none, so it also deletes an edit that they haven't seen. Asking for one would change the API for every client that deletes.
+- **May an edit raise a config's version?** It may, for a config that was rewritten by hand, and then no step is applied. So an admin who only changes the number gets old keys under a new version, and can't lower it again. The alternative is that only a saved upgrade raises a version.
+- **Should a save be refused if someone else has already taken the config to that version?** The spec says that such an upgrade returns the config unchanged. So it gets 200 and the stored config, whatever the `preview_id`, and that may not be the config that was previewed. It could get `stale_preview`, if the server kept the last id so as to recognize a save that's sent again.
+- **Must the server enforce the preview?** A `preview_id` only stops a stale save. It's made of revisions, so a script can work one out without fetching the diff.
 - **How is a key split?** The spec says that keys get split, but that a step has only renames, defaults and removals. Here a split is a rename into several keys: the step names a separator, and each new key gets one piece of the value.
 - **Does a version list the keys that it allows?** The spec gives no such list, so a key that no step mentions is carried along unchanged.
 - **May a step be edited?** Only until a saved upgrade has gone through it. After that, an edit would make two machines that began alike end up different.
@@ -20,10 +26,9 @@
 - Defaults come last, and only fill in missing keys. So a key that's both removed and given a default is reset.
 - Two values that would land on one key are refused, even if they're equal.
 - Editing a step that isn't frozen changes what machines get at their next boot. Only a saved upgrade freezes a step: a fetch, a preview or a config written by hand doesn't.
-- An edit replaces all of a config's keys. It may raise the version, for a config that was rewritten by hand, and then no step is applied.
-- Deleting a machine takes no revision, so it also deletes an edit that the admin hasn't seen.
-- Saving an upgrade to the version that's already stored returns the stored config and saves nothing, whatever the `preview_id`.
+- An edit replaces all of a config's keys.
 - A key's or a machine's name is 1 to 128 ASCII letters, digits, dots, dashes or underscores, and case matters. A value is text of up to 4,096 bytes, with no NUL.
 - A config has at most 500 keys, at every version that it passes through. A step's request is at most 64 KiB, and all the steps together at most 4 MiB.
-- Only an owner, who is an admin named by `ADMIN_NAME`, adds and removes admins, and no owner can remove an owner. An owner chooses a new admin's first password, and so can sign in as them until they change it.
-- A session ends after 12 idle hours, or 30 days. A machine's key works until it's revoked or the machine is deleted, even if the admin who issued it is removed.
+- Only an owner, who is an admin added by `ADMIN_NAME`, adds and removes admins. An owner chooses a new admin's first password, and so can sign in as them until they change it.
+- A session ends after 12 idle hours, or 30 days. A machine's key works until it's revoked or the machine is deleted.
+- A request for a machine's key that's sent twice issues two, unless both have one `idempotency-key` header. Then the second gets 409, and the key isn't shown again.
