@@ -628,6 +628,31 @@ test "a machine gets its config at any version from the stored one on, and nothi
   })
 }
 
+// Returns a signed-in admin, a machine whose `disk` step 2 renames, and a client that has its key.
+fn set_up_gate() -> (TestClient, Text, TestClient) {
+  admin = log_in("root")
+  _ = add_step(admin, 2, `{"renames":{"disk":"root"}}`)
+  machine = add_machine(admin, "gate", 1, `{"disk":"sda1"}`)
+  gate = with_key(issue_key(admin, machine))
+  (admin, machine, gate)
+}
+
+test "an edit can't take a config past a step" {
+  with_server(() => {
+    (admin, machine, gate) = set_up_gate()
+    for version in [2, 9, 1_001] {
+      expect_error(edit_config(admin, machine, 1, version, `{"disk":"sda1"}`), 409, "needs_upgrade")
+    }
+
+    expect_error(edit_config(admin, machine, 7, 2, `{"disk":"sda1"}`), 409, "stale_revision")
+    expect edit_config(admin, machine, 1, 0, `{"disk":"sda1"}`).status() == 400
+
+    stored = admin.get(machine)
+    expect stored.int_at("version") == 1 and stored.int_at("revision") == 1
+    expect gate.get("/boot?version=2").json_at("keys") == `{"root":"sda1"}`
+  })
+}
+
 test "a machine is refused a config that would lose a key" {
   with_server(() => {
     (admin, _) = set_up_fleet()
