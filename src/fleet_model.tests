@@ -53,7 +53,7 @@ pub fn Fleet.edit_config(
 ) {
   if revision != @machines[machine].revision { fail Refused { code: "stale_revision" } }
   @check_version(machine, version)
-  if version > @steps.size + 1 { fail Refused { code: "unknown_version" } }
+  if version != @machines[machine].version { fail Refused { code: "needs_upgrade" } }
   @machines[machine] = ModelMachine { version, keys, revision: revision + 1 }
 }
 

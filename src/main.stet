@@ -39,6 +39,14 @@ claim before machines.save_config(_, _, machine, _) inside db.change {
   any machines.find returned found { identical(found, machine) }
 }
 
+// A stored version only changes by an upgrade, through every stored step on the way.
+claim before machines.save_config(_, _, machine, config) inside db.change {
+  config.version == machine.version or any schema.upgraded returned upgraded {
+    schema.stored_steps_give(machine.config(), config.version, upgraded)
+      and identical(config, upgraded.config)
+  }
+}
+
 // Every route is for admins alone, apart from signing in and two that only read.
 claim before http.Router.adds(_, route, _) {
   route.entry is :staff
