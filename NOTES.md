@@ -4,7 +4,6 @@
 - **How is an owner shut out, once they've left or their password has leaked?** No route can do it, even for a second owner, and a new `ADMIN_PASSWORD` resets nothing. So they keep full access until someone edits the database. Owners could be allowed to remove each other, but then a stolen owner's account could remove the rest.
 - **Should removing an admin revoke the machine keys that they issued?** It doesn't, so that the fleet goes on booting. But an admin who kept a copy of a key can go on reading that machine's config. Each machine's list of keys shows who issued them, and they have to be revoked one at a time.
 - **Should deleting a machine name the revision that the admin last read?** It takes none, so it also deletes an edit that they haven't seen. Asking for one would change the API for every client that deletes.
-- **May an edit raise a config's version?** It may, for a config that was rewritten by hand, and then no step is applied. So an admin who only changes the number gets old keys under a new version, and can't lower it again. The alternative is that only a saved upgrade raises a version.
 - **Should a save be refused if someone else has already taken the config to that version?** The spec says that such an upgrade returns the config unchanged. So it gets 200 and the stored config, whatever the `preview_id`, and that may not be the config that was previewed. It could get `stale_preview`, if the server kept the last id so as to recognize a save that's sent again.
 - **Must the server enforce the preview?** A `preview_id` only stops a stale save. It's made of revisions, so a script can work one out without fetching the diff.
 - **How is a key split?** The spec says that keys get split, but that a step has only renames, defaults and removals. Here a split is a rename into several keys: the step names a separator, and each new key gets one piece of the value.
@@ -19,6 +18,7 @@
 4. A config is never downgraded.
 5. An upgrade that I save is the one that I previewed, and my save never wipes out an edit that I haven't seen.
 6. A machine gets only its own config, and only an admin changes anything.
+7. A machine's stored version only changes by a saved upgrade, through every step on the way.
 
 ## Other rules
 - Versions run from 1 to 1,000. Version 1 has no step, steps are added in order, and none is ever deleted.
@@ -26,7 +26,7 @@
 - Defaults come last, and only fill in missing keys. So a key that's both removed and given a default is reset.
 - Two values that would land on one key are refused, even if they're equal.
 - Editing a step that isn't frozen changes what machines get at their next boot. Only a saved upgrade freezes a step: a fetch, a preview or a config written by hand doesn't.
-- An edit replaces all of a config's keys.
+- An edit replaces all of a config's keys, and has to name the stored version. Any higher one gets `needs_upgrade`, even past 1,000, and a lower one gets `downgrade`. `stale_revision` comes before both. A new machine may be added at any version that exists.
 - A key's or a machine's name is 1 to 128 ASCII letters, digits, dots, dashes or underscores, and case matters. A value is text of up to 4,096 bytes, with no NUL.
 - A config has at most 500 keys, at every version that it passes through. A step's request is at most 64 KiB, and all the steps together at most 4 MiB.
 - Only an owner, who is an admin added by `ADMIN_NAME`, adds and removes admins. An owner chooses a new admin's first password, and so can sign in as them until they change it.

@@ -58,6 +58,7 @@ A refusal is a 409 with a `code`:
 | Code | Why |
 |-|-|
 | `downgrade` | The stored config is newer than the version asked for |
+| `needs_upgrade` | An edit names a higher version than the stored one. Preview and save the upgrade instead |
 | `unknown_version` | No step leads there |
 | `collision` | Two values would land on the key in `field` |
 | `bad_split` | The key in `field` doesn't have one piece for each new key |
@@ -87,10 +88,11 @@ These hold in the routes, whatever rows the database returns:
 These hold for the whole server, including routes that are added later:
 - Every route asks for an admin, except `POST /login` and the read-only `GET /boot` and `GET /healthz`.
 - Only the six functions that main.stet lists write machines or steps. The one that replaces a config is only called by an edit or an approved upgrade, in the transaction that read the machine.
+- The config that it's handed has the version that was read, or else is that machine's upgrade by the steps that were read. So no edit skips a step.
 
 ## Where the proofs stop
 
-A proof can't see what a SQL statement does. So it's only tested that the statements find the right machine and the right steps, store what they're handed, and freeze just the steps that a saved upgrade went through. Adding and deleting a machine, adding a step, and the check that a config's version exists are only tested too.
+A proof can't see what a SQL statement does. So it's only tested that the statements find the right machine and the right steps, store what they're handed, and freeze just the steps that a saved upgrade went through. Adding and deleting a machine, adding a step, and the check that a new machine's version exists are only tested too.
 
 The proofs also stop at a handler's inputs and its result. They trust Postgres to run transactions as if one at a time, and Stet's server library to route requests, read and write JSON, and look up sessions and keys. The proof about routes says that they ask for an admin. Who counts as one is up to `sign_in` in access.stet and the roles that main.stet sets, which are only tested.
 

@@ -3,7 +3,7 @@ import error
 import json { Json }
 import sql { Row }
 import server/api_keys_sql
-import server/db { Db, Page, Tx }
+import server/db { Page, Tx }
 import server/http { Created }
 import server/owned
 import server/row
@@ -11,7 +11,7 @@ import server/verbs { Verbs }
 import ./access { Admin }
 import ./schema
 import ./step { Keys, Name, max_keys }
-import ./upgrade { Config, Version }
+import ./upgrade { Config, Version, first_version }
 
 // The largest config fits, even if JSON escapes every byte of it.
 const whole_configs = http.Options { max_body: 16 << 20, cpu: 2s }
@@ -53,10 +53,8 @@ pub spec fn was_found(id: Int, machine: Machine) -> Bool {
 
 // Every change to a stored config goes through here.
 pub fn save_config(admin: Admin, edit tx: Tx, machine: Machine, config: Config) -> Machine {
-  claim before Db.write { config.version >= machine.version }
+  proved require config.version >= machine.version
 
-  if config.version < machine.version { fail schema.error_for(:downgrade) }
-  schema.check_version_exists(edit tx, config.version)
   row.required(tx.execute_one<Machine>("""
     update {access.machines_for_admin(admin)}
     set version = {config.version}, keys = {json.AsText(config.keys)}, revision = revision + 1
@@ -84,7 +82,10 @@ fn add_machine(admin: Admin, edit tx: Tx, new: NewMachine) -> Created<Machine> {
   Created(added else fail error.conflict("Another machine has that name.", code: "name_taken"))
 }
 
-data ConfigEdit is Json { revision: Int, version: Version, keys: SentKeys }
+// It has no upper limit, so that every version above the stored one gets the same refusal.
+type EditedVersion = Int where it >= first_version
+
+data ConfigEdit is Json { revision: Int, version: EditedVersion, keys: SentKeys }
 
 fn replace_config(admin: Admin, edit tx: Tx, id: Int, edited: ConfigEdit) -> Machine {
   // What's stored is what was sent, and it only replaces the revision that the admin last read.
@@ -104,7 +105,12 @@ fn replace_config(admin: Admin, edit tx: Tx, id: Int, edited: ConfigEdit) -> Mac
     fail error.conflict("The config has changed since you read it.", code: "stale_revision")
   }
 
-  save_config(admin, edit tx, machine, Config { version: edited.version, keys: edited.keys })
+  if edited.version < machine.version { fail schema.error_for(:downgrade) }
+  if edited.version > machine.version {
+    fail error.conflict("Only a saved upgrade raises a config's version.", code: "needs_upgrade")
+  }
+
+  save_config(admin, edit tx, machine, Config { version: machine.version, keys: edited.keys })
 }
 
 fn delete_machine(admin: Admin, edit tx: Tx, id: Int) {

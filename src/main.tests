@@ -230,13 +230,13 @@ test "an admin adds, edits and deletes a machine, which outlasts a restart" {
   })
 }
 
-test "a config can only be written for a version that exists, and never for an older one" {
+test "a machine is added at a version that exists, and edited at the version that it has" {
   with_server(() => {
     admin = log_in("root")
     expect_error(try_add_machine(admin, "gate", 2, `{}`), 409, "unknown_version")
     _ = add_step(admin, 2, `{}`)
     machine = add_machine(admin, "gate", 2, `{}`)
-    expect_error(edit_config(admin, machine, 1, 3, `{}`), 409, "unknown_version")
+    expect_error(edit_config(admin, machine, 1, 3, `{}`), 409, "needs_upgrade")
     expect_error(edit_config(admin, machine, 1, 1, `{}`), 409, "downgrade")
     expect admin.get(machine).int_at("revision") == 1
   })
@@ -309,7 +309,7 @@ test "the pages of machines have each one once, with its version and revision" {
   with_server(() => {
     admin = log_in("root")
     _ = add_step(admin, 2, `{}`)
-    _ = edit_config(admin, add_machine(admin, "gate", 1, `{}`), 1, 2, `{}`)
+    _ = preview_and_save(admin, add_machine(admin, "gate", 1, `{}`), 2)
     _ = add_machine(admin, "door", 1, `{}`)
     _ = add_machine(admin, "lamp", 2, `{}`)
 
@@ -537,8 +537,8 @@ test "a fetch, a preview, a refused save and a config written by hand freeze not
     expect gate.get("/boot?version=3").json_at("keys") == third_keys
     expect_error(save(admin, machine, 3, preview(admin, machine, 2)), 409, "stale_preview")
 
-    // No step is applied to a config whose version is raised by hand.
-    by_hand = add_machine(admin, "door", 1, `{}`)
+    // No step is applied to a machine that's added at a later version.
+    by_hand = add_machine(admin, "door", 3, `{}`)
     expect edit_config(admin, by_hand, 1, 3, first_keys).json_at("keys") == first_keys
     expect preview_and_save(admin, by_hand, 3).int_at("revision") == 2
     expect frozen_versions(admin).is_empty()
@@ -900,7 +900,10 @@ test "a machine can't tell what's in another's config, even from a refusal" {
       owner: admin,
       outsiders: [door, anonymous()],
       () => edit_config(admin, gate, 1, 1, `{"tty":"hunter2,1"}`),
-      () => edit_config(admin, gate, 1, 3, `{"disk":"swordfish","root":"sdb"}`),
+      () => {
+        _ = edit_config(admin, gate, 1, 1, `{"disk":"swordfish","root":"sdb"}`)
+        preview_and_save(admin, gate, 3)
+      },
     )
 
     // The door gets a config at the first two, and a refusal at the others.
