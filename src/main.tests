@@ -5,7 +5,8 @@ import tasks
 import server/access_test { Customer }
 import server/db { Schema }
 import server/scenarios {
-  Reply, TestClient, anonymous, as_user, day, kill, move_clock, set_peer, start, wait,
+  Reply, TestClient, anonymous, as_user, checkpoint, day, kill, move_clock, set_peer, start,
+  start_command, wait,
 }
 import server/test_db
 import server/two_worlds
@@ -118,6 +119,63 @@ test "no owner can remove another" {
 
     expect add_admin(second, "ann").status() == 201
       and add_admin(log_in("root"), "bo").status() == 201
+  })
+}
+
+// ## Removing an owner
+
+// Each admin's role, by name.
+fn roles(admin: TestClient) -> Map<Text, Int> {
+  listed = admin.get("/admins")
+  Map.of_pairs(List.filled_by(listed.int_at("items.size"), at => {
+    (listed.text_at("items.{at}.name"), listed.int_at("items.{at}.role"))
+  }))
+}
+
+test "an owner is replaced in one restart, and the keys that they issued go on working" {
+  with_server(() => {
+    root = log_in("root")
+    ann_id = add_admin(root, "ann").text_at("id")
+    gate = with_key(issue_key(root, add_machine(root, "gate", 1, `{}`)))
+
+    start(["ADMIN_NAME=root2", "REMOVE_OWNER=ROOT"])
+    expect root.get("/admins").status() == 401 and try_login("root", password).status() == 401
+    root2 = log_in("root2")
+    expect roles(root2) == Map.of_pairs([("ann", 1), ("root2", 2)])
+    expect gate.get("/boot?version=1").status() == 200
+
+    listed = root2.get("/admins")
+    for (added, removed) in [("root2", "ROOT"), ("root", ""), ("ROOT", "")] {
+      start(["ADMIN_NAME={added}", "REMOVE_OWNER={removed}"])
+      expect root2.get("/admins").body == listed.body
+    }
+
+    start(["ADMIN_NAME=root3"])
+    root3 = log_in("root3")
+    expect root3.delete("/admins/{listed.text_at("items.1.id")}").status() == 403
+    expect root3.delete("/admins/{ann_id}").status() == 204
+  })
+}
+
+test "REMOVE_OWNER removes neither the only owner nor an ordinary admin" {
+  with_server(() => {
+    root = log_in("root")
+    _ = add_admin(root, "ann")
+
+    kill()
+    refused = start_command("ADMIN_NAME= REMOVE_OWNER=root")
+    expect refused.wait_for_exit(1m) == 2
+    expect refused.stderr().contains("only owner") and refused.stdout() == ""
+
+    for (name, is_warned) in [("ann", true), ("nobody", true), ("", false)] {
+      since = checkpoint()
+      start(["ADMIN_NAME=", "REMOVE_OWNER={name}"])
+      expect since.was_logged("REMOVE_OWNER") == is_warned
+      expect roles(root) == Map.of_pairs([("root", 2), ("ann", 1)])
+    }
+
+    expect try_login("root", password).status() == 200
+      and try_login("ann", password).status() == 200
   })
 }
 
