@@ -6,7 +6,7 @@ import server/access_test { Customer }
 import server/db { Schema }
 import server/scenarios {
   Reply, TestClient, anonymous, as_user, checkpoint, day, kill, move_clock, set_peer, start,
-  start_command, wait,
+  start_command, wait, wait_for,
 }
 import server/test_db
 import server/two_worlds
@@ -176,6 +176,95 @@ test "REMOVE_OWNER removes neither the only owner nor an ordinary admin" {
 
     expect try_login("root", password).status() == 200
       and try_login("ann", password).status() == 200
+  })
+}
+
+// Starts another copy of the server, and stops it if it serves. Returns whether it did.
+fn copy_serves(variables: Str, port: Int = 9_000) -> Bool {
+  process = start_command("PORT={port} {variables}")
+  wait_for(1m, () => process.stdout().contains("ready") or process.exit_code() is not none)
+  if process.exit_code() is some(code) {
+    expect code == 2 and process.stderr().contains("only owner") and process.stdout() == ""
+    return false
+  }
+
+  process.signal(:term)
+  _ = process.wait_for_exit(1m)
+  true
+}
+
+type Person = root | ann | bo
+data Startup { added: Person?, removed: Person? }
+type Startups = List<Startup> where 1 <= it.size <= 5
+
+// The first copy serves throughout, and has to notice what the others do.
+test "after any startups, just those who weren't removed get in" (startups: Startups) {
+  set_time_limit(5m)
+  with_server(() => {
+    _ = add_admin(log_in("root"), "ann")
+    var expected = Map<Text, Int>(), sessions = Map<Text, TestClient>()
+    for (name, role) in [("root", 2), ("ann", 1)] {
+      expected[name] = role
+      sessions[name] = log_in(name)
+    }
+
+    for startup in startups {
+      (added, removed) = (startup.added?.name else "", startup.removed?.name else "")
+      is_new = added != "" and not sessions.has(added)
+      if is_new { expected[added] = 2 }
+      is_owner = expected.get(removed) == 2
+      is_refused = is_owner and expected.count((_, role) => role == 2) == 1
+      if is_owner and not is_refused { _ = expected.swap_remove(removed) }
+
+      expect copy_serves("ADMIN_NAME={added} REMOVE_OWNER={removed}") == not is_refused
+      if is_new {
+        sessions[added] = if expected.has(added) { log_in(added) } else { anonymous() }
+      }
+
+      for name, session in sessions {
+        status = if expected.has(name) { 200 } else { 401 }
+        expect session.get("/admins").status() == status
+        expect try_login(name, password).status() == status
+        if expected.has(name) { expect roles(session) == expected }
+      }
+    }
+  })
+}
+
+test "REMOVE_OWNER matches just the spellings that a login does" {
+  with_server(() => {
+    expect copy_serves("ADMIN_NAME='Émile B'")
+    spelling = each("Émile B", "éMILE b", " Émile B ", "E\u{301}mile B", "Emile B", "Émile  B", "%")
+    is_match = try_login(spelling, password).status() == 200
+    expect copy_serves("ADMIN_NAME= REMOVE_OWNER='{spelling}'")
+    expect roles(log_in("root")).has("Émile B") == not is_match
+  })
+}
+
+test "two servers that start at once never remove the last owner" {
+  set_time_limit(5m)
+  with_server(() => {
+    expect copy_serves("ADMIN_NAME=bo")
+    names: List<Text> = ["root", "bo"]
+    served = simulate(only: [], () => tasks.map_index(2, i => {
+      copy_serves("REMOVE_OWNER={names[i]}", 9_000 + i)
+    }))
+
+    expect served[0] != served[1]
+    kept = names[if served[0] { 1 } else { 0 }]
+    expect roles(log_in(kept)) == Map.of_pairs([(kept, 2)])
+  })
+}
+
+test "two servers that start at once to replace the same owner both serve" {
+  set_time_limit(5m)
+  with_server(() => {
+    served = simulate(only: [], () => tasks.map_index(2, i => {
+      copy_serves("ADMIN_NAME=bo REMOVE_OWNER=root", 9_000 + i)
+    }))
+
+    expect served == [true, true]
+    expect roles(log_in("bo")) == Map.of_pairs([("bo", 2)])
   })
 }
 
