@@ -1,7 +1,6 @@
 # Notes
 
 ## Open questions
-- **How is an owner shut out, once they've left or their password has leaked?** No route can do it, even for a second owner, and a new `ADMIN_PASSWORD` resets nothing. So they keep full access until someone edits the database. Owners could be allowed to remove each other, but then a stolen owner's account could remove the rest.
 - **Should removing an admin revoke the machine keys that they issued?** It doesn't, so that the fleet goes on booting. But an admin who kept a copy of a key can go on reading that machine's config. Each machine's list of keys shows who issued them, and they have to be revoked one at a time.
 - **Should deleting a machine name the revision that the admin last read?** It takes none, so it also deletes an edit that they haven't seen. Asking for one would change the API for every client that deletes.
 - **Should a save be refused if someone else has already taken the config to that version?** The spec says that such an upgrade returns the config unchanged. So it gets 200 and the stored config, whatever the `preview_id`, and that may not be the config that was previewed. It could get `stale_preview`, if the server kept the last id so as to recognize a save that's sent again.
@@ -19,6 +18,7 @@
 5. An upgrade that I save is the one that I previewed, and my save never wipes out an edit that I haven't seen.
 6. A machine gets only its own config, and only an admin changes anything.
 7. A machine's stored version only changes by a saved upgrade, through every step on the way.
+8. No request removes an owner, and the last owner is never removed, even by two servers that start at once.
 
 ## Other rules
 - Versions run from 1 to 1,000. Version 1 has no step, steps are added in order, and none is ever deleted.

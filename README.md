@@ -32,6 +32,17 @@ Build it with `stet build`, which writes tmp/main, or with `stet release` to dep
     api '/machines/1/upgrade?version=2'
     api /machines/1/upgrade --json '{"version": 2, "preview_id": "1-1-2-1"}'
 
+### Replacing an owner
+
+No request can remove an owner, so that a stolen account can't remove the others. If one has left, or their password has leaked, restart the server with a new owner and `REMOVE_OWNER`:
+
+    ADMIN_NAME=root2 ADMIN_PASSWORD='another long password' REMOVE_OWNER=root tmp/main
+
+That adds `root2` and then removes `root`, before anything is served. The name is matched as a login matches it. Their sessions end on every copy of the server, and `ADMIN_NAME` never adds them again. The admins that they added and the machine keys that they issued go on working, so look through those.
+- If no owner has that name, even if an ordinary admin does, the server logs a warning and serves. So the setting can be left in place.
+- If they're the only owner, the server says so on standard error, and exits with 2.
+- An empty setting is the same as none.
+
 ## Routes
 
 | Route | Body | What it does |
@@ -102,6 +113,7 @@ On every write, the database checks that:
 - A machine's version never falls, and versions have no gaps.
 - No step is deleted, and a frozen one isn't edited.
 - Each edit to a config or a step raises its revision, and no revision falls.
+- The last owner isn't removed.
 
 ## What's only tested
 
@@ -110,5 +122,6 @@ On every write, the database checks that:
 - That editing or deleting one machine or step leaves the others as they were.
 - That a machine gets only its own config, and can't tell what's in another's, even from a refusal.
 - Signing in, when a session or a key ends, and what only an owner may do.
+- Whom `REMOVE_OWNER` removes, including when two servers start at once.
 - That callers get 503 while the database is down, and lose no session or key by it.
 - The limits on names, values and steps, and the largest config, through the most versions, on the built server.

@@ -66,5 +66,13 @@ pub Migrations is db.Schema {
         """,
     ).ignorable(),
     db_rules.on_delete("step_is_kept", "upgrade_step", "false").ignorable(),
+
+    // An owner's role is 2. Older builds never remove one.
+    db_rules.on_delete(
+      "last_owner_is_kept",
+      "st_member",
+      "old.role < 2 or exists (select 1 from st_member other where other.role >= 2)",
+      message: "That's the only owner.",
+    ).ignorable(),
   ]
 }

@@ -17,6 +17,7 @@ import ./boot
 import ./database
 import ./machine_keys
 import ./machines
+import ./owners
 import ./previews
 import ./schema
 
@@ -87,6 +88,7 @@ fn main() {
 
   with Db = opened, session.Sessions = session_sql.in_db() {
     members.add_admin_from_env("ADMIN_NAME", "ADMIN_PASSWORD", access.accounts, access.owner_role)
+    owners.remove_from_env()
     cores.each(config.core_count(port), _ => {
       http.serve(host, port, http_config, access.sign_in, http.json_errors, add_routes)
     })
