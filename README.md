@@ -100,6 +100,7 @@ These hold for the whole server, including routes that are added later:
 - Every route asks for an admin, except `POST /login` and the read-only `GET /boot` and `GET /healthz`.
 - Only the six functions that main.stet lists write machines or steps. The one that replaces a config is only called by an edit or an approved upgrade, in the transaction that read the machine.
 - The config that it's handed has the version that was read, or else is that machine's upgrade by the steps that were read. So no edit skips a step.
+- Only `DELETE /admins/:id` and `REMOVE_OWNER` remove an account. Only the second skips the library's check of rank, and it runs after `ADMIN_NAME` and before anything is served. That the check keeps a request from removing an owner is only tested.
 
 ## Where the proofs stop
 

@@ -48,6 +48,14 @@ claim before machines.save_config(_, _, machine, config) inside db.change {
   }
 }
 
+// Only the startup can overrule an owner's rank, after ADMIN_NAME is added and before any request.
+claim never uses members.remove_account except [admins.remove_admin, owners.remove_from_env]
+claim never uses members.allowed_by_app except [owners.remove_from_env]
+
+claim before owners.remove_from_env {
+  members.add_admin_from_env returned _ and http.serve never called
+}
+
 // Every route is for admins alone, apart from signing in and two that only read.
 claim before http.Router.adds(_, route, _) {
   route.entry is :staff
