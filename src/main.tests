@@ -359,6 +359,10 @@ fn edit_config(admin: TestClient, machine: Str, revision: Int, version: Int, hel
   admin.put(machine, "\{\"revision\":{revision},\"version\":{version},\"keys\":{held}}")
 }
 
+fn delete_machine(admin: TestClient, machine: Str, revision: Int) -> Reply {
+  admin.delete("{machine}?revision={revision}")
+}
+
 test "an admin adds, edits and deletes a machine, which outlasts a restart" {
   with_server(() => {
     admin = log_in("root")
@@ -797,6 +801,30 @@ test "an edit can't take a config past a step" {
     stored = admin.get(machine)
     expect stored.int_at("version") == 1 and stored.int_at("revision") == 1
     expect gate.get("/boot?version=2").json_at("keys") == `{"root":"sda1"}`
+  })
+}
+
+test "a deletion has to name the stored revision, and one that's refused changes nothing" {
+  with_server(() => {
+    (admin, machine, gate) = set_up_gate()
+    expect edit_config(admin, machine, 1, 1, `{"disk":"sdb1"}`).int_at("revision") == 2
+    for revision in [1, 3, 0, -2] {
+      expect_error(delete_machine(admin, machine, revision), 409, "stale_revision")
+    }
+
+    for query in ["", "?revision=", "?revision=two", "?revision=2.0", "?revision=1&revision=2"] {
+      expect admin.delete("{machine}{query}").status() == 400
+      expect admin.delete("/machines/999{query}").status() == 400
+    }
+
+    expect gate.get("/boot?version=1").json_at("keys") == `{"disk":"sdb1"}`
+
+    expect preview_and_save(admin, machine, 2).int_at("revision") == 3
+    expect_error(edit_config(admin, machine, 3, 1, `{}`), 409, "downgrade")
+    expect_error(delete_machine(admin, machine, 2), 409, "stale_revision")
+    expect delete_machine(admin, machine, 3).status() == 204
+    expect gate.get("/boot?version=2").status() == 401
+    expect delete_machine(admin, machine, 3).status() == 404
   })
 }
 
