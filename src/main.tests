@@ -828,6 +828,28 @@ test "a deletion has to name the stored revision, and one that's refused changes
   })
 }
 
+test "when a machine is deleted as an edit or an upgrade is saved, only one of them happens" {
+  set_time_limit(5m)
+  is_upgrade = each(false, true)
+  with_server(() => {
+    (admin, machine, gate) = set_up_gate()
+    seen = preview(admin, machine, 2)
+    statuses = simulate(only: [], () => tasks.map_index(2, i => {
+      if i == 0 { return delete_machine(admin, machine, 1).status() }
+      if is_upgrade { return save(admin, machine, 2, seen).status() }
+      edit_config(admin, machine, 1, 1, `{"disk":"sdb1"}`).status()
+    }))
+
+    booted = gate.get("/boot?version=2")
+    if statuses[0] == 204 {
+      expect statuses[1] == 404 and booted.status() == 401 and frozen_versions(admin).is_empty()
+    } else {
+      expect statuses == [409, 200]
+      expect booted.text_at("keys.root") == if is_upgrade { "sda1" } else { "sdb1" }
+    }
+  })
+}
+
 test "a machine is refused a config that would lose a key" {
   with_server(() => {
     (admin, _) = set_up_fleet()
@@ -1028,6 +1050,29 @@ test "the server stores, sends and refuses what the model does" (rounds: Rounds)
     }
 
     twins.compare(4)
+  })
+}
+
+test "a deletion goes through just if the machine is as I read it" (
+  earlier: Changes,
+  which: Which,
+  meanwhile: Changes,
+) {
+  set_time_limit(5m)
+  with_server(() => {
+    var twins = Twins()
+    for change in earlier { twins.change(change) }
+    (at, as_seen) = (Int(which), copy twins.model)
+    revision = twins.admin.get(twins.paths[at]).int_at("revision")
+    for change in meanwhile { twins.change(change) }
+
+    reply = delete_machine(twins.admin, twins.paths[at], revision)
+    if twins.model.machines[at] == as_seen.machines[at] {
+      expect reply.status() == 204 and twins.admin.get(twins.paths[at]).status() == 404
+    } else {
+      expect_error(reply, 409, "stale_revision")
+      twins.compare(4)
+    }
   })
 }
 
