@@ -2,7 +2,6 @@
 
 ## Open questions
 - **Should removing an admin revoke the machine keys that they issued?** It doesn't, so that the fleet goes on booting. But an admin who kept a copy of a key can go on reading that machine's config. Each machine's list of keys shows who issued them, and they have to be revoked one at a time.
-- **Should deleting a machine name the revision that the admin last read?** It takes none, so it also deletes an edit that they haven't seen. Asking for one would change the API for every client that deletes.
 - **Should a save be refused if someone else has already taken the config to that version?** The spec says that such an upgrade returns the config unchanged. So it gets 200 and the stored config, whatever the `preview_id`, and that may not be the config that was previewed. It could get `stale_preview`, if the server kept the last id so as to recognize a save that's sent again.
 - **Must the server enforce the preview?** A `preview_id` only stops a stale save. It's made of revisions, so a script can work one out without fetching the diff.
 - **How is a key split?** The spec says that keys get split, but that a step has only renames, defaults and removals. Here a split is a rename into several keys: the step names a separator, and each new key gets one piece of the value.
@@ -15,7 +14,7 @@
 2. Upgrading from a to c gives the same as upgrading from a to b and then from b to c.
 3. No key is dropped silently. It's in the output, or a declared step renamed or removed it, or the upgrade is refused.
 4. A config is never downgraded.
-5. An upgrade that I save is the one that I previewed, and my save never wipes out an edit that I haven't seen.
+5. An upgrade that I save is the one that I previewed, and neither my save nor my deletion wipes out an edit that I haven't seen.
 6. A machine gets only its own config, and only an admin changes anything.
 7. A machine's stored version only changes by a saved upgrade, through every step on the way.
 8. No request removes an owner, and the last owner is never removed, even by two servers that start at once.
@@ -27,6 +26,7 @@
 - Two values that would land on one key are refused, even if they're equal.
 - Editing a step that isn't frozen changes what machines get at their next boot. Only a saved upgrade freezes a step: a fetch, a preview or a config written by hand doesn't.
 - An edit replaces all of a config's keys, and has to name the stored version. Any higher one gets `needs_upgrade`, even past 1,000, and a lower one gets `downgrade`. `stale_revision` comes before both. A new machine may be added at any version that exists.
+- A deletion gets 400 for a missing or malformed revision, then 404 for an unknown machine, and then `stale_revision` for any revision but the stored one. One that's refused leaves the config and the machine's keys working.
 - A key's or a machine's name is 1 to 128 ASCII letters, digits, dots, dashes or underscores, and case matters. A value is text of up to 4,096 bytes, with no NUL.
 - A config has at most 500 keys, at every version that it passes through. A step's request is at most 64 KiB, and all the steps together at most 4 MiB.
 - Only an owner, who is an admin added by `ADMIN_NAME`, adds and removes admins. An owner chooses a new admin's first password, and so can sign in as them until they change it.

@@ -49,7 +49,8 @@ That adds `root2` and then removes `root`, before anything is served. The name i
 |-|-|-|
 | `GET /boot?version=N` | | For a machine's key: its config at version N. Nothing is saved |
 | `GET`, `POST /machines` | `name`, `version`, `keys` | Lists machines, or adds one |
-| `GET`, `PUT`, `DELETE /machines/:id` | `revision`, `version`, `keys` | Shows or replaces its config, or deletes it and its API keys |
+| `GET`, `PUT /machines/:id` | `revision`, `version`, `keys` | Shows its config, or replaces the keys at the stored version |
+| `DELETE /machines/:id?revision=N` | | Deletes it and its API keys |
 | `GET /machines/:id/upgrade?version=N` | | The diff, and its `preview_id` |
 | `POST /machines/:id/upgrade` | `version`, `preview_id` | Saves that upgrade |
 | `GET`, `POST /machines/:id/api-keys` | `label`, your `password` | Lists its keys, or issues one, which is shown once |
@@ -95,6 +96,7 @@ These hold in the routes, whatever rows the database returns:
 - What a save hands over to be stored is that upgrade too, and only if its `preview_id` is the one that was sent. If the upgrade can be done and the id matches, it's handed over. A save to the version that's already stored writes no config.
 - A `preview_id` changes with the machine, its revision, the target version, and the total of the revisions of the steps on the way. An edit to any of those steps changes that total, given that each edit raises a revision.
 - An edit to a config or a step is only written if it names the revision that's stored, and a step only if it isn't frozen.
+- A machine is only deleted if the request names the revision that was read for it.
 
 These hold for the whole server, including routes that are added later:
 - Every route asks for an admin, except `POST /login` and the read-only `GET /boot` and `GET /healthz`.
@@ -104,7 +106,7 @@ These hold for the whole server, including routes that are added later:
 
 ## Where the proofs stop
 
-A proof can't see what a SQL statement does. So it's only tested that the statements find the right machine and the right steps, store what they're handed, and freeze just the steps that a saved upgrade went through. Adding and deleting a machine, adding a step, and the check that a new machine's version exists are only tested too.
+A proof can't see what a SQL statement does. So it's only tested that the statements find the right machine and the right steps, store what they're handed, and freeze just the steps that a saved upgrade went through. Adding a machine, revoking a deleted one's keys, adding a step, and the check that a new machine's version exists are only tested too.
 
 The proofs also stop at a handler's inputs and its result. They trust Postgres to run transactions as if one at a time, and Stet's server library to route requests, read and write JSON, and look up sessions and keys. The proof about routes says that they ask for an admin. Who counts as one is up to `sign_in` in access.stet and the roles that main.stet sets, which are only tested.
 
@@ -119,7 +121,7 @@ On every write, the database checks that:
 ## What's only tested
 
 - That the whole server stores, sends and refuses what a plain model does, with the same codes, while edits come between a preview and its save.
-- That admins who write at once don't overwrite each other, and that a save which is sent twice is made once.
+- That admins who write or delete at once don't overwrite each other, and that a save which is sent twice is made once.
 - That editing or deleting one machine or step leaves the others as they were.
 - That a machine gets only its own config, and can't tell what's in another's, even from a refusal.
 - Signing in, when a session or a key ends, and what only an owner may do.

@@ -3,7 +3,7 @@ import error
 import json { Json }
 import sql { Row }
 import server/api_keys_sql
-import server/db { Page, Tx }
+import server/db { Db, Page, Tx }
 import server/http { Created }
 import server/owned
 import server/row
@@ -82,6 +82,12 @@ fn add_machine(admin: Admin, edit tx: Tx, new: NewMachine) -> Created<Machine> {
   Created(added else fail error.conflict("Another machine has that name.", code: "name_taken"))
 }
 
+fn check_revision(last_read: Int, stored: Int) {
+  if last_read != stored {
+    fail error.conflict("The config has changed since you read it.", code: "stale_revision")
+  }
+}
+
 // It has no upper limit, so that every version above the stored one gets the same refusal.
 type EditedVersion = Int where it >= first_version
 
@@ -101,10 +107,7 @@ fn replace_config(admin: Admin, edit tx: Tx, id: Int, edited: ConfigEdit) -> Mac
   }
 
   machine = find(admin, edit tx, id)
-  if edited.revision != machine.revision {
-    fail error.conflict("The config has changed since you read it.", code: "stale_revision")
-  }
-
+  check_revision(edited.revision, machine.revision)
   if edited.version < machine.version { fail schema.error_for(:downgrade) }
   if edited.version > machine.version {
     fail error.conflict("Only a saved upgrade raises a config's version.", code: "needs_upgrade")
@@ -113,7 +116,22 @@ fn replace_config(admin: Admin, edit tx: Tx, id: Int, edited: ConfigEdit) -> Mac
   save_config(admin, edit tx, machine, Config { version: machine.version, keys: edited.keys })
 }
 
-fn delete_machine(admin: Admin, edit tx: Tx, id: Int) {
+// Unlike `find`, this doesn't read the keys, which may be megabytes.
+fn find_revision(admin: Admin, edit tx: Tx, id: Int) -> Int {
+  error.found(
+    tx.one<Int>("select revision from {access.machines_for_admin(admin)} where id = {id}")
+  )
+}
+
+data Deletion is http.Query { revision: Int }
+
+fn delete_machine(admin: Admin, edit tx: Tx, id: Int, deletion: Deletion) {
+  // It only deletes the revision that the admin last read.
+  claim before Db.write {
+    any find_revision(_, _, asked) returned stored { asked == id and stored == deletion.revision }
+  }
+
+  check_revision(deletion.revision, find_revision(admin, edit tx, id))
   tx.must_change("delete from {access.machines_for_admin(admin)} where id = {id}")
   api_keys_sql.revoke_device_keys(edit tx, "{id}")
 }

@@ -376,8 +376,8 @@ test "an admin adds, edits and deletes a machine, which outlasts a restart" {
     expect admin.get(machine).json_at("keys") == `{"b":"2"}`
     expect admin.get("/machines").text_at("items.0.name") == "gate"
 
-    expect admin.delete(machine).status() == 204
-    expect admin.get(machine).status() == 404 and admin.delete(machine).status() == 404
+    expect delete_machine(admin, machine, 2).status() == 204
+    expect admin.get(machine).status() == 404 and delete_machine(admin, machine, 2).status() == 404
   })
 }
 
@@ -437,7 +437,7 @@ test "an edit has the same limits as a new config, and touches no other machine"
     expect edit_config(admin, gate, 1, 1, longest.replace(`é"`, `éx"`)).status() == 400
     expect edit_config(admin, gate, 1, 1, longest).json_at("keys") == longest
     expect_error(edit_config(admin, gate, 3, 1, `{}`), 409, "stale_revision")
-    expect admin.delete(gate).status() == 204
+    expect delete_machine(admin, gate, 2).status() == 204
     expect admin.get(door).body == untouched
   })
 }
@@ -448,7 +448,7 @@ test "deleting a machine leaves every other machine, and its keys" {
     names: List<Text> = ["gate", "door", "lamp"]
     paths = names.map(name => add_machine(admin, name, 1, "\{\"host\":\"{name}\"}"))
     booting = paths.map(path => with_key(issue_key(admin, path)))
-    expect admin.delete(paths[1]).status() == 204
+    expect delete_machine(admin, paths[1], 1).status() == 204
     for at in [0, 2] {
       expect admin.get(paths[at]).text_at("keys.host") == names[at]
       expect booting[at].get("/boot?version=1").text_at("keys.host") == names[at]
@@ -886,7 +886,7 @@ test "a key reaches only its own machine, until it's revoked or the machine is d
     expect with_key(gate_key).get("/boot?version=1").status() == 401
     expect with_key(spare).get("/boot?version=1").json_at("keys") == first_keys
 
-    _ = admin.delete(door)
+    _ = delete_machine(admin, door, 1)
     _ = add_machine(admin, "door", 1, `{}`)
     expect with_key(door_key).get("/boot?version=1").status() == 401
   })

@@ -93,6 +93,8 @@ def check():
     assert timed(admin, "GET", machine)["keys"] == after
     assert timed(key, "GET", f"/boot?version={LAST_VERSION}")["keys"] == after
     assert call(key, "GET", "/boot?version=1", status=409)["code"] == "downgrade"
+    assert timed(admin, "DELETE", machine + "?revision=2", status=409)["code"] == "stale_revision"
+    timed(admin, "DELETE", machine + "?revision=3", status=204)
 
 
 settings = {**os.environ, "ADMIN_NAME": "root", "ADMIN_PASSWORD": PASSWORD}
