@@ -35,6 +35,11 @@ fn expect_error(reply: Reply, status: Int, code: Str) {
   expect reply.text_at("code") == code
 }
 
+fn expect_bad_field(reply: Reply, field: Str) {
+  expect reply.status() == 400
+  expect reply.text_at("field") == field
+}
+
 test "the first admin signs in with the password from the settings" {
   with_server(() => {
     expect try_login("root", password).text_at("token") != ""
@@ -408,6 +413,23 @@ test "keys that couldn't all be kept as they were sent are refused" {
     expect try_add_machine(admin, "gate", 1, too_long).status() == 400
     expect try_add_machine(admin, "gate", 1, many_keys(501)).status() == 400
     expect try_add_machine(admin, "gate", 1, many_keys(500)).status() == 201
+  })
+}
+
+test "the refusal of a NUL says which value has it" {
+  with_server(() => {
+    admin = log_in("root")
+    _ = add_step(admin, 2, `{"renames":{"disk":"root"}}`)
+    held: Str = `{"a":"x","b":"x\u0000y"}`
+    expect_bad_field(try_add_machine(admin, "door", 2, held), "keys.b")
+    added = try_add_machine(admin, "door", 2, `{"a":"x","b":"xy"}`)
+    expect added.status() == 201
+    expect_bad_field(edit_config(admin, "/machines/{added.int_at("id")}", 1, 2, held), "keys.b")
+
+    expect_bad_field(add_step(admin, 3, `{"defaults":{"a":"\u0000"}}`), "step.defaults.a")
+    split: Str = `{"splits":{"a":{"separator":"\u0000","into":["b","c"]}}}`
+    expect_bad_field(add_step(admin, 3, split), "step.splits.a.separator")
+    expect add_step(admin, 3, `{}`).status() == 201
   })
 }
 
