@@ -433,6 +433,39 @@ test "the refusal of a NUL says which value has it" {
   })
 }
 
+// Puts `text` in each place where a request has free text to store. Returns each reply, with the
+// field that held the text.
+fn send_everywhere(admin: TestClient, text: Str) -> List<(Reply, Text)> {
+  _ = add_step(admin, 2, `{}`)
+  (machine, quoted) = (add_machine(admin, "gate", 1, `{}`), json.quote(text))
+  held = "\{\"a\":\"x\",\"b\":{quoted}}"
+  defaults = "\{\"defaults\":{held}}"
+  split = "\{\"splits\":\{\"a\":\{\"separator\":{quoted},\"into\":[\"b\",\"c\"]}}}"
+  new_key = json.object().put("label", text).put("password", password).finish()
+  [
+    (try_add_machine(admin, "door", 1, held), "keys.b"),
+    (edit_config(admin, machine, 1, 1, held), "keys.b"),
+    (add_step(admin, 3, defaults), "step.defaults.b"),
+    (add_step(admin, 4, split), "step.splits.a.separator"),
+    (edit_step(admin, 2, 1, defaults), "step.defaults.b"),
+    (edit_step(admin, 2, 2, split), "step.splits.a.separator"),
+    (admin.post("{machine}/api-keys", new_key), "label"),
+  ]
+}
+
+type Piece = Text where it.size <= 20
+type Pieces = List<Piece> where it.size <= 3
+
+test "any text is either stored or refused by its field's name" (pieces: Pieces) {
+  set_time_limit(5m)
+  text = pieces.join(each("\0", `\u0000`))
+  with_server(() => {
+    for (reply, field) in send_everywhere(log_in("root"), "x{text}") {
+      if text.has('\0') { expect_bad_field(reply, field) } else { expect reply.status() < 300 }
+    }
+  })
+}
+
 test "a name is 1 to 128 letters, digits, dots, dashes or underscores, and case matters" {
   with_server(() => {
     admin = log_in("root")
