@@ -27,7 +27,7 @@
 - Editing a step that isn't frozen changes what machines get at their next boot. Only a saved upgrade freezes a step: a fetch, a preview or a config written by hand doesn't.
 - An edit replaces all of a config's keys, and has to name the stored version. Any higher one gets `needs_upgrade`, even past 1,000, and a lower one gets `downgrade`. `stale_revision` comes before both. A new machine may be added at any version that exists.
 - A deletion gets 400 for a missing or malformed revision, then 404 for an unknown machine, and then `stale_revision` for any revision but the stored one. One that's refused leaves the config and the machine's keys working.
-- A key's or a machine's name is 1 to 128 ASCII letters, digits, dots, dashes or underscores, and case matters. A value is text of up to 4,096 bytes, with no NUL.
+- A key's or a machine's name is 1 to 128 ASCII letters, digits, dots, dashes or underscores, and case matters. A value is text of up to 4,096 bytes, with no NUL. So is a step's default or separator, and a 400 has the `field` that breaks this. A NUL in an API key's label is refused in the same way.
 - A config has at most 500 keys, at every version that it passes through. A step's request is at most 64 KiB, and all the steps together at most 4 MiB.
 - Only an owner, who is an admin added by `ADMIN_NAME`, adds and removes admins. An owner chooses a new admin's first password, and so can sign in as them until they change it.
 - A session ends after 12 idle hours, or 30 days. A machine's key works until it's revoked or the machine is deleted.

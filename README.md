@@ -127,4 +127,5 @@ On every write, the database checks that:
 - Signing in, when a session or a key ends, and what only an owner may do.
 - Whom `REMOVE_OWNER` removes, including when two servers start at once.
 - That callers get 503 while the database is down, and lose no session or key by it.
+- That the refusal of a NUL names its field.
 - The limits on names, values and steps, and the largest config, through the most versions, on the built server.

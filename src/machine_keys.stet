@@ -11,6 +11,7 @@ import server/members
 import server/verbs { Verbs }
 import ./access { Admin, accounts }
 import ./machines
+import ./nul
 
 pub fn add_routes(edit router: http.Router<Text>) {
   router.read("GET /machines/:id/api-keys", list_keys)
@@ -22,6 +23,7 @@ data NewKey is Json { label: Text, password: account.Password }
 
 // A key outlasts the session that makes it, so a stolen session mustn't be enough to make one.
 fn issue_key(admin: Admin, request: Request, id: Int, new: NewKey) -> Response {
+  nul.refuse_in_text("label", new.label)
   caller = http.caller_of_staff(admin)
   members.confirm_caller(request, caller, new.password, accounts)
   rights = api_keys_sql.device_key_rights("{id}")

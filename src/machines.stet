@@ -9,6 +9,7 @@ import server/owned
 import server/row
 import server/verbs { Verbs }
 import ./access { Admin }
+import ./nul
 import ./schema
 import ./step { Keys, Name, max_keys }
 import ./upgrade { Config, Version, first_version }
@@ -73,6 +74,7 @@ type SentKeys = Keys where it.size <= max_keys, "can't have over 500 keys"
 data NewMachine is Json { name: Name, version: Version, keys: SentKeys }
 
 fn add_machine(admin: Admin, edit tx: Tx, new: NewMachine) -> Created<Machine> {
+  nul.refuse_in_keys("keys", new.keys)
   schema.check_version_exists(edit tx, new.version)
   added = tx.execute_one<Machine>("""
     insert into {access.machines_for_admin(admin)} (name, version, keys)
@@ -106,6 +108,7 @@ fn replace_config(admin: Admin, edit tx: Tx, id: Int, edited: ConfigEdit) -> Mac
     any save_config returned saved { identical(result, saved) }
   }
 
+  nul.refuse_in_keys("keys", edited.keys)
   machine = find(admin, edit tx, id)
   check_revision(edited.revision, machine.revision)
   if edited.version < machine.version { fail schema.error_for(:downgrade) }

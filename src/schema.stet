@@ -8,6 +8,7 @@ import server/owned
 import server/row
 import server/verbs { Verbs }
 import ./access { Admin }
+import ./nul
 import ./step { Step, max_keys }
 import ./upgrade { Config, Refusal, Version, first_version }
 
@@ -156,6 +157,7 @@ fn find_step(edit tx: Tx, version: Version) -> StoredStep {
 data NewStep is Json { version: Version, step: Step }
 
 fn add_step(admin: Admin, edit tx: Tx, new: NewStep) -> Created<StoredStep> {
+  nul.refuse_in_step("step", new.step)
   next = latest_version(edit tx) + 1
   if new.version != next {
     fail error.conflict("The next version is {next}.", code: "not_next_version")
@@ -179,6 +181,7 @@ fn replace_step(admin: Admin, edit tx: Tx, version: Version, edited: StepEdit) -
     }
   }
 
+  nul.refuse_in_step("step", edited.step)
   stored = find_step(edit tx, version)
   if stored.is_frozen {
     fail error.conflict("A saved upgrade has used this step. Add a new one.", code: "step_frozen")
