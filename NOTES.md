@@ -1,19 +1,13 @@
 # Notes
 
 ## Open questions
-- **Should removing an admin revoke the machine keys that they issued?** It doesn't, so that the fleet goes on booting. But an admin who kept a copy of a key can go on reading that machine's config. Each machine's list of keys shows who issued them, and they have to be revoked one at a time.
-- **Should a save be refused if someone else has already taken the config to that version?** The spec says that such an upgrade returns the config unchanged. So it gets 200 and the stored config, whatever the `preview_id`, and that may not be the config that was previewed. It could get `stale_preview`, if the server kept the last id so as to recognize a save that's sent again.
-- **Must the server enforce the preview?** A `preview_id` only stops a stale save. It's made of revisions, so a script can work one out without fetching the diff.
-- **How is a key split?** The spec says that keys get split, but that a step has only renames, defaults and removals. Here a split is a rename into several keys: the step names a separator, and each new key gets one piece of the value.
-- **Does a version list the keys that it allows?** The spec gives no such list, so a key that no step mentions is carried along unchanged.
-- **May a step be edited?** Only until a saved upgrade has gone through it. After that, an edit would make two machines that began alike end up different.
-- **What if a machine's firmware is rolled back after its upgrade was saved?** It's refused at boot, and even an admin can't lower the stored version. They have to delete the machine and add it again. A fetch saves nothing, so save an upgrade only once the firmware is there to stay.
+None.
 
 ## Rules that must always hold
 1. Upgrading a config that's already at the target version returns it unchanged, so upgrading twice is the same as upgrading once.
 2. Upgrading from a to c gives the same as upgrading from a to b and then from b to c.
 3. No key is dropped silently. It's in the output, or a declared step renamed or removed it, or the upgrade is refused.
-4. A config is never downgraded.
+4. A config is never downgraded, and a stored version never falls, even after a firmware rollback.
 5. An upgrade that I save is the one that I previewed, and neither my save nor my deletion wipes out an edit that I haven't seen.
 6. A machine gets only its own config, and only an admin changes anything.
 7. A machine's stored version only changes by a saved upgrade, through every step on the way.
@@ -21,14 +15,21 @@
 
 ## Other rules
 - Versions run from 1 to 1,000. Version 1 has no step, steps are added in order, and none is ever deleted.
+- A split is a rename into several keys: the step names a separator, and each new key gets one piece of the value.
+- A key that no step mentions is carried along unchanged.
 - A step's renames, splits and removals all name keys of the old version and happen at once, so two keys can swap names. One key can be in only one of the three. A declaration about a key that the config lacks does nothing.
 - Defaults come last, and only fill in missing keys. So a key that's both removed and given a default is reset.
 - Two values that would land on one key are refused, even if they're equal.
-- Editing a step that isn't frozen changes what machines get at their next boot. Only a saved upgrade freezes a step: a fetch, a preview or a config written by hand doesn't.
+- A step freezes at the first saved upgrade through it. A fetch, a preview or a config written by hand freezes nothing. Until then the step can be edited, which changes what machines get at their next boot.
+- A save to the version that's already stored gets 200 and the stored config, whatever its `preview_id`.
+- A `preview_id` only stops a stale save, and needn't be secret.
+- A machine whose firmware is rolled back after its upgrade was saved is refused at boot, until it's deleted and added again. So save an upgrade only once the firmware is there to stay.
 - An edit replaces all of a config's keys, and has to name the stored version. Any higher one gets `needs_upgrade`, even past 1,000, and a lower one gets `downgrade`. `stale_revision` comes before both. A new machine may be added at any version that exists.
 - A deletion gets 400 for a missing or malformed revision, then 404 for an unknown machine, and then `stale_revision` for any revision but the stored one. One that's refused leaves the config and the machine's keys working.
-- A key's or a machine's name is 1 to 128 ASCII letters, digits, dots, dashes or underscores, and case matters. A value is text of up to 4,096 bytes, with no NUL. So is a step's default or separator, and a 400 has the `field` that breaks this. A NUL in an API key's label is refused in the same way.
+- A key's or a machine's name is 1 to 128 ASCII letters, digits, dots, dashes or underscores, and case matters. A value, a default or a separator is text of up to 4,096 bytes, with no NUL.
+- A value, a default or a separator that's too long or has a NUL gets a 400 with its `field`. So does a NUL in an API key's label.
 - A config has at most 500 keys, at every version that it passes through. A step's request is at most 64 KiB, and all the steps together at most 4 MiB.
 - Only an owner, who is an admin added by `ADMIN_NAME`, adds and removes admins. An owner chooses a new admin's first password, and so can sign in as them until they change it.
+- The machine keys that a removed admin or owner issued go on working, since the fleet has to boot.
 - A session ends after 12 idle hours, or 30 days. A machine's key works until it's revoked or the machine is deleted.
 - A request for a machine's key that's sent twice issues two, unless both have one `idempotency-key` header. Then the second gets 409, and the key isn't shown again.
