@@ -236,13 +236,17 @@ test "after any startups, just those who weren't removed get in" (startups: Star
   })
 }
 
-test "REMOVE_OWNER matches just the spellings that a login does" {
+test "REMOVE_OWNER matches the spellings that a login does, and none brings the owner back" {
   with_server(() => {
     expect copy_serves("ADMIN_NAME='Émile B'")
     spelling = each("Émile B", "éMILE b", " Émile B ", "E\u{301}mile B", "Emile B", "Émile  B", "%")
     is_match = try_login(spelling, password).status() == 200
     expect copy_serves("ADMIN_NAME= REMOVE_OWNER='{spelling}'")
     expect roles(log_in("root")).has("Émile B") == not is_match
+    if is_match {
+      expect copy_serves("ADMIN_NAME='{spelling}'")
+      expect try_login(spelling, password).status() == 401
+    }
   })
 }
 
