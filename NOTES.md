@@ -31,5 +31,6 @@ None.
 - A config has at most 500 keys, at every version that it passes through. A step's request is at most 64 KiB, and all the steps together at most 4 MiB.
 - Only an owner, who is an admin added by `ADMIN_NAME`, adds and removes admins. An owner chooses a new admin's first password, and so can sign in as them until they change it.
 - The machine keys that a removed admin or owner issued go on working, since the fleet has to boot.
+- A removed owner's name can never be an owner's again, in any spelling that a login matches. An ordinary admin may have it.
 - A session ends after 12 idle hours, or 30 days. A machine's key works until it's revoked or the machine is deleted.
 - A request for a machine's key that's sent twice issues two, unless both have one `idempotency-key` header. Then the second gets 409, and the key isn't shown again.

@@ -116,7 +116,7 @@ On every write, the database checks that:
 - A machine's version never falls, and versions have no gaps.
 - No step is deleted, and a frozen one isn't edited.
 - Each edit to a config or a step raises its revision, and no revision falls.
-- The last owner isn't removed.
+- The last owner isn't removed, and no owner has a removed one's name.
 
 ## What's only tested
 

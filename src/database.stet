@@ -74,5 +74,25 @@ pub Migrations is db.Schema {
       "old.role < 2 or exists (select 1 from st_member other where other.role >= 2)",
       message: "That's the only owner.",
     ).ignorable(),
+
+    // The library uses each ADMIN_NAME once, but takes Émile and émile for two names. A login
+    // doesn't, so a removed owner is remembered by the name that a login looks up.
+    db.step(
+      "create_removed_owner",
+      """
+        create table removed_owner (login_name text primary key);
+        create function note_removed_owner() returns trigger
+        language plpgsql set search_path from current as $$
+        begin insert into removed_owner values (old.login_name); return null; end $$;
+        create trigger note_removed_owner after delete on st_member
+        for each row when (old.role >= 2) execute function note_removed_owner()
+        """,
+    ).ignorable(),
+    db_rules.always(
+      "removed_owner_stays_out",
+      "st_member",
+      "role < 2 or not exists (select 1 from removed_owner where login_name = st_member.login_name)",
+      message: "That owner was removed.",
+    ).ignorable(),
   ]
 }

@@ -184,6 +184,15 @@ test "REMOVE_OWNER removes neither the only owner nor an ordinary admin" {
   })
 }
 
+test "a new admin may have a removed owner's name, even with REMOVE_OWNER left in place" {
+  with_server(() => {
+    start(["ADMIN_NAME=root2", "REMOVE_OWNER=root"])
+    expect add_admin(log_in("root2"), "root").status() == 201
+    start([])
+    expect roles(log_in("root")) == Map.of_pairs([("root2", 2), ("root", 1)])
+  })
+}
+
 // Starts another copy of the server, and stops it if it serves. Returns whether it did.
 fn copy_serves(variables: Str, port: Int = 9_000) -> Bool {
   process = start_command("PORT={port} {variables}")
