@@ -9,9 +9,11 @@ None.
 3. No key is dropped silently. It's in the output, or a declared step renamed or removed it, or the upgrade is refused.
 4. A config is never downgraded, and a stored version never falls, even after a firmware rollback.
 5. An upgrade that I save is the one that I previewed, and neither my save nor my deletion wipes out an edit that I haven't seen.
-6. A machine gets only its own config, and only an admin changes anything.
+6. A machine gets only its own config, and changes only its own `booted`. Only an admin changes anything else.
 7. A machine's stored version only changes by a saved upgrade, through every step on the way.
 8. No request removes an owner, and the last owner is never removed, even by two servers that start at once.
+9. A machine that still exists and has its key can always boot again at the version that it last booted, even if that boot and my change came at once.
+10. A rollout saves every machine that I listed, just as I previewed it, or none.
 
 ## Other rules
 - Versions run from 1 to 1,000. Version 1 has no step, steps are added in order, and none is ever deleted.
@@ -20,10 +22,14 @@ None.
 - A step's renames, splits and removals all name keys of the old version and happen at once, so two keys can swap names. One key can be in only one of the three. A declaration about a key that the config lacks does nothing.
 - Defaults come last, and only fill in missing keys. So a key that's both removed and given a default is reset.
 - Two values that would land on one key are refused, even if they're equal.
-- A step freezes at the first saved upgrade through it. A fetch, a preview or a config written by hand freezes nothing. Until then the step can be edited, which changes what machines get at their next boot.
+- A step freezes at the first saved upgrade through it. A fetch, a preview or a config written by hand freezes nothing. Until then the step can be edited, which changes what machines get at their next boot, so long as none would be refused at its `booted` version.
 - A save to the version that's already stored gets 200 and the stored config, whatever its `preview_id`.
 - A `preview_id` only stops a stale save, and needn't be secret.
-- A machine whose firmware is rolled back after its upgrade was saved is refused at boot, until it's deleted and added again. So save an upgrade only once the firmware is there to stay.
+- A machine whose firmware is rolled back below its stored version is refused at boot, until it's deleted and added again. `breaks_boot` can't foresee that, so save an upgrade only once the firmware is there to stay.
+- A boot raises no revision and makes no preview stale. One that's refused leaves `booted` as it was. A machine whose `booted` is null holds up no edit or save, even if its keys can't take the steps.
+- `breaks_boot` comes after every other refusal of an edit or a machine's save, and names the lowest id that would break. In a rollout, the first machine in the list that has any refusal decides the reply.
+- A rollout leaves alone a machine that's already at its version, whatever the `preview_id`, and freezes only the steps that the others go through.
+- A rollout to a version that no step leads to is refused as its first machine's own save would be. On both rollout routes, a version outside 1 to 1,000 gets 400, as it does in a machine's own preview.
 - An edit replaces all of a config's keys, and has to name the stored version. Any higher one gets `needs_upgrade`, even past 1,000, and a lower one gets `downgrade`. `stale_revision` comes before both. A new machine may be added at any version that exists.
 - A deletion gets 400 for a missing or malformed revision, then 404 for an unknown machine, and then `stale_revision` for any revision but the stored one. One that's refused leaves the config and the machine's keys working.
 - A key's or a machine's name is 1 to 128 ASCII letters, digits, dots, dashes or underscores, and case matters. A value, a default or a separator is text of up to 4,096 bytes, with no NUL.
