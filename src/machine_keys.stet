@@ -29,7 +29,7 @@ fn issue_key(admin: Admin, request: Request, id: Int, new: NewKey) -> Response {
   rights = api_keys_sql.device_key_rights("{id}")
   options = api_keys_sql.Options { sessions: accounts.sessions() }
   idempotency_sql.write(request, caller, tx => {
-    _ = machines.find(admin, edit tx, id)
+    _ = machines.lock(admin, edit tx, id)  // So that a deletion can't miss this key.
     token = auth.new_prefixed_token("key_")
     key = api_keys_sql.add(edit tx, caller, new.label, token, options, rights)
     http.json(201, json.encode(key)).with_token("key", token)

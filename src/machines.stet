@@ -9,6 +9,7 @@ import server/owned
 import server/row
 import server/verbs { Verbs }
 import ./access { Admin }
+import ./locks
 import ./nul
 import ./schema
 import ./step { Keys, Name, max_keys }
@@ -47,9 +48,14 @@ pub fn find(admin: Admin, edit tx: Tx, id: Int) -> Machine {
   error.found(tx.find<Machine>(access.machines_for_admin(admin), id))
 }
 
-// Whether this is what was read for the machine that has this id.
+// Like `find`, but nobody else changes or deletes the machine until the transaction ends.
+pub fn lock(admin: Admin, edit tx: Tx, id: Int) -> Machine {
+  error.found(tx.find_for_update<Machine>(access.machines_for_admin(admin), id))
+}
+
+// Whether this is what was locked and read for the machine that has this id.
 pub spec fn was_found(id: Int, machine: Machine) -> Bool {
-  any find(_, _, asked) returned found { asked == id and identical(found, machine) }
+  any lock(_, _, asked) returned found { asked == id and identical(found, machine) }
 }
 
 // Every change to a stored config goes through here.
@@ -109,7 +115,8 @@ fn replace_config(admin: Admin, edit tx: Tx, id: Int, edited: ConfigEdit) -> Mac
   }
 
   nul.refuse_in_keys("keys", edited.keys)
-  machine = find(admin, edit tx, id)
+  locks.hold_steps(edit tx)
+  machine = lock(admin, edit tx, id)
   check_revision(edited.revision, machine.revision)
   if edited.version < machine.version { fail schema.error_for(:downgrade) }
   if edited.version > machine.version {
@@ -119,10 +126,12 @@ fn replace_config(admin: Admin, edit tx: Tx, id: Int, edited: ConfigEdit) -> Mac
   save_config(admin, edit tx, machine, Config { version: machine.version, keys: edited.keys })
 }
 
-// Unlike `find`, this doesn't read the keys, which may be megabytes.
-fn find_revision(admin: Admin, edit tx: Tx, id: Int) -> Int {
+// Unlike `lock`, this doesn't read the keys, which may be megabytes.
+fn lock_revision(admin: Admin, edit tx: Tx, id: Int) -> Int {
   error.found(
-    tx.one<Int>("select revision from {access.machines_for_admin(admin)} where id = {id}")
+    tx.one<Int>(
+      "select revision from {access.machines_for_admin(admin)} where id = {id} for update"
+    )
   )
 }
 
@@ -131,10 +140,10 @@ data Deletion is http.Query { revision: Int }
 fn delete_machine(admin: Admin, edit tx: Tx, id: Int, deletion: Deletion) {
   // It only deletes the revision that the admin last read.
   claim before Db.write {
-    any find_revision(_, _, asked) returned stored { asked == id and stored == deletion.revision }
+    any lock_revision(_, _, asked) returned stored { asked == id and stored == deletion.revision }
   }
 
-  check_revision(deletion.revision, find_revision(admin, edit tx, id))
+  check_revision(deletion.revision, lock_revision(admin, edit tx, id))
   tx.must_change("delete from {access.machines_for_admin(admin)} where id = {id}")
   api_keys_sql.revoke_device_keys(edit tx, "{id}")
 }

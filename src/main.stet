@@ -15,6 +15,7 @@ import ./access
 import ./admins
 import ./boot
 import ./database
+import ./locks
 import ./machine_keys
 import ./machines
 import ./owners
@@ -32,13 +33,16 @@ claim never uses Db.write except [
 ]
 
 // A stored config is only replaced by an admin's edit or an approved upgrade, and only in the
-// transaction that read it. Only an approved upgrade freezes a step.
+// transaction that locked and read it. Only an approved upgrade freezes a step.
 claim never uses machines.save_config except [machines.replace_config, previews.save]
 claim never uses schema.freeze_steps except [previews.save]
 
 claim before machines.save_config(_, _, machine, _) inside db.change {
-  any machines.find returned found { identical(found, machine) }
+  any machines.lock returned found { identical(found, machine) }
 }
+
+// The steps can't change between their use and the write that relies on them.
+claim before machines.save_config inside db.change { locks.hold_steps returned _ }
 
 // A stored version only changes by an upgrade, through every stored step on the way.
 claim before machines.save_config(_, _, machine, config) inside db.change {
@@ -89,9 +93,8 @@ fn main() {
   session.bearer_only()
   account.reserve_hash_memory()
 
-  // Transactions behave as if they ran one at a time, across all copies of the server. So what a
-  // handler has checked is still true when it commits.
-  var opened = db.open_from_settings(db.all_serializable())
+  // A handler locks what it checks before it writes, as locks.stet says.
+  var opened = db.open_from_settings(db.all_read_committed())
   opened.migrate<database.Migrations>()
 
   with Db = opened, session.Sessions = session_sql.in_db() {

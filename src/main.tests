@@ -998,6 +998,22 @@ test "issuing a key takes the admin's password, and a machine that exists" {
   })
 }
 
+test "a key that's issued as its machine is deleted doesn't outlive it" {
+  set_time_limit(5m)
+  with_server(() => {
+    (admin, machine) = set_up_fleet()
+    replies = simulate(only: [], () => tasks.map_index(2, i => {
+      if i == 0 { return issue_key(admin, machine) }
+      delete_machine(admin, machine, 1)
+    }))
+
+    expect replies[1].status() == 204
+    if replies[0].status() != 404 {
+      expect with_key(replies[0]).get("/boot?version=1").status() == 401
+    }
+  })
+}
+
 // ## The server beside a model
 // In each round, an admin previews an upgrade, others make some changes, and the first then saves.
 

@@ -6,6 +6,7 @@ import server/http
 import server/verbs { Verbs }
 import ./access { Admin }
 import ./diff
+import ./locks
 import ./machines { Machine }
 import ./schema { Upgraded }
 import ./upgrade { Config, Version }
@@ -86,7 +87,7 @@ fn save(admin: Admin, edit tx: Tx, id: Int, approval: Approval) -> Machine {
   // It first asks for the steps that it goes through to be frozen, and never for any others.
   claim before machines.save_config { schema.freeze_steps returned _ }
   claim before schema.freeze_steps(_, _, from, to) {
-    to == approval.version and any machines.find returned machine { from == machine.version }
+    to == approval.version and any machines.lock returned machine { from == machine.version }
   }
 
   // A success means that it was stored, unless the config was at that version already.
@@ -95,21 +96,25 @@ fn save(admin: Admin, edit tx: Tx, id: Int, approval: Approval) -> Machine {
       or (machines.was_found(id, result) and result.version == approval.version)
   }
 
-  claim if any machines.find returned machine { machine.version == approval.version } {
+  claim if any machines.lock returned machine { machine.version == approval.version } {
     machines.save_config never called and succeeds
   }
 
   // An upgrade that can be done, and has the approved id, only fails in `save_config`.
   claim if fails {
-    machines.find failed _ or machines.save_config failed _ or any machines.find returned machine {
-      schema.stored_steps_fail(machine.config(), approval.version)
-        or any schema.upgraded returned upgraded {
-          approval.preview_id != preview_id(machine, upgraded)
-        }
-    }
+    locks.hold_steps failed _
+      or machines.lock failed _
+      or machines.save_config failed _
+      or any machines.lock returned machine {
+        schema.stored_steps_fail(machine.config(), approval.version)
+          or any schema.upgraded returned upgraded {
+            approval.preview_id != preview_id(machine, upgraded)
+          }
+      }
   }
 
-  machine = machines.find(admin, edit tx, id)
+  locks.hold_steps(edit tx)
+  machine = machines.lock(admin, edit tx, id)
 
   // There's nothing to save or to approve, as when a save is sent again after a lost reply.
   if approval.version == machine.version { return machine }

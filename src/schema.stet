@@ -8,6 +8,7 @@ import server/owned
 import server/row
 import server/verbs { Verbs }
 import ./access { Admin }
+import ./locks
 import ./nul
 import ./step { Step, max_keys }
 import ./upgrade { Config, Refusal, Version, first_version }
@@ -158,6 +159,7 @@ data NewStep is Json { version: Version, step: Step }
 
 fn add_step(admin: Admin, edit tx: Tx, new: NewStep) -> Created<StoredStep> {
   nul.refuse_in_step("step", new.step)
+  locks.take_steps(edit tx)
   next = latest_version(edit tx) + 1
   if new.version != next {
     fail error.conflict("The next version is {next}.", code: "not_next_version")
@@ -181,7 +183,10 @@ fn replace_step(admin: Admin, edit tx: Tx, version: Version, edited: StepEdit) -
     }
   }
 
+  claim before find_step { locks.take_steps returned _ }
+
   nul.refuse_in_step("step", edited.step)
+  locks.take_steps(edit tx)
   stored = find_step(edit tx, version)
   if stored.is_frozen {
     fail error.conflict("A saved upgrade has used this step. Add a new one.", code: "step_frozen")

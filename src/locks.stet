@@ -1,0 +1,20 @@
+// Transactions run at read committed, so only a lock keeps what a handler has checked true until it
+// commits. Serializable ones wouldn't do: a long check of the whole fleet would conflict with any
+// machine's write, and start again for as long as machines were busy.
+//
+// A transaction takes one of these first, and then locks its machines (`machines.lock`), in order
+// of id. Each lock lasts until it ends, and covers every copy of the server.
+import server/db { Tx }
+
+// No step is added or edited until this transaction ends. Any number of them can hold this at once.
+pub fn hold_steps(edit tx: Tx) {
+  _ = tx.one<Bool>(
+    "select true from pg_advisory_xact_lock_shared(hashtext(current_schema() || '.steps'))"
+  )
+}
+
+// Waits for every transaction that holds the steps, and keeps new ones waiting. So until this one
+// ends, nobody else writes a step, or writes a machine on the strength of one.
+pub fn take_steps(edit tx: Tx) {
+  _ = tx.one<Bool>("select true from pg_advisory_xact_lock(hashtext(current_schema() || '.steps'))")
+}
