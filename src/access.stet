@@ -50,8 +50,10 @@ Machines is tables.Shared { name = "machine" }
 
 pub fn machines_for_admin(_: Admin) -> sql.Writable<Machines, sql.Everyone> { Machines.rows() }
 
+pub type OwnMachine = sql.Writable<Machines, sql.Everyone>
+
 // Fails with 401 unless the caller signed in with a machine's key.
-pub fn own_machine(caller: http.SignedIn<Text>) -> sql.Rows<Machines> {
+pub fn own_machine(caller: http.SignedIn<Text>) -> OwnMachine {
   id = api_keys_sql.device_of(caller).to_int() else panic("a key's device is a machine's id")
-  Machines.rows().where("id = {id}").read_only()
+  Machines.rows().where("id = {id}")
 }

@@ -1,9 +1,10 @@
 // A machine fetches its config, at the version that its firmware understands.
 import error
-import server/db { Tx }
+import server/db { Db, Tx }
 import server/http
 import server/verbs { Verbs }
 import ./access
+import ./locks
 import ./machines { Machine }
 import ./schema
 import ./upgrade { Config, Version }
@@ -14,35 +15,69 @@ pub fn add_routes(edit router: http.Router<Text>) {
   })
 }
 
+// Whether this is the config that was read, upgraded by the stored steps to that version.
+spec fn is_own_upgrade(sent: Config, version: Version) -> Bool {
+  any Tx.one<Machine> returned some(machine) {
+    any schema.upgraded returned upgraded {
+      schema.stored_steps_give(machine.config(), version, upgraded)
+        and identical(sent, upgraded.config)
+    }
+  }
+}
+
+// Whether the machine couldn't be read, or its steps refuse the upgrade.
+spec fn is_blocked(version: Version) -> Bool {
+  Tx.one<Machine> failed _
+    or any Tx.one<Machine> returned some(machine) {
+      schema.stored_steps_fail(machine.config(), version)
+    }
+}
+
 data Wanted is http.Query { version: Version }
 
 // The upgrade isn't saved, so the machine can still boot its older firmware.
 fn fetch_config(caller: http.SignedIn<Text>, wanted: Wanted) -> Config {
-  // What's sent is the stored config, upgraded by the stored steps to the version that's asked for.
-  claim if succeeds {
-    any Tx.one<Machine> returned some(machine) {
-      any schema.upgraded returned upgraded {
-        schema.stored_steps_give(machine.config(), wanted.version, upgraded)
-          and identical(result, upgraded.config)
-      }
-    }
+  claim if succeeds { is_own_upgrade(result, wanted.version) }
+
+  // Nothing refuses it but the check of its key and the two transactions, whose claims are below.
+  claim if fails {
+    access.own_machine failed _ or db.snapshot failed _ or db.beside_the_request failed _
   }
 
-  // Nothing refuses it but the check of its key and the snapshot, whose own claim is below.
-  claim if fails { access.own_machine failed _ or db.snapshot failed _ }
-
   own = access.own_machine(caller)
-  db.snapshot(tx => {
-    // A machine that exists is only refused if its steps refuse the upgrade, or the database fails.
-    claim if fails {
-      Tx.one<Machine> failed _
-        or Tx.one<Machine> returned none
-        or any Tx.one<Machine> returned some(machine) {
-          schema.stored_steps_fail(machine.config(), wanted.version)
-        }
-    }
+  if db.snapshot(tx => boot_as_before(edit tx, own, wanted.version)) is some(config) {
+    return config
+  }
 
-    machine = error.found(tx.one<Machine>("select * from {own}"))
-    schema.upgraded(edit tx, machine.config(), wanted.version).config
-  })
+  // As a route that writes, this would lock the key and then the machine. A deletion locks them in
+  // the other order, so a machine that kept booting could put off its own deletion for good.
+  db.beside_the_request(() => db.transaction(tx => boot_and_record(edit tx, own, wanted.version)))
+}
+
+// Most boots are at the version that's recorded, and take no lock. Returns none for any other.
+fn boot_as_before(edit tx: Tx, own: access.OwnMachine, version: Version) -> Config? {
+  claim if fails { is_blocked(version) }
+
+  machine = try tx.one<Machine>("select * from {own} where booted = {version}")
+  schema.upgraded(edit tx, machine.config(), version).config
+}
+
+fn boot_and_record(edit tx: Tx, own: access.OwnMachine, version: Version) -> Config {
+  // A version is only recorded once the machine's config has been upgraded to it.
+  claim before Db.write {
+    any schema.upgraded returned upgraded { is_own_upgrade(upgraded.config, version) }
+  }
+
+  // Neither the steps nor the config can change in between.
+  claim before Tx.one<Machine> { locks.hold_steps returned _ }
+
+  claim if fails {
+    locks.hold_steps failed _ or Tx.one<Machine> returned none or is_blocked(version)
+  }
+
+  locks.hold_steps(edit tx)
+  machine = error.found(tx.one<Machine>("select * from {own} for no key update"))
+  upgraded = schema.upgraded(edit tx, machine.config(), version)
+  tx.must_change("update {own} set booted = {version} where id = {machine.id}")
+  upgraded.config
 }

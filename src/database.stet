@@ -94,5 +94,15 @@ pub Migrations is db.Schema {
       "role < 2 or not exists (select 1 from removed_owner where login_name = st_member.login_name)",
       message: "That owner was removed.",
     ).ignorable(),
+
+    // An older build neither records a boot nor protects one, so this isn't ignorable.
+    db.step("add_machine_booted", "alter table machine add column booted bigint"),
+
+    // With `config_edit_is_counted`, this keeps a boot from changing the config too.
+    db_rules.on_update(
+      "boot_changes_nothing_else",
+      "machine",
+      "new.booted is not distinct from old.booted or (new.revision = old.revision and new.name = old.name)",
+    ).ignorable(),
   ]
 }

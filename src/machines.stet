@@ -28,14 +28,18 @@ pub fn add_routes(edit router: http.Router<Text>) {
   })
 }
 
-// `revision` goes up each time that the config is saved.
-pub data Machine is Json, Row {
+// `revision` goes up each time that the config is saved. `booted` is the version of the machine's
+// latest boot that got a config.
+pub data Machine is Row {
   id: Int,
   name: Name,
   revision: Int,
   version: Version,
+  booted: Version?,
   keys: json.AsText<Keys>,
 }
+
+pub Machine is Json { writes_null = true }
 
 pub fn Machine.config(self) -> Config {
   // The routes and their claims both call this, so it needs a claim of its own.
@@ -69,7 +73,8 @@ pub fn save_config(admin: Admin, edit tx: Tx, machine: Machine, config: Config) 
     """))
 }
 
-data Listed is Json, Row { id: Int, name: Name, revision: Int, version: Version }
+data Listed is Row { id: Int, name: Name, revision: Int, version: Version, booted: Version? }
+Listed is Json { writes_null = true }
 
 fn list_machines(admin: Admin, paging: owned.Wanted<1_000>) -> Page<Listed> {
   db.page<Listed>(access.machines_for_admin(admin), "id", paging.page())

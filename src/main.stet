@@ -24,6 +24,7 @@ import ./schema
 
 // Only these write the machines and the steps, so that a new route can't go round their claims.
 claim never uses Db.write except [
+  boot.boot_and_record,
   machines.add_machine,
   machines.save_config,
   machines.delete_machine,
@@ -67,6 +68,9 @@ claim before http.Router.adds(_, route, _) {
     or (not route.writes and route.text == "GET /boot" and route.entry is :credential)
     or (not route.writes and route.text == "GET /healthz")
 }
+
+// The one thing that a read saves is the version that a machine has booted.
+claim never uses db.beside_the_request except [boot.fetch_config]
 
 fn add_routes(edit router: http.Router<Text>) {
   // A write that's sent twice is caught by its name, version or revision.

@@ -534,10 +534,10 @@ test "the pages of machines have each one once, with its version and revision" {
 
     first = admin.get("/machines?limit=2")
     expect first.json_at("items")
-      == `[{"id":1,"name":"gate","revision":2,"version":2},`
-        + `{"id":2,"name":"door","revision":1,"version":1}]`
+      == `[{"id":1,"name":"gate","revision":2,"version":2,"booted":null},`
+        + `{"id":2,"name":"door","revision":1,"version":1,"booted":null}]`
     expect admin.get("/machines?limit=2&after={first.text_at("next")}").json_at("items")
-      == `[{"id":3,"name":"lamp","revision":1,"version":2}]`
+      == `[{"id":3,"name":"lamp","revision":1,"version":2,"booted":null}]`
   })
 }
 
@@ -828,7 +828,7 @@ fn with_key(issued: Reply) -> TestClient {
   as_user("machine").with_header("authorization", "Bearer {issued.text_at("key")}")
 }
 
-test "a machine gets its config at any version from the stored one on, and nothing is saved" {
+test "a machine gets its config at any version from the stored one on, and no upgrade is saved" {
   with_server(() => {
     (admin, machine) = set_up_fleet()
     gate = with_key(issue_key(admin, machine))
@@ -1014,6 +1014,95 @@ test "a key that's issued as its machine is deleted doesn't outlive it" {
   })
 }
 
+// ## Last boots
+
+fn boot_at(machine: TestClient, version: Int) -> Reply { machine.get("/boot?version={version}") }
+
+// One field of each of a reply's items, as JSON.
+fn column(listed: Reply, field: Str) -> List<Text> {
+  List.filled_by(listed.int_at("items.size"), at => listed.json_at("items.{at}.{field}"))
+}
+
+const disk_step: Str =
+  `{"renames":{"disk":"root"},"splits":{"console":{"separator":",","into":["port","baud"]}}}`
+
+// Returns a signed-in admin, and a client for each of the machines a, b, c and d. Their ids are 1
+// to 4, and they're all at version 1. Step 2 is the last, and c can't take it.
+fn set_up_four() -> (TestClient, List<TestClient>) {
+  admin = log_in("root")
+  _ = add_step(admin, 2, disk_step)
+  configs: List<(Text, Text)> = [
+    ("a", `{"disk":"sda1","console":"ttyS0,9600"}`),
+    ("b", `{"disk":"sdb1"}`),
+    ("c", `{"console":"tty0"}`),
+    ("d", `{"disk":"sdd1"}`),
+  ]
+
+  fleet =
+    configs.map(((name, held)) => with_key(issue_key(admin, add_machine(admin, name, 1, held))))
+  (admin, fleet)
+}
+
+test "a boot that gets its config is recorded, and changes nothing else" {
+  with_server(() => {
+    (admin, fleet) = set_up_four()
+    expect column(admin.get("/machines"), "booted") == ["null", "null", "null", "null"]
+    seen = preview(admin, "/machines/1", 2)
+
+    expect boot_at(fleet[0], 2).status() == 200 and boot_at(fleet[1], 1).status() == 200
+    expect_error(boot_at(fleet[2], 2), 409, "bad_split")
+    expect column(admin.get("/machines"), "booted") == ["2", "1", "null", "null"]
+    expect column(admin.get("/machines"), "revision") == ["1", "1", "1", "1"]
+    expect frozen_versions(admin).is_empty()
+    expect save(admin, "/machines/1", 2, seen).int_at("booted") == 2
+  })
+}
+
+test "a machine's last boot can go down, outlasts a restart, and is shown wherever the machine is" {
+  with_server(() => {
+    (admin, machine, gate) = set_up_gate()
+    expect admin.get(machine).json_at("booted") == "null"
+    expect try_add_machine(admin, "door", 1, `{}`).json_at("booted") == "null"
+    for version in [1, 2, 2, 1] {
+      expect boot_at(gate, version).int_at("version") == version
+      expect admin.get(machine).int_at("booted") == version
+    }
+
+    expect_error(boot_at(gate, 3), 409, "unknown_version")
+    kill()
+    start([])
+    expect edit_config(admin, machine, 1, 1, `{}`).int_at("booted") == 1
+    expect column(admin.get("/machines"), "booted") == ["1", "null"]
+  })
+}
+
+test "the database itself refuses a boot that changes anything else" {
+  with_server(() => {
+    _ = set_up_gate()
+    with db.Pool = db.new_pool(), db.Db = test_db.of_scene() {
+      expect db.transaction(tx => tx.execute("update machine set booted = 1, revision = 2")) fails _
+      expect db.transaction(tx => tx.execute("update machine set booted = 1, name = 'x'")) fails _
+      expect db.transaction(tx => tx.execute("update machine set booted = 1, keys = '\{}'")) fails _
+      db.transaction(tx => tx.must_change("update machine set booted = 1"))
+    }
+  })
+}
+
+test "machines that were added before boots were recorded have no last boot" {
+  test_db.run(
+    main,
+    database.Migrations.steps[..16],
+    settings: ["ADMIN_NAME=root", "ADMIN_PASSWORD={password}"],
+    inserts: ["insert into machine (name, version, keys) values ('gate', 1, '\{\"a\":\"1\"}')"],
+    () => {
+      admin = log_in("root")
+      expect admin.get("/machines/1").json_at("booted") == "null"
+      expect boot_at(with_key(issue_key(admin, "/machines/1")), 1).json_at("keys") == `{"a":"1"}`
+      expect admin.get("/machines/1").int_at("booted") == 1
+    },
+  )
+}
+
 // ## The server beside a model
 // In each round, an admin previews an upgrade, others make some changes, and the first then saves.
 
@@ -1183,8 +1272,8 @@ fn set_up_machine(name: Str) -> Customer {
     staff: [log_in("root"), admin],
     staff_only: ["/steps/*", "/machines/*", "/admins/*", "/password", "/logout"],
     never_changes: [
-      ([booting], "select id, version, keys::text from machine"),
-      ([booting], "select version, step::text from upgrade_step"),
+      ([booting], "select id, name, revision, version, keys::text from machine"),
+      ([booting], "select version, revision, is_frozen, step::text from upgrade_step"),
     ],
   }
 }
