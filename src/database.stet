@@ -104,5 +104,10 @@ pub Migrations is db.Schema {
       "machine",
       "new.booted is not distinct from old.booted or (new.revision = old.revision and new.name = old.name)",
     ).ignorable(),
+    db_rules.on_update(
+      "not_upgraded_past_last_boot",
+      "machine",
+      "new.booted is null or new.booted >= new.version",
+    ),
   ]
 }

@@ -1,7 +1,8 @@
 // A plain model of what the server stores, written from SPEC.md and NOTES.md. It shares no code
 // with the server. A refusal is a failure that has the reply's code.
 
-pub data Refused { code: Text }
+// `machine` is the place in the fleet of the machine that the reply's field names.
+pub data Refused { code: Text, machine: Int? = none }
 
 // Each step adds a key that names its version and revision, so a config shows which steps it has
 // been through. Some also rename `a` to `b`, which is a collision if the config has both.
@@ -14,8 +15,12 @@ pub fn ModelStep.to_json(self, version: Int) -> Text {
 
 pub data ModelMachine { version: Int, keys: Map<Text, Text>, revision: Int = 1 }
 
-// Steps are filed under the version that they lead to.
-pub data Fleet { steps: Map<Int, ModelStep>, machines: List<ModelMachine> }
+// Steps are filed under the version that they lead to, and last boots under the machine's place.
+pub data Fleet {
+  steps: Map<Int, ModelStep>,
+  machines: List<ModelMachine>,
+  booted: Map<Int, Int> = Map(),
+}
 
 fn Fleet.check_version(self, machine: Int, version: Int) {
   if version < @machines[machine].version { fail Refused { code: "downgrade" } }
@@ -37,6 +42,24 @@ pub fn Fleet.keys_at(self, machine: Int, target: Int) -> Map<Text, Text> {
   keys
 }
 
+pub fn Fleet.boot(edit self, machine: Int, version: Int) -> Map<Text, Text> {
+  keys = @keys_at(machine, version)
+  @booted[machine] = version
+  keys
+}
+
+// Makes the change, unless some machine would then be refused at the version that it last booted.
+fn Fleet.change_safely(edit self, change: fn(edit Fleet)) {
+  var after = copy self
+  change(edit after)
+  for machine in 0..after.machines.size {
+    version = after.booted.get(machine) else continue
+    _ = after.keys_at(machine, version) catch _ { fail Refused { code: "breaks_boot", machine } }
+  }
+
+  self = after
+}
+
 pub fn Fleet.edit_step(edit self, version: Int, revision: Int, is_renaming: Bool) {
   step = @steps[version]
   if step.is_frozen { fail Refused { code: "step_frozen" } }
@@ -54,7 +77,9 @@ pub fn Fleet.edit_config(
   if revision != @machines[machine].revision { fail Refused { code: "stale_revision" } }
   @check_version(machine, version)
   if version != @machines[machine].version { fail Refused { code: "needs_upgrade" } }
-  @machines[machine] = ModelMachine { version, keys, revision: revision + 1 }
+  @change_safely(fleet => {
+    fleet.machines[machine] = ModelMachine { version, keys, revision: revision + 1 }
+  })
 }
 
 // `seen` is the fleet as it was at the preview.
@@ -69,6 +94,8 @@ pub fn Fleet.save_upgrade(edit self, machine: Int, target: Int, seen: Fleet) {
     }
   }
 
-  for version in stored.version + 1..=target { @steps[version].is_frozen = true }
-  @machines[machine] = ModelMachine { version: target, keys, revision: stored.revision + 1 }
+  @change_safely(fleet => {
+    for version in stored.version + 1..=target { fleet.steps[version].is_frozen = true }
+    fleet.machines[machine] = ModelMachine { version: target, keys, revision: stored.revision + 1 }
+  })
 }

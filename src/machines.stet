@@ -9,9 +9,10 @@ import server/owned
 import server/row
 import server/verbs { Verbs }
 import ./access { Admin }
+import ./last_boots
 import ./locks
 import ./nul
-import ./schema
+import ./schema { Steps }
 import ./step { Keys, Name, max_keys }
 import ./upgrade { Config, Version, first_version }
 
@@ -48,6 +49,11 @@ pub fn Machine.config(self) -> Config {
   Config { version: @version, keys: @keys.value }
 }
 
+// The steps that take its config to the target, and on to the version that it last booted.
+pub fn Machine.read_steps(self, edit tx: Tx, target: Version) -> Steps {
+  schema.read_steps(edit tx, @version, max(target, @booted else target))
+}
+
 pub fn find(admin: Admin, edit tx: Tx, id: Int) -> Machine {
   error.found(tx.find<Machine>(access.machines_for_admin(admin), id))
 }
@@ -62,10 +68,21 @@ pub spec fn was_found(id: Int, machine: Machine) -> Bool {
   any lock(_, _, asked) returned found { asked == id and identical(found, machine) }
 }
 
-// Every change to a stored config goes through here.
-pub fn save_config(admin: Admin, edit tx: Tx, machine: Machine, config: Config) -> Machine {
+// Every change to a stored config goes through here. `steps` has to reach the machine's last boot.
+pub fn save_config(
+  admin: Admin,
+  edit tx: Tx,
+  steps: Steps,
+  machine: Machine,
+  config: Config,
+) -> Machine {
   proved require config.version >= machine.version
+  claim before Db.write { last_boots.still_boots(steps, machine, config) }
 
+  // A config that still boots is only refused by the database.
+  claim if fails and last_boots.still_boots(steps, machine, config) { Db.write called }
+
+  last_boots.check(steps, machine, config)
   row.required(tx.execute_one<Machine>("""
     update {access.machines_for_admin(admin)}
     set version = {config.version}, keys = {json.AsText(config.keys)}, revision = revision + 1
@@ -108,7 +125,7 @@ data ConfigEdit is Json { revision: Int, version: EditedVersion, keys: SentKeys 
 
 fn replace_config(admin: Admin, edit tx: Tx, id: Int, edited: ConfigEdit) -> Machine {
   // What's stored is what was sent, and it only replaces the revision that the admin last read.
-  claim before save_config(_, _, machine, config) {
+  claim before save_config(_, _, _, machine, config) {
     was_found(id, machine)
       and machine.revision == edited.revision
       and config.version == edited.version
@@ -128,7 +145,11 @@ fn replace_config(admin: Admin, edit tx: Tx, id: Int, edited: ConfigEdit) -> Mac
     fail error.conflict("Only a saved upgrade raises a config's version.", code: "needs_upgrade")
   }
 
-  save_config(admin, edit tx, machine, Config { version: machine.version, keys: edited.keys })
+  steps = machine.read_steps(edit tx, machine.version)
+  save_config(admin, edit tx, steps, machine, Config {
+    version: machine.version,
+    keys: edited.keys,
+  })
 }
 
 // Unlike `lock`, this doesn't read the keys, which may be megabytes.

@@ -20,6 +20,7 @@ import ./machine_keys
 import ./machines
 import ./owners
 import ./previews
+import ./refusals
 import ./schema
 
 // Only these write the machines and the steps, so that a new route can't go round their claims.
@@ -38,7 +39,7 @@ claim never uses Db.write except [
 claim never uses machines.save_config except [machines.replace_config, previews.save]
 claim never uses schema.freeze_steps except [previews.save]
 
-claim before machines.save_config(_, _, machine, _) inside db.change {
+claim before machines.save_config(_, _, _, machine, _) inside db.change {
   any machines.lock returned found { identical(found, machine) }
 }
 
@@ -46,8 +47,8 @@ claim before machines.save_config(_, _, machine, _) inside db.change {
 claim before machines.save_config inside db.change { locks.hold_steps returned _ }
 
 // A stored version only changes by an upgrade, through every stored step on the way.
-claim before machines.save_config(_, _, machine, config) inside db.change {
-  config.version == machine.version or any schema.upgraded returned upgraded {
+claim before machines.save_config(_, _, _, machine, config) inside db.change {
+  config.version == machine.version or any schema.Steps.upgraded returned upgraded {
     schema.stored_steps_give(machine.config(), config.version, upgraded)
       and identical(config, upgraded.config)
   }
@@ -105,7 +106,7 @@ fn main() {
     members.add_admin_from_env("ADMIN_NAME", "ADMIN_PASSWORD", access.accounts, access.owner_role)
     owners.remove_from_env()
     cores.each(config.core_count(port), _ => {
-      http.serve(host, port, http_config, access.sign_in, http.json_errors, add_routes)
+      http.serve(host, port, http_config, access.sign_in, refusals.reply, add_routes)
     })
   }
 }

@@ -837,6 +837,7 @@ test "a machine gets its config at any version from the stored one on, and no up
     expect gate.get("/boot?version=1").json_at("keys") == first_keys
     expect admin.get(machine).int_at("revision") == 1
 
+    expect gate.get("/boot?version=2").status() == 200  // Or the save would break its last boot.
     _ = preview_and_save(admin, machine, 2)
     expect gate.get("/boot?version=3").json_at("keys") == third_keys
     expect_error(gate.get("/boot?version=1"), 409, "downgrade")
@@ -887,6 +888,7 @@ test "a deletion has to name the stored revision, and one that's refused changes
 
     expect gate.get("/boot?version=1").json_at("keys") == `{"disk":"sdb1"}`
 
+    expect gate.get("/boot?version=2").status() == 200  // Or the save would break its last boot.
     expect preview_and_save(admin, machine, 2).int_at("revision") == 3
     expect_error(edit_config(admin, machine, 3, 1, `{}`), 409, "downgrade")
     expect_error(delete_machine(admin, machine, 2), 409, "stale_revision")
@@ -985,6 +987,7 @@ test "while the database is down, callers are told to try again, and then they g
     set_peer("sql", :ok)
     wait(1m)
     expect gate.get("/boot?version=1").json_at("keys") == first_keys
+    expect gate.get("/boot?version=3").json_at("keys") == third_keys
     expect save(admin, machine, 2, seen).json_at("keys") == second_keys
   })
 }
@@ -1076,7 +1079,78 @@ test "a machine's last boot can go down, outlasts a restart, and is shown wherev
   })
 }
 
-test "the database itself refuses a boot that changes anything else" {
+fn expect_about(reply: Reply, code: Str, id: Int) {
+  expect_error(reply, 409, code)
+  expect reply.text_at("field") == "machines.{id}"
+}
+
+// All that an admin can see of the machines and the steps.
+fn everything(admin: TestClient) -> List<Text> {
+  ids = column(admin.get("/machines"), "id")
+  ids.map(id => admin.get("/machines/{id}").body) + [admin.get("/steps").body]
+}
+
+test "an edit or a saved upgrade that would break a machine's last boot changes nothing" {
+  with_server(() => {
+    (admin, fleet) = set_up_four()
+    _ = (boot_at(fleet[0], 2), boot_at(fleet[1], 1))
+    before = everything(admin)
+
+    crowded: Str = `{"disk":"sda1","root":"sdb1"}`
+    edited = edit_config(admin, "/machines/1", 1, 1, crowded)
+    expect_about(edited, "breaks_boot", 1)
+    expect edited.text_at("error")
+      == "machines.1: would be refused at version 2, which it last "
+        + "booted, with collision: keys.root: would get two values in version 2"
+
+    saved = preview_and_save(admin, "/machines/2", 2)
+    expect_about(saved, "breaks_boot", 2)
+    expect saved.text_at("error").contains("downgrade")
+
+    // Every other refusal comes first.
+    expect_error(edit_config(admin, "/machines/1", 7, 1, crowded), 409, "stale_revision")
+    expect_error(edit_config(admin, "/machines/1", 1, 2, crowded), 409, "needs_upgrade")
+    expect_error(
+      save(admin, "/machines/2", 2, preview(admin, "/machines/1", 2)),
+      409,
+      "stale_preview",
+    )
+    expect everything(admin) == before
+
+    // These have booted below the step, or not at all.
+    expect edit_config(admin, "/machines/2", 1, 1, crowded).status() == 200
+    expect edit_config(admin, "/machines/3", 1, 1, `{"console":"tty1"}`).status() == 200
+    expect preview_and_save(admin, "/machines/4", 2).status() == 200
+    expect delete_machine(admin, "/machines/1", 1).status() == 204
+  })
+}
+
+// The status of a boot that's sent at once with a change, and the change's.
+fn race(machine: TestClient, version: Int, change: concurrent fn() -> Reply) -> List<Int> {
+  simulate(only: [], () => tasks.map_index(2, i => {
+    if i == 0 { boot_at(machine, version).status() } else { change().status() }
+  }))
+}
+
+test "when a machine boots as an edit or a save would break that boot, only one of them happens" {
+  set_time_limit(5m)
+  is_upgrade = each(false, true)
+  with_server(() => {
+    (admin, machine, gate) = set_up_gate()
+    (seen, version) = (preview(admin, machine, 2), if is_upgrade { 1 } else { 2 })
+    statuses = race(gate, version, () => {
+      if is_upgrade { return save(admin, machine, 2, seen) }
+      edit_config(admin, machine, 1, 1, `{"disk":"sda1","root":"sdb1"}`)
+    })
+
+    expect statuses.sorted() == [200, 409]
+    expect admin.get(machine).json_at("booted")
+      == if statuses[0] == 200 { "{version}" } else { "null" }
+    expect boot_at(gate, version).status() == statuses[0]
+  })
+}
+
+test "the database itself refuses a boot that changes anything else, and an upgrade past one" {
   with_server(() => {
     _ = set_up_gate()
     with db.Pool = db.new_pool(), db.Db = test_db.of_scene() {
@@ -1084,6 +1158,9 @@ test "the database itself refuses a boot that changes anything else" {
       expect db.transaction(tx => tx.execute("update machine set booted = 1, name = 'x'")) fails _
       expect db.transaction(tx => tx.execute("update machine set booted = 1, keys = '\{}'")) fails _
       db.transaction(tx => tx.must_change("update machine set booted = 1"))
+      expect db.transaction(
+        tx => tx.execute("update machine set version = 2, revision = 2")
+      ) fails _
     }
   })
 }
@@ -1115,6 +1192,7 @@ type Change =
   | edit_step(version: StepVersion, is_renaming: Bool, is_stale: Bool)
   | edit_config(which: Which, version: AnyVersion, contents: Contents, is_stale: Bool)
   | upgrade(which: Which, target: AnyVersion)
+  | boot(which: Which, version: AnyVersion)
 
 type Changes = List<Change> where it.size <= 2
 data Round { which: Which, target: AnyVersion, meanwhile: Changes }
@@ -1157,7 +1235,11 @@ fn Twins.new() -> Twins {
 
 // Expects the server to have refused just if the model does, and for the same reason.
 fn expect_same(reply: Reply, in_model: fn() fails Refused) {
-  in_model() catch refused { return expect_error(reply, 409, refused.code) }
+  in_model() catch refused {
+    if refused.machine is some(at) { return expect_about(reply, refused.code, at + 1) }
+    return expect_error(reply, 409, refused.code)
+  }
+
   expect reply.status() == 200
 }
 
@@ -1180,7 +1262,16 @@ fn Twins.change(edit self, change: Change) {
       expect_same(reply, () => @model.edit_config(at, revision, version, held))
     }
     :upgrade(which, target) => @play(Round { which, target, meanwhile: [] })
+    :boot(which, version) => @boot(Int(which), version)
   }
+}
+
+fn Twins.boot(edit self, at: Int, version: Int) {
+  reply = boot_at(@booting[at], version)
+  expect_same(reply, () => {
+    expected = @model.boot(at, version)
+    expect keys_in(reply) == expected and reply.int_at("version") == version
+  })
 }
 
 fn Twins.play(edit self, round: Round) {
@@ -1194,7 +1285,7 @@ fn Twins.play(edit self, round: Round) {
   }
 }
 
-fn Twins.compare(self, boot_version: Int) {
+fn Twins.compare(self) {
   expect frozen_versions(@admin)
     == @model.steps.keys().filter(version => @model.steps[version].is_frozen)
   for at, machine in @model.machines {
@@ -1205,12 +1296,16 @@ fn Twins.compare(self, boot_version: Int) {
       revision: stored.int_at("revision"),
     }
 
-    booted = @booting[at].get("/boot?version={boot_version}")
-    expect_same(booted, () => {
-      expected = @model.keys_at(at, boot_version)
-      expect keys_in(booted) == expected and booted.int_at("version") == boot_version
-    })
+    // Whatever the model says, a machine can boot again as it last did.
+    booted = stored.json_at("booted").to_int()
+    expect booted == @model.booted.get(at)
+    if booted is some(version) { expect boot_at(@booting[at], version).status() == 200 }
   }
+}
+
+fn Twins.compare_and_boot(edit self, version: Int) {
+  @compare()
+  for at in 0..@booting.size { @boot(at, version) }
 }
 
 test "the server stores, sends and refuses what the model does" (rounds: Rounds) {
@@ -1219,10 +1314,10 @@ test "the server stores, sends and refuses what the model does" (rounds: Rounds)
     var twins = Twins()
     for round in rounds {
       twins.play(round)
-      twins.compare(round.target)
+      twins.compare_and_boot(round.target)
     }
 
-    twins.compare(4)
+    twins.compare_and_boot(4)
   })
 }
 
@@ -1244,7 +1339,7 @@ test "a deletion goes through just if the machine is as I read it" (
       expect reply.status() == 204 and twins.admin.get(twins.paths[at]).status() == 404
     } else {
       expect_error(reply, 409, "stale_revision")
-      twins.compare(4)
+      twins.compare_and_boot(4)
     }
   })
 }

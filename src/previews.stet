@@ -35,7 +35,7 @@ fn preview_id(machine: Machine, upgraded: Upgraded) -> Text {
 
 // Whether the stored steps take the machine's config to `after`, in the upgrade that has this id.
 spec fn is_upgrade(machine: Machine, target: Version, id: Str, after: Config) -> Bool {
-  any schema.upgraded returned upgraded {
+  any schema.Steps.upgraded returned upgraded {
     schema.stored_steps_give(machine.config(), target, upgraded)
       and identical(after, upgraded.config)
       and id == preview_id(machine, upgraded)
@@ -49,7 +49,7 @@ fn preview(admin: Admin, edit tx: Tx, id: Int, target: Target) -> Preview {
   // It shows the diff from the stored config to its upgrade by the stored steps, and that one's id.
   claim if succeeds {
     any machines.find(_, _, asked) returned machine {
-      asked == id and any schema.upgraded returned upgraded {
+      asked == id and any schema.Steps.upgraded returned upgraded {
         is_upgrade(machine, target.version, result.preview_id, upgraded.config)
           and result.from == machine.version
           and result.to == target.version
@@ -79,7 +79,7 @@ data Approval is Json { version: Version, preview_id: Text }
 
 fn save(admin: Admin, edit tx: Tx, id: Int, approval: Approval) -> Machine {
   // What's stored is that machine's upgrade by the stored steps, and has the id that was approved.
-  claim before machines.save_config(_, _, machine, config) {
+  claim before machines.save_config(_, _, _, machine, config) {
     machines.was_found(id, machine)
       and is_upgrade(machine, approval.version, approval.preview_id, config)
   }
@@ -107,7 +107,7 @@ fn save(admin: Admin, edit tx: Tx, id: Int, approval: Approval) -> Machine {
       or machines.save_config failed _
       or any machines.lock returned machine {
         schema.stored_steps_fail(machine.config(), approval.version)
-          or any schema.upgraded returned upgraded {
+          or any schema.Steps.upgraded returned upgraded {
             approval.preview_id != preview_id(machine, upgraded)
           }
       }
@@ -119,11 +119,12 @@ fn save(admin: Admin, edit tx: Tx, id: Int, approval: Approval) -> Machine {
   // There's nothing to save or to approve, as when a save is sent again after a lost reply.
   if approval.version == machine.version { return machine }
 
-  upgraded = schema.upgraded(edit tx, machine.config(), approval.version)
+  steps = machine.read_steps(edit tx, approval.version)
+  upgraded = steps.upgraded(machine.config(), approval.version)
   if approval.preview_id != preview_id(machine, upgraded) {
     fail error.conflict("That isn't the current preview of this upgrade.", code: "stale_preview")
   }
 
   schema.freeze_steps(admin, edit tx, machine.version, approval.version)
-  machines.save_config(admin, edit tx, machine, upgraded.config)
+  machines.save_config(admin, edit tx, steps, machine, upgraded.config)
 }

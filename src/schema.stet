@@ -41,13 +41,26 @@ pub fn check_version_exists(edit tx: Tx, version: Version) {
   if version > latest_version(edit tx) { fail error_for(:no_step(version)) }
 }
 
-// The steps that lead from one version to the other.
-fn read_steps(edit tx: Tx, from: Version, to: Version) -> List<StoredStep> {
-  tx.all<StoredStep>("select * from {access.steps()} where version > {from} and version <= {to}")
+// The steps that lead from one version to another, as they were read. They can upgrade any number
+// of configs. Each step's version and revision are in `revisions`.
+pub type Steps { declared: upgrade.Steps, revisions: List<(Version, Int)> }
+
+pub fn read_steps(edit tx: Tx, from: Version, to: Version) -> Steps {
+  claim if succeeds {
+    any Tx.all<StoredStep> returned rows {
+      identical(result.declared, by_version(rows))
+        and result.revisions == rows.map(stored => (stored.version, stored.revision))
+    }
+  }
+
+  rows =
+    tx.all<StoredStep>("select * from {access.steps()} where version > {from} and version <= {to}")
+  revisions = rows.map(stored => (stored.version, stored.revision))
+  Steps { declared: by_version(rows), revisions }
 }
 
 fn by_version(take rows: List<StoredStep>) -> upgrade.Steps {
-  // `upgraded` and its claims both call this, so it needs claims of its own.
+  // `read_steps` and its claim both call this, so it needs claims of its own.
   claim every stored in rows { result.has(stored.version) }
   claim every version, declared in result {
     any stored in rows {
@@ -85,36 +98,53 @@ pub proof fn any_edit_changes_the_total(seen: [StoredStep], now: [StoredStep]) {
   }
 }
 
+// Whether these steps give this upgrade of the config.
+pub spec fn Steps.give(self, config: Config, target: Version, given: Upgraded) -> Bool {
+  identical(upgrade.upgrade(@declared, config, target), :upgraded(given.config))
+    and given.step_revisions == @revisions.sum(((version, revision)) => {
+      if config.version < version <= target { revision } else { 0 }
+    })
+}
+
+pub spec fn Steps.refuse(self, config: Config, target: Version) -> Bool {
+  upgrade.upgrade(@declared, config, target) is :refused(_)
+}
+
+// Saves nothing, and fails with 409 if the upgrade is refused.
+pub fn Steps.upgraded(self, config: Config, target: Version) -> Upgraded {
+  claim if succeeds { @give(config, target, result) }
+  claim fails == @refuse(config, target)
+
+  step_revisions = @revisions.sum(((version, revision)) => {
+    if config.version < version <= target { revision } else { 0 }
+  })
+
+  match upgrade.upgrade(@declared, config, target) {
+    :upgraded(after) => Upgraded { config: after, step_revisions }
+    :refused(refusal) => fail error_for(refusal)
+  }
+}
+
 // Whether the steps from the config's version to the target were read, and give this upgrade.
 pub spec fn stored_steps_give(config: Config, target: Version, given: Upgraded) -> Bool {
-  any read_steps(_, from, to) returned rows {
-    from == config.version
-      and to == target
-      and identical(upgrade.upgrade(by_version(rows), config, target), :upgraded(given.config))
-      and given.step_revisions == total_revisions(rows)
+  any read_steps(_, from, to) returned steps {
+    from <= config.version and target <= to and steps.give(config, target, given)
   }
 }
 
 // Whether those steps were read and refuse the upgrade, or couldn't be read.
 pub spec fn stored_steps_fail(config: Config, target: Version) -> Bool {
-  read_steps failed _ or any read_steps(_, from, to) returned rows {
-    from == config.version
-      and to == target
-      and upgrade.upgrade(by_version(rows), config, target) is :refused(_)
+  read_steps failed _ or any read_steps(_, from, to) returned steps {
+    from <= config.version and target <= to and steps.refuse(config, target)
   }
 }
 
-// Saves nothing, and fails with 409 if the upgrade is refused.
+// Like `Steps.upgraded`, by the steps that are stored.
 pub fn upgraded(edit tx: Tx, config: Config, target: Version) -> Upgraded {
   claim if succeeds { stored_steps_give(config, target, result) }
   claim if fails { stored_steps_fail(config, target) }
 
-  rows = read_steps(edit tx, config.version, target)
-  step_revisions = rows.sum(stored => stored.revision)
-  match upgrade.upgrade(by_version(rows), config, target) {
-    :upgraded(after) => Upgraded { config: after, step_revisions }
-    :refused(refusal) => fail error_for(refusal)
-  }
+  read_steps(edit tx, config.version, target).upgraded(config, target)
 }
 
 // Once one config has been saved through a step, every other has to go through the same one.
