@@ -64,7 +64,9 @@ pub fn Fleet.edit_step(edit self, version: Int, revision: Int, is_renaming: Bool
   step = @steps[version]
   if step.is_frozen { fail Refused { code: "step_frozen" } }
   if revision != step.revision { fail Refused { code: "stale_revision" } }
-  @steps[version] = ModelStep { is_renaming, revision: revision + 1 }
+  @change_safely(fleet => {
+    fleet.steps[version] = ModelStep { is_renaming, revision: revision + 1 }
+  })
 }
 
 pub fn Fleet.edit_config(

@@ -1,9 +1,12 @@
 // No change may keep a machine from booting again at the version that it last booted.
 import error
+import server/db { Tx }
+import server/row
+import ./access { Admin }
 import ./machines { Machine }
 import ./refusals
 import ./schema { Steps }
-import ./upgrade { Config }
+import ./upgrade { Config, Version, first_version, last_version }
 
 // Whether the machine has never booted, or these steps take this config to its last boot's version.
 pub spec fn still_boots(steps: Steps, machine: Machine, config: Config) -> Bool {
@@ -20,4 +23,46 @@ pub fn check(steps: Steps, machine: Machine, config: Config) {
     why = "would be refused at version {booted}, which it last booted, with {e.code}: {e.public_message()}"
     fail refusals.about_machine(error.conflict(code: "breaks_boot"), machine.id, why)
   }
+}
+
+// Call this after writing the step, with `locks.take_steps`. It fails as `check` does for the
+// lowest id that the step would break, which rolls the write back.
+pub fn check_step(admin: Admin, edit tx: Tx, version: Version) {
+  ids = tx.all<Int>("""
+    select id from {access.machines_for_admin(admin)}
+    where version < {version} and booted >= {version} order by id
+    """)
+  if ids.is_empty() { return }
+
+  steps = schema.read_steps(edit tx, first_version, last_version)
+  for group in ids.chunks(max_batch_size) {
+    is_small = stored_bytes(admin, edit tx, group) <= max_batch_bytes
+    for batch in group.chunks(if is_small { max_batch_size } else { 1 }) {
+      check_batch(admin, edit tx, steps, batch)
+    }
+  }
+}
+
+// A fleet is too many machines for a statement each, but one config can be 12 MB of JSON.
+const max_batch_size = 100
+const max_batch_bytes = 4 << 20
+
+fn stored_bytes(admin: Admin, edit tx: Tx, ids: [Int]) -> Int {
+  row.required(tx.one<Int>("""
+    select coalesce(sum(octet_length(keys::text)), 0) from {access.machines_for_admin(admin)}
+    where id = any({ids})
+    """))
+}
+
+fn check_batch(admin: Admin, edit tx: Tx, steps: Steps, ids: [Int]) {
+  claim if succeeds {
+    any Tx.all<Machine> returned batch {
+      every machine in batch { still_boots(steps, machine, machine.config()) }
+    }
+  }
+
+  batch = tx.all<Machine>(
+    "select * from {access.machines_for_admin(admin)} where id = any({ids}) order by id"
+  )
+  for machine in batch { check(steps, machine, machine.config()) }
 }

@@ -1125,6 +1125,64 @@ test "an edit or a saved upgrade that would break a machine's last boot changes 
   })
 }
 
+test "an edit to a step that would break any machine's last boot changes nothing" {
+  with_server(() => {
+    (admin, fleet) = set_up_four()
+    _ = (boot_at(fleet[3], 2), boot_at(fleet[0], 2), boot_at(fleet[1], 1))
+    before = everything(admin)
+
+    at_colons = disk_step.replace(`"separator":","`, `"separator":":"`)
+    edited = edit_step(admin, 2, 1, at_colons)
+    expect_about(edited, "breaks_boot", 1)
+    expect edited.text_at("error").contains("bad_split: keys.console")
+    expect_error(edit_step(admin, 2, 7, at_colons), 409, "stale_revision")
+
+    // No machine's disk has a colon in it.
+    split_disk: Str = `{"splits":{"disk":{"separator":":","into":["bus","slot"]}}}`
+    expect_about(edit_step(admin, 2, 1, split_disk), "breaks_boot", 1)
+    expect everything(admin) == before
+
+    expect boot_at(fleet[0], 1).status() == 200
+    expect_about(edit_step(admin, 2, 1, split_disk), "breaks_boot", 4)
+    expect delete_machine(admin, "/machines/4", 1).status() == 204
+    expect edit_step(admin, 2, 1, split_disk).int_at("revision") == 2
+  })
+}
+
+test "an edit to a step is checked through the steps before and after it, up to the last boot" {
+  with_server(() => {
+    (admin, machine) = set_up_fleet()
+    gate = with_key(issue_key(admin, machine))
+    _ = add_step(admin, 4, `{"renames":{"x":"root"}}`)
+    door = with_key(issue_key(admin, add_machine(admin, "door", 3, `{"console":"a"}`)))
+    expect boot_at(gate, 4).status() == 200 and boot_at(door, 4).status() == 200
+
+    // Step 2 makes `console`, and step 4 then has two values for `root`.
+    to_x: Str = `{"renames":{"console":"x"}}`
+    expect_about(edit_step(admin, 3, 1, to_x), "breaks_boot", 1)
+    expect boot_at(gate, 3).status() == 200
+    expect edit_step(admin, 3, 1, to_x).status() == 200
+  })
+}
+
+test "an edit to a step is checked against every machine of a large fleet" {
+  with_server(() => {
+    admin = log_in("root")
+    _ = add_step(admin, 2, `{}`)
+    with db.Pool = db.new_pool(), db.Db = test_db.of_scene() {
+      db.transaction(tx => tx.execute("""
+        insert into machine (name, version, booted, keys)
+        select 'm' || n, 1, 2, json_build_object('a', '1', 'k' || n, '2') from generate_series(1, 250) n
+        """))
+    }
+
+    for id in [1, 100, 101, 200, 250] {
+      step = "\{\"renames\":\{\"k{id}\":\"a\"}}"
+      expect_about(edit_step(admin, 2, 1, step), "breaks_boot", id)
+    }
+  })
+}
+
 // The status of a boot that's sent at once with a change, and the change's.
 fn race(machine: TestClient, version: Int, change: concurrent fn() -> Reply) -> List<Int> {
   simulate(only: [], () => tasks.map_index(2, i => {
@@ -1147,6 +1205,48 @@ test "when a machine boots as an edit or a save would break that boot, only one 
     expect admin.get(machine).json_at("booted")
       == if statuses[0] == 200 { "{version}" } else { "null" }
     expect boot_at(gate, version).status() == statuses[0]
+  })
+}
+
+// Returns a signed-in admin, and a client for a machine that has the keys a and b. Steps 2 and 3
+// do nothing.
+fn set_up_two_keys() -> (TestClient, TestClient) {
+  admin = log_in("root")
+  _ = (add_step(admin, 2, `{}`), add_step(admin, 3, `{}`))
+  gate = with_key(issue_key(admin, add_machine(admin, "gate", 1, `{"a":"1","b":"2"}`)))
+  (admin, gate)
+}
+
+test "when a machine boots as an edit to a step would break that boot, only one of them happens" {
+  set_time_limit(5m)
+  with_server(() => {
+    (admin, gate) = set_up_two_keys()
+    statuses = race(gate, 2, () => edit_step(admin, 2, 1, `{"renames":{"a":"b"}}`))
+    expect statuses.sorted() == [200, 409]
+    expect boot_at(gate, 2).status() == statuses[0]
+  })
+}
+
+test "of two edits at once that only break a boot together, one is refused" {
+  set_time_limit(5m)
+  is_both_steps = each(false, true)
+  with_server(() => {
+    (admin, gate) = set_up_two_keys()
+    expect boot_at(gate, 3).status() == 200
+    statuses = simulate(only: [], () => tasks.map_index(2, i => {
+      if i == 0 {
+        return edit_step(admin, 3, 1, `{"renames":{"c":"b"}}`).status()
+      }
+
+      if is_both_steps {
+        return edit_step(admin, 2, 1, `{"renames":{"a":"c"}}`).status()
+      }
+
+      edit_config(admin, "/machines/1", 1, 1, `{"c":"1","b":"2"}`).status()
+    }))
+
+    expect statuses.sorted() == [200, 409]
+    expect boot_at(gate, 3).status() == 200
   })
 }
 

@@ -8,6 +8,7 @@ import server/owned
 import server/row
 import server/verbs { Verbs }
 import ./access { Admin }
+import ./last_boots
 import ./locks
 import ./nul
 import ./step { Step, max_keys }
@@ -17,7 +18,7 @@ pub fn add_routes(edit router: http.Router<Text>) {
   router.read("GET /steps", list_steps)
   router.change("POST /steps", add_step)
   router.query("GET /steps/:version", show_step)
-  router.change("PUT /steps/:version", replace_step)
+  router.with(long_upgrades, group => group.change("PUT /steps/:version", replace_step))
 }
 
 // `version` is the one that the step leads to, and `revision` goes up at each edit.
@@ -215,6 +216,12 @@ fn replace_step(admin: Admin, edit tx: Tx, version: Version, edited: StepEdit) -
 
   claim before find_step { locks.take_steps returned _ }
 
+  // The fleet is checked against the step as it's written.
+  claim before Db.write { last_boots.check_step never called }
+  claim if succeeds {
+    any last_boots.check_step(_, _, asked) returned _ { asked == version }
+  }
+
   nul.refuse_in_step("step", edited.step)
   locks.take_steps(edit tx)
   stored = find_step(edit tx, version)
@@ -232,6 +239,7 @@ fn replace_step(admin: Admin, edit tx: Tx, version: Version, edited: StepEdit) -
     where version = {version} returning *
     """))
   check_quota(edit tx)
+  last_boots.check_step(admin, edit tx, version)
   replaced
 }
 

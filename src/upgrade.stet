@@ -3,8 +3,9 @@ import json { Json }
 import ./step { Conflict, Keys, Name, Step }
 
 pub const first_version = 1
+pub const last_version = 1_000
 
-pub type Version = Int where first_version <= it <= 1_000
+pub type Version = Int where first_version <= it <= last_version
 
 pub data Config is Json { version: Version, keys: Keys }
 
