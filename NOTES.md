@@ -28,6 +28,7 @@ None.
 - A machine whose firmware is rolled back below its stored version is refused at boot, until it's deleted and added again. `breaks_boot` can't foresee that, so save an upgrade only once the firmware is there to stay.
 - A boot raises no revision and makes no preview stale. One that's refused leaves `booted` as it was. A machine whose `booted` is null holds up no edit or save, even if its keys can't take the steps.
 - `breaks_boot` comes after every other refusal of an edit or a machine's save, and names the lowest id that would break. In a rollout, the first machine in the list that has any refusal decides the reply.
+- Work is counted as it's done, so a machine that's refused before the limit is reached gives its own refusal, and not `too_large`. An edit to a step counts only the machines whose last boot goes through that step, and gets `too_large` after `schema_full`.
 - A rollout leaves alone a machine that's already at its version, whatever the `preview_id`, and freezes only the steps that the others go through.
 - A rollout to a version that no step leads to is refused as its first machine's own save would be. On both rollout routes, a version outside 1 to 1,000 gets 400, as it does in a machine's own preview.
 - An edit replaces all of a config's keys, and has to name the stored version. Any higher one gets `needs_upgrade`, even past 1,000, and a lower one gets `downgrade`. `stale_revision` comes before both. A new machine may be added at any version that exists.

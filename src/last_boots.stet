@@ -7,6 +7,7 @@ import ./machines { Machine }
 import ./refusals
 import ./schema { Steps }
 import ./upgrade { Config, Version, first_version, last_version }
+import ./work { Work, max_machines }
 
 // Whether the machine has never booted, or these steps take this config to its last boot's version.
 pub spec fn still_boots(steps: Steps, machine: Machine, config: Config) -> Bool {
@@ -15,11 +16,11 @@ pub spec fn still_boots(steps: Steps, machine: Machine, config: Config) -> Bool 
 }
 
 // Fails with 409 if the machine's last boot would be refused, once it had this config and steps.
-pub fn check(steps: Steps, machine: Machine, config: Config) {
+pub fn check(steps: Steps, machine: Machine, config: Config, edit work: Work) {
   claim succeeds == still_boots(steps, machine, config)
 
   booted = machine.booted else return
-  _ = steps.upgraded(config, booted) catch e {
+  _ = steps.upgraded(config, booted, edit work) catch e {
     why = "would be refused at version {booted}, which it last booted, with {e.code}: {e.public_message()}"
     fail refusals.about_machine(error.conflict(code: "breaks_boot"), machine.id, why)
   }
@@ -30,15 +31,20 @@ pub fn check(steps: Steps, machine: Machine, config: Config) {
 pub fn check_step(admin: Admin, edit tx: Tx, version: Version) {
   ids = tx.all<Int>("""
     select id from {access.machines_for_admin(admin)}
-    where version < {version} and booted >= {version} order by id
+    where version < {version} and booted >= {version} order by id limit {max_machines + 1}
     """)
   if ids.is_empty() { return }
+
+  // This fails if the limit has left any out.
+  var work = Work()
+  work.add_machines(ids.size)
+  work.check(edit tx)
 
   steps = schema.read_steps(edit tx, first_version, last_version)
   for group in ids.chunks(max_batch_size) {
     is_small = stored_bytes(admin, edit tx, group) <= max_batch_bytes
     for batch in group.chunks(if is_small { max_batch_size } else { 1 }) {
-      check_batch(admin, edit tx, steps, batch)
+      check_batch(admin, edit tx, steps, batch, edit work)
     }
   }
 }
@@ -54,7 +60,7 @@ fn stored_bytes(admin: Admin, edit tx: Tx, ids: [Int]) -> Int {
     """))
 }
 
-fn check_batch(admin: Admin, edit tx: Tx, steps: Steps, ids: [Int]) {
+fn check_batch(admin: Admin, edit tx: Tx, steps: Steps, ids: [Int], edit work: Work) {
   claim if succeeds {
     any Tx.all<Machine> returned batch {
       every machine in batch { still_boots(steps, machine, machine.config()) }
@@ -64,5 +70,9 @@ fn check_batch(admin: Admin, edit tx: Tx, steps: Steps, ids: [Int]) {
   batch = tx.all<Machine>(
     "select * from {access.machines_for_admin(admin)} where id = any({ids}) order by id"
   )
-  for machine in batch { check(steps, machine, machine.config()) }
+  for machine in batch {
+    check(steps, machine, machine.config(), edit work)
+    work.add_json(machine.keys.value)
+    work.check(edit tx)
+  }
 }

@@ -15,6 +15,7 @@ import ./nul
 import ./schema { Steps }
 import ./step { Keys, Name, max_keys }
 import ./upgrade { Config, Version, first_version }
+import ./work { Work }
 
 // The largest config fits, even if JSON escapes every byte of it.
 const whole_configs = http.Options { max_body: 16 << 20, cpu: 2s }
@@ -75,6 +76,7 @@ pub fn save_config(
   steps: Steps,
   machine: Machine,
   config: Config,
+  edit work: Work,
 ) -> Machine {
   proved require config.version >= machine.version
   claim before Db.write { last_boots.still_boots(steps, machine, config) }
@@ -82,7 +84,8 @@ pub fn save_config(
   // A config that still boots is only refused by the database.
   claim if fails and last_boots.still_boots(steps, machine, config) { Db.write called }
 
-  last_boots.check(steps, machine, config)
+  last_boots.check(steps, machine, config, edit work)
+  work.add_json(config.keys)
   row.required(tx.execute_one<Machine>("""
     update {access.machines_for_admin(admin)}
     set version = {config.version}, keys = {json.AsText(config.keys)}, revision = revision + 1
@@ -125,7 +128,7 @@ data ConfigEdit is Json { revision: Int, version: EditedVersion, keys: SentKeys 
 
 fn replace_config(admin: Admin, edit tx: Tx, id: Int, edited: ConfigEdit) -> Machine {
   // What's stored is what was sent, and it only replaces the revision that the admin last read.
-  claim before save_config(_, _, _, machine, config) {
+  claim before save_config(_, _, _, machine, config, _) {
     was_found(id, machine)
       and machine.revision == edited.revision
       and config.version == edited.version
@@ -146,10 +149,9 @@ fn replace_config(admin: Admin, edit tx: Tx, id: Int, edited: ConfigEdit) -> Mac
   }
 
   steps = machine.read_steps(edit tx, machine.version)
-  save_config(admin, edit tx, steps, machine, Config {
-    version: machine.version,
-    keys: edited.keys,
-  })
+  config = Config { version: machine.version, keys: edited.keys }
+  var work = Work()
+  save_config(admin, edit tx, steps, machine, config, edit work)
 }
 
 // Unlike `lock`, this doesn't read the keys, which may be megabytes.

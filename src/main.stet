@@ -39,7 +39,7 @@ claim never uses Db.write except [
 claim never uses machines.save_config except [machines.replace_config, previews.save]
 claim never uses schema.freeze_steps except [previews.save]
 
-claim before machines.save_config(_, _, _, machine, _) inside db.change {
+claim before machines.save_config(_, _, _, machine, _, _) inside db.change {
   any machines.lock returned found { identical(found, machine) }
 }
 
@@ -47,7 +47,7 @@ claim before machines.save_config(_, _, _, machine, _) inside db.change {
 claim before machines.save_config inside db.change { locks.hold_steps returned _ }
 
 // A stored version only changes by an upgrade, through every stored step on the way.
-claim before machines.save_config(_, _, _, machine, config) inside db.change {
+claim before machines.save_config(_, _, _, machine, config, _) inside db.change {
   config.version == machine.version or any schema.Steps.upgraded returned upgraded {
     schema.stored_steps_give(machine.config(), config.version, upgraded)
       and identical(config, upgraded.config)

@@ -10,6 +10,7 @@ import ./locks
 import ./machines { Machine }
 import ./schema { Upgraded }
 import ./upgrade { Config, Version }
+import ./work { Work }
 
 pub fn add_routes(edit router: http.Router<Text>) {
   router.with(schema.long_upgrades, group => {
@@ -79,7 +80,7 @@ data Approval is Json { version: Version, preview_id: Text }
 
 fn save(admin: Admin, edit tx: Tx, id: Int, approval: Approval) -> Machine {
   // What's stored is that machine's upgrade by the stored steps, and has the id that was approved.
-  claim before machines.save_config(_, _, _, machine, config) {
+  claim before machines.save_config(_, _, _, machine, config, _) {
     machines.was_found(id, machine)
       and is_upgrade(machine, approval.version, approval.preview_id, config)
   }
@@ -120,11 +121,12 @@ fn save(admin: Admin, edit tx: Tx, id: Int, approval: Approval) -> Machine {
   if approval.version == machine.version { return machine }
 
   steps = machine.read_steps(edit tx, approval.version)
-  upgraded = steps.upgraded(machine.config(), approval.version)
+  var work = Work()
+  upgraded = steps.upgraded(machine.config(), approval.version, edit work)
   if approval.preview_id != preview_id(machine, upgraded) {
     fail error.conflict("That isn't the current preview of this upgrade.", code: "stale_preview")
   }
 
   schema.freeze_steps(admin, edit tx, machine.version, approval.version)
-  machines.save_config(admin, edit tx, steps, machine, upgraded.config)
+  machines.save_config(admin, edit tx, steps, machine, upgraded.config, edit work)
 }

@@ -13,12 +13,13 @@ import ./locks
 import ./nul
 import ./step { Step, max_keys }
 import ./upgrade { Config, Refusal, Version, first_version }
+import ./work { Work }
 
 pub fn add_routes(edit router: http.Router<Text>) {
   router.read("GET /steps", list_steps)
   router.change("POST /steps", add_step)
   router.query("GET /steps/:version", show_step)
-  router.with(long_upgrades, group => group.change("PUT /steps/:version", replace_step))
+  router.with(many_upgrades, group => group.change("PUT /steps/:version", replace_step))
 }
 
 // `version` is the one that the step leads to, and `revision` goes up at each edit.
@@ -37,6 +38,9 @@ fn latest_version(edit tx: Tx) -> Version {
 
 // For a route that upgrades. The largest config takes half a second to go through every version.
 pub const long_upgrades = http.Options { cpu: 5s }
+
+// For a route that upgrades many machines. work.stet stops it well before this does.
+pub const many_upgrades = http.Options { cpu: 30s }
 
 pub fn check_version_exists(edit tx: Tx, version: Version) {
   if version > latest_version(edit tx) { fail error_for(:no_step(version)) }
@@ -112,7 +116,7 @@ pub spec fn Steps.refuse(self, config: Config, target: Version) -> Bool {
 }
 
 // Saves nothing, and fails with 409 if the upgrade is refused.
-pub fn Steps.upgraded(self, config: Config, target: Version) -> Upgraded {
+pub fn Steps.upgraded(self, config: Config, target: Version, edit work: Work) -> Upgraded {
   claim if succeeds { @give(config, target, result) }
   claim fails == @refuse(config, target)
 
@@ -120,7 +124,10 @@ pub fn Steps.upgraded(self, config: Config, target: Version) -> Upgraded {
     if config.version < version <= target { revision } else { 0 }
   })
 
-  match upgrade.upgrade(@declared, config, target) {
+  var cost = 0
+  outcome = upgrade.upgrade_and_count(@declared, config, target, edit cost)
+  work.add(cost)
+  match take outcome {
     :upgraded(after) => Upgraded { config: after, step_revisions }
     :refused(refusal) => fail error_for(refusal)
   }
@@ -145,7 +152,8 @@ pub fn upgraded(edit tx: Tx, config: Config, target: Version) -> Upgraded {
   claim if succeeds { stored_steps_give(config, target, result) }
   claim if fails { stored_steps_fail(config, target) }
 
-  read_steps(edit tx, config.version, target).upgraded(config, target)
+  var work = Work()
+  read_steps(edit tx, config.version, target).upgraded(config, target, edit work)
 }
 
 // Once one config has been saved through a step, every other has to go through the same one.

@@ -91,6 +91,14 @@ pub fn upgrade(steps: Steps, config: Config, target: Version) -> Outcome {
     }
   }
 
+  var work = 0
+  upgrade_and_count(steps, config, target, edit work)
+}
+
+// Does what `upgrade` says, and adds the cost of each step that it takes to `work`.
+pub fn upgrade_and_count(steps: Steps, config: Config, target: Version, edit work: Int) -> Outcome {
+  claim identical(result, stepwise(steps, config, target))
+
   if target < config.version { return :refused(:downgrade) }
 
   var current = copy config
@@ -106,7 +114,10 @@ pub fn upgrade(steps: Steps, config: Config, target: Version) -> Outcome {
     }
 
     match advance(steps, current, current.version + 1) {
-      :upgraded(next) => current = next
+      :upgraded(next) => {
+        work += steps[next.version].work_for(next.keys)
+        current = next
+      }
       :refused(refusal) => {
         proof refusal_is_final(steps, config, current.version + 1, target)
         return :refused(refusal)
