@@ -21,6 +21,7 @@ import ./machines
 import ./owners
 import ./previews
 import ./refusals
+import ./rollouts
 import ./schema
 
 // Only these write the machines and the steps, so that a new route can't go round their claims.
@@ -81,6 +82,7 @@ fn add_routes(edit router: http.Router<Text>) {
   schema.add_routes(edit router)
   machines.add_routes(edit router)
   previews.add_routes(edit router)
+  rollouts.add_routes(edit router)
   machine_keys.add_routes(edit router)
   boot.add_routes(edit router)
   router.health("/healthz", () => true)

@@ -1280,6 +1280,74 @@ test "machines that were added before boots were recorded have no last boot" {
   )
 }
 
+// ## Rollouts
+
+fn preview_rollout(admin: TestClient, version: Int) -> Reply {
+  admin.get("/rollout?version={version}")
+}
+
+fn changed_keys(listed: Reply, at: Int) -> List<Text> {
+  List.filled_by(
+    listed.int_at("items.{at}.changes.size"),
+    n => listed.text_at("items.{at}.changes.{n}.key"),
+  )
+}
+
+test "a rollout's preview says which machines are ready, waiting or refused, and saves nothing" {
+  with_server(() => {
+    (admin, fleet) = set_up_four()
+    _ = (boot_at(fleet[0], 2), boot_at(fleet[1], 1))
+    before = everything(admin)
+
+    listed = preview_rollout(admin, 2)
+    expect column(listed, "status") == [`"ready"`, `"waiting"`, `"refused"`, `"waiting"`]
+    expect changed_keys(listed, 0) == ["baud", "console", "disk", "port", "root"]
+    expect changed_keys(listed, 1) == ["disk", "root"]
+    expect listed.json_at("items.2")
+      == `{"status":"refused","id":3,"name":"c","version":1,"booted":null,`
+        + `"code":"bad_split","field":"keys.console"}`
+    expect listed.json_at("items.3")
+      == `{"status":"waiting","id":4,"name":"d","version":1,"booted":null,`
+        + `"preview_id":"4-1-2-1","changes":`
+        + `[{"key":"disk","before":"sdd1","after":null},{"key":"root","before":null,"after":"sdd1"}]}`
+
+    expect preview_rollout(admin, 1).body == `{"items":[]}`
+    expect_error(preview_rollout(admin, 3), 409, "unknown_version")
+    for query in [
+      "", "?version=0", "?version=1001", "?version=2&after=x", "?version=2&limit=1001",
+    ] {
+      expect admin.get("/rollout{query}").status() == 400
+    }
+
+    expect preview_rollout(fleet[0], 2).status() == 401
+      and fleet[0].get("/machines").status() == 401
+    expect everything(admin) == before
+  })
+}
+
+test "a machine that's refused for no one key has no field in a rollout's preview" {
+  with_server(() => {
+    admin = log_in("root")
+    _ = add_step(admin, 2, `{"defaults":{"a":"1"}}`)
+    _ = add_machine(admin, "pump", 1, many_keys(500))
+    expect preview_rollout(admin, 2).json_at("items.0")
+      == `{"status":"refused","id":1,"name":"pump","version":1,"booted":null,"code":"too_many_keys"}`
+  })
+}
+
+test "the pages of a rollout's preview have each machine that's below its version once" {
+  with_server(() => {
+    admin = log_in("root")
+    _ = (add_step(admin, 2, `{}`), add_step(admin, 3, `{}`))
+    for at, version in [1, 3, 2, 1, 3] { _ = add_machine(admin, "m{at}", version, `{}`) }
+
+    first = admin.get("/rollout?version=3&limit=2")
+    expect column(first, "id") == ["1", "3"]
+    second = admin.get("/rollout?version=3&limit=2&after={first.text_at("next")}")
+    expect column(second, "id") == ["4"] and not second.contains(`"next"`)
+  })
+}
+
 // ## The server beside a model
 // In each round, an admin previews an upgrade, others make some changes, and the first then saves.
 
@@ -1465,7 +1533,7 @@ fn set_up_machine(name: Str) -> Customer {
   Customer {
     people: [booting],
     staff: [log_in("root"), admin],
-    staff_only: ["/steps/*", "/machines/*", "/admins/*", "/password", "/logout"],
+    staff_only: ["/steps/*", "/machines/*", "/rollout", "/admins/*", "/password", "/logout"],
     never_changes: [
       ([booting], "select id, name, revision, version, keys::text from machine"),
       ([booting], "select version, revision, is_frozen, step::text from upgrade_step"),
@@ -1502,7 +1570,15 @@ test "a machine can't tell what's in another's config, even from a refusal" {
 test "a stranger gets nothing, and neither a session nor a key stands in for the other" {
   with_server(() => {
     (admin, machine) = set_up_fleet()
-    for path in ["/boot?version=1", "/steps", "/steps/2", "/machines", "/admins", machine] {
+    for path in [
+      "/boot?version=1",
+      "/steps",
+      "/steps/2",
+      "/machines",
+      "/admins",
+      "/rollout?version=2",
+      machine,
+    ] {
       expect anonymous().get(path).status() == 401
     }
 

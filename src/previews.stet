@@ -8,7 +8,7 @@ import ./access { Admin }
 import ./diff
 import ./locks
 import ./machines { Machine }
-import ./schema { Upgraded }
+import ./schema { Steps, Upgraded }
 import ./upgrade { Config, Version }
 import ./work { Work }
 
@@ -36,26 +36,59 @@ fn preview_id(machine: Machine, upgraded: Upgraded) -> Text {
 
 // Whether the stored steps take the machine's config to `after`, in the upgrade that has this id.
 spec fn is_upgrade(machine: Machine, target: Version, id: Str, after: Config) -> Bool {
-  any schema.Steps.upgraded returned upgraded {
+  any Steps.upgraded returned upgraded {
     schema.stored_steps_give(machine.config(), target, upgraded)
       and identical(after, upgraded.config)
       and id == preview_id(machine, upgraded)
   }
 }
 
-data Target is http.Query { version: Version }
-data Preview is Json { preview_id: Text, from: Version, to: Version, changes: List<diff.Change> }
+pub data Target is http.Query { version: Version }
+
+pub data Preview is Json {
+  preview_id: Text,
+  from: Version,
+  to: Version,
+  changes: List<diff.Change>,
+}
+
+// Whether it's the diff from the machine's config to its upgrade by these steps, with that one's
+// id.
+pub spec fn shows(shown: Preview, steps: Steps, machine: Machine, target: Version) -> Bool {
+  any Steps.upgraded returned upgraded {
+    steps.give(machine.config(), target, upgraded)
+      and shown.preview_id == preview_id(machine, upgraded)
+      and shown.from == machine.version
+      and shown.to == target
+      and shown.changes == diff.between(machine.keys.value, upgraded.config.keys)
+  }
+}
+
+// Fails with 409 if the upgrade is refused.
+pub fn of(steps: Steps, machine: Machine, target: Version, edit work: Work) -> Preview {
+  claim if succeeds { shows(result, steps, machine, target) }
+  claim fails == steps.refuse(machine.config(), target)
+
+  upgraded = steps.upgraded(machine.config(), target, edit work)
+  Preview {
+    preview_id: preview_id(machine, upgraded),
+    from: machine.version,
+    to: upgraded.config.version,
+    changes: diff.between(machine.keys.value, upgraded.config.keys),
+  }
+}
 
 fn preview(admin: Admin, edit tx: Tx, id: Int, target: Target) -> Preview {
   // It shows the diff from the stored config to its upgrade by the stored steps, and that one's id.
   claim if succeeds {
     any machines.find(_, _, asked) returned machine {
-      asked == id and any schema.Steps.upgraded returned upgraded {
-        is_upgrade(machine, target.version, result.preview_id, upgraded.config)
-          and result.from == machine.version
-          and result.to == target.version
-          and result.changes == diff.between(machine.keys.value, upgraded.config.keys)
-      }
+      asked == id
+        and any Steps.upgraded returned upgraded {
+          is_upgrade(machine, target.version, result.preview_id, upgraded.config)
+            and result.from == machine.version
+            and result.to == target.version
+            and result.changes == diff.between(machine.keys.value, upgraded.config.keys)
+        }
     }
   }
 
@@ -67,13 +100,13 @@ fn preview(admin: Admin, edit tx: Tx, id: Int, target: Target) -> Preview {
   }
 
   machine = machines.find(admin, edit tx, id)
-  upgraded = schema.upgraded(edit tx, machine.config(), target.version)
-  Preview {
-    preview_id: preview_id(machine, upgraded),
-    from: machine.version,
-    to: upgraded.config.version,
-    changes: diff.between(machine.keys.value, upgraded.config.keys),
-  }
+  var work = Work()
+  of(
+    schema.read_steps(edit tx, machine.version, target.version),
+    machine,
+    target.version,
+    edit work,
+  )
 }
 
 data Approval is Json { version: Version, preview_id: Text }
@@ -108,7 +141,7 @@ fn save(admin: Admin, edit tx: Tx, id: Int, approval: Approval) -> Machine {
       or machines.save_config failed _
       or any machines.lock returned machine {
         schema.stored_steps_fail(machine.config(), approval.version)
-          or any schema.Steps.upgraded returned upgraded {
+          or any Steps.upgraded returned upgraded {
             approval.preview_id != preview_id(machine, upgraded)
           }
       }

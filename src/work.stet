@@ -1,9 +1,8 @@
 // How much a request that goes through many machines has done. One unit is about the time that it
 // takes to carry a short key through a step. README.md gives these numbers.
 import error
-import json
+import json { Json }
 import server/db { Tx }
-import ./step { Keys }
 
 // About three seconds, which is also how long a boot may have to wait for the request's locks.
 const max_work = 50_000_000
@@ -23,9 +22,9 @@ pub fn Work.add(edit self, amount: Int) { @done += amount }
 
 pub fn Work.add_machines(edit self, count: Int) { @done += count * work_per_machine }
 
-// Counts a config that's read, saved or shown.
-pub fn Work.add_json(edit self, keys: Keys) {
-  @done += keys.size + json.encode(keys).size / json_bytes_per_unit
+// Counts something that's read, saved or sent.
+pub fn Work.add_json<T: Json>(edit self, value: T) {
+  @done += json.encode(value).size / json_bytes_per_unit
 }
 
 // Call this between machines. It fails with 409 once the request has done too much.

@@ -82,6 +82,30 @@ def booting(api_keys):
     assert not failures, failures
 
 
+def preview(admin, version):
+    page = timed(admin, "GET", f"/rollout?version={version}")
+    yield page["items"]
+    while "next" in page:
+        page = timed(admin, "GET", f"/rollout?version={version}&after={page['next']}")
+        yield page["items"]
+
+
+def check_largest_configs(admin):
+    """Each config is 12 MB of JSON, and the step renames every key."""
+    count, version = 6, TARGET + 2
+    keys = {str(n): "\x01" * 4096 for n in range(500)}
+    step = {"renames": {name: "new_" + name for name in keys}}
+    call(admin, "POST", "/steps", {"version": version, "step": step}, 201)
+    sql("delete from machine")
+    new = [{"name": f"large{n}", "version": version - 1, "keys": keys} for n in range(count)]
+    ids = [call(admin, "POST", "/machines", machine, 201)["id"] for machine in new]
+
+    pages = list(preview(admin, version))
+    items = [item for page in pages for item in page]
+    assert len(pages) > 1 and [item["id"] for item in items] == ids
+    assert all(len(item["changes"]) == 1_000 for item in items)
+
+
 def check():
     admin = call(None, "POST", "/login", {"name": "root", "password": PASSWORD})["token"]
     for version in range(2, TARGET + 2):
@@ -104,6 +128,13 @@ def check():
         edit = {"revision": 3, "step": {"removals": [str(n) for n in range(6_000)]}}
         assert timed(admin, "PUT", "/steps/5", edit, 409)["code"] == "too_large"
         assert call(admin, "GET", "/steps/5")["revision"] == 3
+
+        pages = list(preview(admin, TARGET))
+        assert [len(page) for page in pages] == [1_000] * 10
+        assert [item["id"] for page in pages for item in page] == list(range(1, MACHINES + 1))
+        assert all(item["status"] == "ready" for page in pages for item in page)
+
+    check_largest_configs(admin)
 
 
 settings = {**os.environ, "ADMIN_NAME": "root", "ADMIN_PASSWORD": PASSWORD}

@@ -1,0 +1,98 @@
+// An admin previews an upgrade of the whole fleet, and then saves it for many machines at once.
+import error
+import format { Flat }
+import json { Json }
+import sql { Row }
+import server/db { Page, PageRequest, Tx }
+import server/http
+import server/owned
+import server/verbs { Verbs }
+import ./access { Admin }
+import ./diff
+import ./machines { Machine }
+import ./previews { Target }
+import ./schema { Steps }
+import ./step { Name }
+import ./upgrade { Version, first_version }
+import ./work { Work }
+
+pub fn add_routes(edit router: http.Router<Text>) {
+  router.with(schema.many_upgrades, group => group.query("GET /rollout", preview))
+}
+
+// ## Previewing
+
+data Refused { code: Text, field: Text? }
+data Planned { preview_id: Text, changes: List<diff.Change> }
+
+type Status = refused(Refused) | ready(Planned) | waiting(Planned)
+Status is Json { tag = :member("status") }
+
+data Item { id: Int, name: Name, version: Version, booted: Version?, status: Flat<Status> }
+Item is Json { writes_null = true }
+
+fn status_of(steps: Steps, machine: Machine, target: Version, edit work: Work) -> Status {
+  // It's refused just if its own preview is. Otherwise it has that preview's id and changes.
+  claim (result is :refused(_)) == steps.refuse(machine.config(), target)
+  claim if result is :ready(planned) | :waiting(planned) {
+    any previews.of returned own {
+      previews.shows(own, steps, machine, target)
+        and planned.preview_id == own.preview_id
+        and planned.changes == own.changes
+    }
+  }
+
+  claim if result is not :refused(_) {
+    (result is :ready(_)) == (machine.booted is some(booted) and booted >= target)
+  }
+
+  own = previews.of(steps, machine, target, edit work) catch e {
+    field = error.field_of(e)
+    return :refused(Refused { code: e.code, field: if field.is_empty() { none } else { field } })
+  }
+
+  planned = Planned { preview_id: own.preview_id, changes: own.changes }
+  if machine.booted is some(booted) and booted >= target {
+    :ready(planned)
+  } else {
+    :waiting(planned)
+  }
+}
+
+// A page ends once it has taken this much work, which keeps it to about 32 MB and one more machine.
+const max_page_work = 4_000_000
+
+data Found is Row { id: Int }
+
+fn preview(admin: Admin, edit tx: Tx, target: Target, paging: owned.Wanted<1_000>) -> Page<Item> {
+  schema.check_version_exists(edit tx, target.version)
+  below = access.machines_for_admin(admin).where("version < {target.version}")
+  wanted = paging.page()
+  page = tx.page<Found>(below, "id", wanted)
+  steps = schema.read_steps(edit tx, first_version, target.version)
+
+  var items = List<Item>(), work = Work()
+  for found in page.items {
+    if work.done > max_page_work {
+      // Only the library can make a cursor, so ask it for a page that ends where this one does.
+      shorter = tx.page<Found>(below, "id", PageRequest { after: wanted.after, limit: items.size })
+      return Page { items, next: shorter.next }
+    }
+
+    machine = machines.find(admin, edit tx, found.id)
+    status = Flat(status_of(steps, machine, target.version, edit work))
+    item = Item {
+      id: machine.id,
+      name: machine.name,
+      version: machine.version,
+      booted: machine.booted,
+      status,
+    }
+
+    work.add_json(machine.keys.value)
+    work.add_json(item)
+    items.push(item)
+  }
+
+  Page { items, next: page.next }
+}
