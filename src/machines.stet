@@ -64,6 +64,14 @@ pub fn lock(admin: Admin, edit tx: Tx, id: Int) -> Machine {
   error.found(tx.find_for_update<Machine>(access.machines_for_admin(admin), id))
 }
 
+// Two transactions that locked the same machines in different orders would deadlock.
+pub fn lock_in_order(admin: Admin, edit tx: Tx, ids: [Int]) {
+  _ = tx.all<Int>("""
+    select id from {access.machines_for_admin(admin)} where id = any({ids})
+    order by id for no key update
+    """)
+}
+
 // Whether this is what was locked and read for the machine that has this id.
 pub spec fn was_found(id: Int, machine: Machine) -> Bool {
   any lock(_, _, asked) returned found { asked == id and identical(found, machine) }
@@ -85,7 +93,7 @@ pub fn save_config(
   claim if fails and last_boots.still_boots(steps, machine, config) { Db.write called }
 
   last_boots.check(steps, machine, config, edit work)
-  work.add_json(config.keys)
+  work.add_save(config.keys)
   row.required(tx.execute_one<Machine>("""
     update {access.machines_for_admin(admin)}
     set version = {config.version}, keys = {json.AsText(config.keys)}, revision = revision + 1
@@ -93,8 +101,12 @@ pub fn save_config(
     """))
 }
 
-data Listed is Row { id: Int, name: Name, revision: Int, version: Version, booted: Version? }
-Listed is Json { writes_null = true }
+pub data Listed is Row { id: Int, name: Name, revision: Int, version: Version, booted: Version? }
+pub Listed is Json { writes_null = true }
+
+pub fn Machine.listed(self) -> Listed {
+  Listed { id: @id, name: @name, revision: @revision, version: @version, booted: @booted }
+}
 
 fn list_machines(admin: Admin, paging: owned.Wanted<1_000>) -> Page<Listed> {
   db.page<Listed>(access.machines_for_admin(admin), "id", paging.page())

@@ -37,8 +37,9 @@ claim never uses Db.write except [
 
 // A stored config is only replaced by an admin's edit or an approved upgrade, and only in the
 // transaction that locked and read it. Only an approved upgrade freezes a step.
-claim never uses machines.save_config except [machines.replace_config, previews.save]
-claim never uses schema.freeze_steps except [previews.save]
+claim never uses machines.save_config except [machines.replace_config, previews.save_upgrade]
+claim never uses schema.freeze_steps except [previews.save_upgrade]
+claim never uses previews.save_upgrade except [previews.save, rollouts.save]
 
 claim before machines.save_config(_, _, _, machine, _, _) inside db.change {
   any machines.lock returned found { identical(found, machine) }

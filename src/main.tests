@@ -1348,6 +1348,145 @@ test "the pages of a rollout's preview have each machine that's below its versio
   })
 }
 
+// A machine's id, and the `preview_id` to send for it.
+type Pick = (Int, Text)
+
+fn roll_out(admin: TestClient, version: Int, picks: [Pick]) -> Reply {
+  listed = picks.map(
+    ((id, preview_id)) => json.object().put("id", id).put("preview_id", preview_id).finish()
+  )
+  admin.post("/rollout", "\{\"version\":{version},\"machines\":[{listed.join(",")}]}")
+}
+
+fn pick(listed: Reply, at: Int) -> Pick {
+  (listed.int_at("items.{at}.id"), listed.text_at("items.{at}.preview_id"))
+}
+
+test "a rollout saves every machine as it was previewed, or none" {
+  with_server(() => {
+    (admin, fleet) = set_up_four()
+    _ = (boot_at(fleet[0], 2), boot_at(fleet[1], 1))
+    seen = preview_rollout(admin, 2)
+    (a, b, d) = (pick(seen, 0), pick(seen, 1), pick(seen, 3))
+    expect edit_config(admin, "/machines/3", 1, 1, `{"console":"tty1"}`).status() == 200
+    before = everything(admin)
+
+    expect_about(roll_out(admin, 2, [a, b]), "breaks_boot", 2)
+    missing = roll_out(admin, 2, [a, (99, "x"), b])
+    expect missing.status() == 404 and missing.text_at("field") == "machines.99"
+    expect_bad_field(roll_out(admin, 2, [a, a]), "machines")
+    expect_bad_field(roll_out(admin, 2, []), "machines")
+    expect roll_out(fleet[0], 2, [a]).status() == 401
+    expect everything(admin) == before
+
+    expect boot_at(fleet[1], 2).status() == 200
+    expect edit_config(admin, "/machines/4", 1, 1, `{"disk":"sdd2"}`).status() == 200
+    edited = everything(admin)
+    expect_about(roll_out(admin, 2, [a, b, d]), "stale_preview", 4)
+    expect everything(admin) == edited
+
+    saved = roll_out(admin, 2, [b, a])
+    expect saved.status() == 200
+    expect saved.body
+      == `{"items":[{"id":2,"name":"b","revision":2,"version":2,"booted":2},`
+        + `{"id":1,"name":"a","revision":2,"version":2,"booted":2}]}`
+    expect admin.get("/machines/1").json_at("keys")
+      == `{"root":"sda1","port":"ttyS0","baud":"9600"}`
+    expect frozen_versions(admin) == [2]
+    expect roll_out(admin, 2, [b, a]).body == saved.body
+    expect column(preview_rollout(admin, 2), "name") == [`"c"`, `"d"`]
+    expect_error(boot_at(fleet[1], 1), 409, "downgrade")
+    expect admin.get("/machines/2").int_at("booted") == 2
+
+    _ = add_step(admin, 3, `{"defaults":{"timeout":"5"}}`)
+    expect boot_at(fleet[0], 3).status() == 200
+    expect preview_rollout(admin, 3).text_at("items.0.status") == "ready"
+    expect boot_at(fleet[0], 2).status() == 200
+    kill()
+    start([])
+    later = preview_rollout(admin, 3)
+    expect later.int_at("items.0.booted") == 2 and later.text_at("items.0.status") == "waiting"
+    expect_about(preview_and_save(admin, "/machines/1", 3), "breaks_boot", 1)
+
+    expect roll_out(admin, 3, [pick(later, 3)]).int_at("items.0.revision") == 3
+    expect admin.get("/machines/4").json_at("keys") == `{"root":"sdd2","timeout":"5"}`
+    expect frozen_versions(admin) == [2, 3]
+  })
+}
+
+test "a rollout is refused as the first machine in its list is, and says why" {
+  with_server(() => {
+    (admin, fleet) = set_up_four()
+    _ = boot_at(fleet[1], 1)
+    seen = preview_rollout(admin, 2)
+    (a, b) = (pick(seen, 0), pick(seen, 1))
+    c: Pick = (3, "x")
+
+    unsplit = roll_out(admin, 2, [a, c, b, (99, "x")])
+    expect_about(unsplit, "bad_split", 3)
+    expect unsplit.text_at("error")
+      == "machines.3: keys.console: has the wrong number of pieces for version 2"
+    expect roll_out(admin, 2, [b, c]).body == preview_and_save(admin, "/machines/2", 2).body
+    expect_about(roll_out(admin, 3, [b, a]), "unknown_version", 2)
+    expect_about(roll_out(admin, 2, [(4, a.1)]), "stale_preview", 4)
+
+    expect roll_out(admin, 2, [a]).status() == 200
+    expect_about(roll_out(admin, 1, [b, a]), "downgrade", 1)
+    expect roll_out(admin, 2, [(1, "")]).int_at("items.0.revision") == 2
+
+    unknown = List.filled_by(1_001, n => (n + 5, "x".repeat(100)))
+    expect_bad_field(roll_out(admin, 2, unknown), "machines")
+    expect roll_out(admin, 2, unknown[..1_000]).text_at("field") == "machines.5"
+  })
+}
+
+test "a rollout is saved whole or not at all, whatever comes at the same time" {
+  set_time_limit(5m)
+  rival = each("boot", "edit", "step", "deletion", "rollout")
+  with_server(() => {
+    (admin, fleet) = set_up_four()
+    seen = preview_rollout(admin, 2)
+    (a, b) = (pick(seen, 0), pick(seen, 1))
+    statuses = simulate(only: [], () => tasks.map_index(2, i => {
+      if i == 0 { return roll_out(admin, 2, [a, b]).status() }
+      match rival {
+        "boot" => boot_at(fleet[1], 1).status()
+        "edit" => edit_config(admin, "/machines/2", 1, 1, `{}`).status()
+        "step" => edit_step(admin, 2, 1, `{}`).status()
+        "deletion" => delete_machine(admin, "/machines/2", 1).status()
+        else => roll_out(admin, 2, [b, a]).status()
+      }
+    }))
+
+    expect statuses.sorted() == match rival {
+      "rollout" => [200, 200]
+      "deletion" if statuses[0] != 200 => [204, 404]
+      else => [200, 409]
+    }
+
+    is_saved = statuses[0] == 200
+    expect admin.get("/machines/1").int_at("revision") == if is_saved { 2 } else { 1 }
+    expect frozen_versions(admin).has(2) == is_saved
+    if is_saved {
+      expect admin.get("/machines/2").json_at("keys") == `{"root":"sdb1"}`
+    }
+  })
+}
+
+test "whatever fails, a rollout saves all of its machines or none, and can be sent again" {
+  set_time_limit(5m)
+  with_server(() => {
+    (admin, _) = set_up_four()
+    seen = preview_rollout(admin, 2)
+    picks = [pick(seen, 0), pick(seen, 1), pick(seen, 3)]
+    _ = simulate(() => roll_out(admin, 2, picks))
+
+    versions = column(admin.get("/machines"), "version").join(" ")
+    expect versions == if frozen_versions(admin).has(2) { "2 2 1 2" } else { "1 1 1 1" }
+    expect column(roll_out(admin, 2, picks), "revision") == ["2", "2", "2"]
+  })
+}
+
 // ## The server beside a model
 // In each round, an admin previews an upgrade, others make some changes, and the first then saves.
 

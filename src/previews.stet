@@ -109,7 +109,7 @@ fn preview(admin: Admin, edit tx: Tx, id: Int, target: Target) -> Preview {
   )
 }
 
-data Approval is Json { version: Version, preview_id: Text }
+pub data Approval is Json { version: Version, preview_id: Text }
 
 fn save(admin: Admin, edit tx: Tx, id: Int, approval: Approval) -> Machine {
   // What's stored is that machine's upgrade by the stored steps, and has the id that was approved.
@@ -155,6 +155,41 @@ fn save(admin: Admin, edit tx: Tx, id: Int, approval: Approval) -> Machine {
 
   steps = machine.read_steps(edit tx, approval.version)
   var work = Work()
+  save_upgrade(admin, edit tx, steps, machine, approval, edit work)
+}
+
+// For a machine that's locked, and isn't at that version. `steps` has to reach its last boot too.
+pub fn save_upgrade(
+  admin: Admin,
+  edit tx: Tx,
+  steps: Steps,
+  machine: Machine,
+  approval: Approval,
+  edit work: Work,
+) -> Machine {
+  proved require machine.version != approval.version
+
+  // What's stored is the machine's upgrade by these steps, and has the id that was approved.
+  claim before machines.save_config(_, _, used, replaced, config, _) {
+    identical(used, steps)
+      and identical(replaced, machine)
+      and any Steps.upgraded returned upgraded {
+        steps.give(machine.config(), approval.version, upgraded)
+          and identical(config, upgraded.config)
+          and approval.preview_id == preview_id(machine, upgraded)
+      }
+  }
+
+  // It first asks for the steps that it goes through to be frozen, and never for any others.
+  claim before machines.save_config { schema.freeze_steps returned _ }
+  claim before schema.freeze_steps(_, _, from, to) {
+    from == machine.version and to == approval.version
+  }
+
+  claim if succeeds {
+    any machines.save_config returned saved { identical(result, saved) }
+  }
+
   upgraded = steps.upgraded(machine.config(), approval.version, edit work)
   if approval.preview_id != preview_id(machine, upgraded) {
     fail error.conflict("That isn't the current preview of this upgrade.", code: "stale_preview")

@@ -11,6 +11,13 @@ pub fn about_machine(take e: Error, id: Int, why: Str) -> Error {
   error.with_sentence(error.with_field(e, "{field_prefix}{id}"), `{why}`, [("why", why)])
 }
 
+// Like `about_machine`, with what `e` would have said by itself.
+pub fn naming_machine(take e: Error, id: Int) -> Error {
+  if error.field_of(e).starts_with(field_prefix) { return e }
+  why = e.public_message()
+  about_machine(e, id, why)
+}
+
 // The reply to any failure, in the library's usual form.
 pub fn reply(request: Request, e: Error) -> Response {
   field = error.field_of(e)

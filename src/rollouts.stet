@@ -9,15 +9,23 @@ import server/owned
 import server/verbs { Verbs }
 import ./access { Admin }
 import ./diff
-import ./machines { Machine }
-import ./previews { Target }
+import ./locks
+import ./machines { Listed, Machine }
+import ./previews { Approval, Target }
+import ./refusals
 import ./schema { Steps }
 import ./step { Name }
-import ./upgrade { Version, first_version }
+import ./upgrade { Version, first_version, last_version }
 import ./work { Work }
 
+// The longest list fits, however its JSON is laid out.
+const long_lists = http.Options { max_body: 1 << 20 }
+
 pub fn add_routes(edit router: http.Router<Text>) {
-  router.with(schema.many_upgrades, group => group.query("GET /rollout", preview))
+  router.with(schema.many_upgrades, group => {
+    group.query("GET /rollout", preview)
+    group.with(long_lists, for_lists => for_lists.change("POST /rollout", save))
+  })
 }
 
 // ## Previewing
@@ -95,4 +103,77 @@ fn preview(admin: Admin, edit tx: Tx, target: Target, paging: owned.Wanted<1_000
   }
 
   Page { items, next: page.next }
+}
+
+// ## Saving
+
+data Approved is Json { id: Int, preview_id: Text }
+
+type AllApproved = List<Approved>
+  where 1 <= it.size <= 1_000, "must have 1 to 1,000 machines",
+    Set.of(it.map(approved => approved.id)).size == it.size, "can't have an id twice"
+
+data Rollout is Json { version: Version, machines: AllApproved }
+data Saved is Json { items: List<Listed> }
+
+// It's one transaction, so a refusal rolls back the machines that came before it.
+fn save(admin: Admin, edit tx: Tx, rollout: Rollout) -> Saved {
+  // Only a machine that's in the list is saved, and only with its own `preview_id`.
+  claim before previews.save_upgrade(_, _, _, machine, approval, _) {
+    approval.version == rollout.version and any approved in rollout.machines {
+      machines.was_found(approved.id, machine) and approval.preview_id == approved.preview_id
+    }
+  }
+
+  // No refusal is passed over, and no machine is.
+  claim if succeeds {
+    machines.lock never failed and previews.save_upgrade never failed
+  }
+
+  claim if succeeds {
+    every approved in rollout.machines {
+      any save_one(_, _, _, id, approval, _) returned _ {
+        id == approved.id and approval.preview_id == approved.preview_id
+      }
+    }
+  }
+
+  locks.hold_steps(edit tx)
+  machines.lock_in_order(admin, edit tx, rollout.machines.map(approved => approved.id))
+  steps = schema.read_steps(edit tx, first_version, last_version)
+
+  var items = List<Listed>(), work = Work()
+  for approved in rollout.machines {
+    approval = Approval { version: rollout.version, preview_id: approved.preview_id }
+    saved = save_one(admin, edit tx, steps, approved.id, approval, edit work) catch e {
+      if e.status is not 404 | 409 { fail e }
+      fail refusals.naming_machine(e, approved.id)
+    }
+
+    items.push(saved.listed())
+    work.check(edit tx)
+  }
+
+  Saved { items }
+}
+
+fn save_one(
+  admin: Admin,
+  edit tx: Tx,
+  steps: Steps,
+  id: Int,
+  approval: Approval,
+  edit work: Work,
+) -> Machine {
+  // A success means that it was stored, unless the config was at that version already.
+  claim if succeeds {
+    (any previews.save_upgrade returned saved { identical(result, saved) })
+      or (machines.was_found(id, result) and result.version == approval.version)
+  }
+
+  machine = machines.lock(admin, edit tx, id)
+  work.add_machines(1)
+  work.add_json(machine.keys.value)
+  if machine.version == approval.version { return machine }
+  previews.save_upgrade(admin, edit tx, steps, machine, approval, edit work)
 }

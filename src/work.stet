@@ -9,6 +9,7 @@ const max_work = 50_000_000
 
 const work_per_machine = 200
 const json_bytes_per_unit = 8
+const saved_bytes_per_unit = 2
 const work_between_pauses = 500_000
 
 // More machines than this are too much work, whatever they hold.
@@ -22,9 +23,14 @@ pub fn Work.add(edit self, amount: Int) { @done += amount }
 
 pub fn Work.add_machines(edit self, count: Int) { @done += count * work_per_machine }
 
-// Counts something that's read, saved or sent.
+// Counts something that's read or sent.
 pub fn Work.add_json<T: Json>(edit self, value: T) {
   @done += json.encode(value).size / json_bytes_per_unit
+}
+
+// Saving a config takes longer than reading it, since the database compresses it and sends it back.
+pub fn Work.add_save<T: Json>(edit self, value: T) {
+  @done += json.encode(value).size / saved_bytes_per_unit
 }
 
 // Call this between machines. It fails with 409 once the request has done too much.

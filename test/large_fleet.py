@@ -90,9 +90,14 @@ def preview(admin, version):
         yield page["items"]
 
 
+def rollout(version, items):
+    machines = [{"id": item["id"], "preview_id": item["preview_id"]} for item in items]
+    return {"version": version, "machines": machines}
+
+
 def check_largest_configs(admin):
     """Each config is 12 MB of JSON, and the step renames every key."""
-    count, version = 6, TARGET + 2
+    count, version = 12, TARGET + 2
     keys = {str(n): "\x01" * 4096 for n in range(500)}
     step = {"renames": {name: "new_" + name for name in keys}}
     call(admin, "POST", "/steps", {"version": version, "step": step}, 201)
@@ -104,6 +109,11 @@ def check_largest_configs(admin):
     items = [item for page in pages for item in page]
     assert len(pages) > 1 and [item["id"] for item in items] == ids
     assert all(len(item["changes"]) == 1_000 for item in items)
+
+    assert timed(admin, "POST", "/rollout", rollout(version, items), 409)["code"] == "too_large"
+    assert all(item["revision"] == 1 for item in call(admin, "GET", "/machines")["items"])
+    assert not call(admin, "GET", f"/steps/{version}")["is_frozen"]
+    timed(admin, "POST", "/rollout", rollout(version, items[:4]))
 
 
 def check():
@@ -133,6 +143,12 @@ def check():
         assert [len(page) for page in pages] == [1_000] * 10
         assert [item["id"] for page in pages for item in page] == list(range(1, MACHINES + 1))
         assert all(item["status"] == "ready" for page in pages for item in page)
+
+        for _ in range(2):
+            saved = timed(admin, "POST", "/rollout", rollout(TARGET, pages[0]))["items"]
+            assert [(item["id"], item["revision"]) for item in saved] == [(n + 1, 2) for n in range(1_000)]
+        assert call(admin, "GET", "/machines/1000")["keys"] == keys_at(TARGET)
+        assert call(admin, "GET", "/machines/1001")["version"] == 1
 
     check_largest_configs(admin)
 
