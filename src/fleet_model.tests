@@ -101,3 +101,17 @@ pub fn Fleet.save_upgrade(edit self, machine: Int, target: Int, seen: Fleet) {
     fleet.machines[machine] = ModelMachine { version: target, keys, revision: stored.revision + 1 }
   })
 }
+
+pub fn Fleet.status(self, machine: Int, target: Int) -> Text {
+  _ = @keys_at(machine, target) catch _ { return "refused" }
+  if @booted.get(machine) is some(version) and version >= target { "ready" } else { "waiting" }
+}
+
+pub fn Fleet.roll_out(edit self, chosen: [Int], target: Int, seen: Fleet) {
+  var after = copy self
+  for machine in chosen {
+    after.save_upgrade(machine, target, seen) catch e { fail Refused { code: e.code, machine } }
+  }
+
+  self = after
+}

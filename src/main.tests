@@ -1651,6 +1651,62 @@ test "a deletion goes through just if the machine is as I read it" (
   })
 }
 
+type Choice = gate | door | gate_first | door_first
+
+table places(choice: Choice) -> List<Int> {
+  :gate       => [0]
+  :door       => [1]
+  :gate_first => [0, 1]
+  :door_first => [1, 0]
+}
+
+// Compares a rollout's preview with the model and each machine's own. Returns what to send for each
+// machine, even one that's refused or isn't listed.
+fn Twins.preview_all(self, target: Int) -> List<Pick> {
+  var picks = List.filled_by(@paths.size, at => (at + 1, Text()))
+  listed = preview_rollout(@admin, target)
+  if target > 1 and not @model.steps.has(target) {
+    expect_error(listed, 409, "unknown_version")
+    return picks
+  }
+
+  below = List.filled_by(@paths.size, at => at).filter(at => @model.machines[at].version < target)
+  expect column(listed, "id") == below.map(at => "{at + 1}")
+  for n, at in below {
+    (own, status) = (preview(@admin, @paths[at], target), @model.status(at, target))
+    expect listed.text_at("items.{n}.status") == status
+    for field in if status == "refused" { ["code", "field"] } else { ["preview_id", "changes"] } {
+      expect listed.json_at("items.{n}.{field}") == own.json_at(field)
+    }
+
+    if status != "refused" { picks[at] = pick(listed, n) }
+  }
+
+  picks
+}
+
+data RolloutRound { earlier: Changes, choice: Choice, target: AnyVersion, meanwhile: Changes }
+type RolloutRounds = List<RolloutRound> where 1 <= it.size <= 3
+
+test "the server previews, saves and refuses the rollouts that the model does" (
+  rounds: RolloutRounds,
+) {
+  set_time_limit(5m)
+  with_server(() => {
+    var twins = Twins()
+    for round in rounds {
+      for change in round.earlier { twins.change(change) }
+      (picks, as_seen) = (twins.preview_all(round.target), copy twins.model)
+      for change in round.meanwhile { twins.change(change) }
+
+      chosen = places(round.choice)
+      reply = roll_out(twins.admin, round.target, chosen.map(at => picks[at]))
+      expect_same(reply, () => twins.model.roll_out(chosen, round.target, as_seen))
+      twins.compare()
+    }
+  })
+}
+
 // ## Access
 
 fn set_up_machine(name: Str) -> Customer {
@@ -1669,6 +1725,10 @@ fn set_up_machine(name: Str) -> Customer {
   machine = add_machine(admin, name, 1, json.object().put("host", "{name}.example").finish())
   booting = with_key(issue_key(admin, machine))
   _ = booting.get("/boot?version=2")
+
+  // These are at the rollout's version already, so it works each time that it's sent.
+  spares = ["a", "b"].map(n => (try_add_machine(admin, "{name}-{n}", 1, `{}`).int_at("id"), Text()))
+  _ = roll_out(admin, 1, spares)
   Customer {
     people: [booting],
     staff: [log_in("root"), admin],

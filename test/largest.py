@@ -86,15 +86,27 @@ def check():
     key = call(admin, "POST", machine + "/api-keys", {"label": "a", "password": PASSWORD}, 201)["key"]
     assert timed(key, "GET", f"/boot?version={LAST_VERSION}")["keys"] == after
 
+    # One machine is never too much work, even when its whole boot has to be checked.
+    timed(admin, "PUT", machine, {"revision": 2, "version": 1, "keys": before})
+    timed(admin, "PUT", "/steps/3", {"revision": 1, "step": step})
+
     preview = timed(admin, "GET", f"{machine}/upgrade?version={LAST_VERSION}")
     assert len(preview["changes"]) == 10
     approval = {"version": LAST_VERSION, "preview_id": preview["preview_id"]}
     assert timed(admin, "POST", machine + "/upgrade", approval)["keys"] == after
+
+    twin = call(admin, "POST", "/machines", {"name": "door", "version": 1, "keys": before}, 201)
+    [item] = timed(admin, "GET", f"/rollout?version={LAST_VERSION}")["items"]
+    assert item["changes"] == preview["changes"]
+    picked = {"id": twin["id"], "preview_id": item["preview_id"]}
+    timed(admin, "POST", "/rollout", {"version": LAST_VERSION, "machines": [picked]})
+    assert call(admin, "GET", f"/machines/{twin['id']}")["keys"] == after
+
     assert timed(admin, "GET", machine)["keys"] == after
     assert timed(key, "GET", f"/boot?version={LAST_VERSION}")["keys"] == after
     assert call(key, "GET", "/boot?version=1", status=409)["code"] == "downgrade"
-    assert timed(admin, "DELETE", machine + "?revision=2", status=409)["code"] == "stale_revision"
-    timed(admin, "DELETE", machine + "?revision=3", status=204)
+    assert timed(admin, "DELETE", machine + "?revision=3", status=409)["code"] == "stale_revision"
+    timed(admin, "DELETE", machine + "?revision=4", status=204)
 
 
 settings = {**os.environ, "ADMIN_NAME": "root", "ADMIN_PASSWORD": PASSWORD}
