@@ -68,6 +68,8 @@ fn boot_and_record(edit tx: Tx, own: access.OwnMachine, version: Version) -> Con
     any schema.upgraded returned upgraded { is_own_upgrade(upgraded.config, version) }
   }
 
+  claim if succeeds { Db.write called }
+
   // Neither the steps nor the config can change in between.
   claim before Tx.one<Machine> { locks.hold_steps returned _ }
 

@@ -29,6 +29,15 @@ pub fn check(steps: Steps, machine: Machine, config: Config, edit work: Work) {
 // Call this after writing the step, with `locks.take_steps`. It fails as `check` does for the
 // lowest id that the step would break, which rolls the write back.
 pub fn check_step(admin: Admin, edit tx: Tx, version: Version) {
+  // The steps are read again here, as they now are.
+  claim before check_batch(_, _, steps, _, _) {
+    any schema.read_steps(_, from, to) returned stored {
+      from == first_version and to == last_version and identical(stored, steps)
+    }
+  }
+
+  claim if succeeds { check_batch never failed }
+
   ids = tx.all<Int>("""
     select id from {access.machines_for_admin(admin)}
     where version < {version} and booted >= {version} order by id limit {max_machines + 1}
@@ -70,7 +79,9 @@ fn check_batch(admin: Admin, edit tx: Tx, steps: Steps, ids: [Int], edit work: W
   batch = tx.all<Machine>(
     "select * from {access.machines_for_admin(admin)} where id = any({ids}) order by id"
   )
-  for machine in batch {
+  for at, machine in batch {
+    invariant every done in batch[..at] { still_boots(steps, done, done.config()) }
+
     check(steps, machine, machine.config(), edit work)
     work.add_json(machine.keys.value)
     work.check(edit tx)

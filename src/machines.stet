@@ -151,6 +151,8 @@ fn replace_config(admin: Admin, edit tx: Tx, id: Int, edited: ConfigEdit) -> Mac
     any save_config returned saved { identical(result, saved) }
   }
 
+  claim before schema.read_steps { locks.hold_steps returned _ }
+
   nul.refuse_in_keys("keys", edited.keys)
   locks.hold_steps(edit tx)
   machine = lock(admin, edit tx, id)

@@ -45,8 +45,15 @@ claim before machines.save_config(_, _, _, machine, _, _) inside db.change {
   any machines.lock returned found { identical(found, machine) }
 }
 
-// The steps can't change between their use and the write that relies on them.
+// The steps are locked for each such write, and its handler claims to read them after that.
 claim before machines.save_config inside db.change { locks.hold_steps returned _ }
+
+// A config is checked against its machine's last boot by every stored step on the way there.
+claim before machines.save_config(_, _, steps, machine, _, _) inside db.change {
+  any schema.read_steps(_, from, to) returned stored {
+    identical(stored, steps) and from <= machine.version and (machine.booted else to) <= to
+  }
+}
 
 // A stored version only changes by an upgrade, through every stored step on the way.
 claim before machines.save_config(_, _, _, machine, config, _) inside db.change {

@@ -52,8 +52,7 @@ pub data Preview is Json {
   changes: List<diff.Change>,
 }
 
-// Whether it's the diff from the machine's config to its upgrade by these steps, with that one's
-// id.
+// Whether it shows the machine's upgrade by these steps, as a diff and with that upgrade's id.
 pub spec fn shows(shown: Preview, steps: Steps, machine: Machine, target: Version) -> Bool {
   any Steps.upgraded returned upgraded {
     steps.give(machine.config(), target, upgraded)
@@ -100,13 +99,9 @@ fn preview(admin: Admin, edit tx: Tx, id: Int, target: Target) -> Preview {
   }
 
   machine = machines.find(admin, edit tx, id)
+  steps = schema.read_steps(edit tx, machine.version, target.version)
   var work = Work()
-  of(
-    schema.read_steps(edit tx, machine.version, target.version),
-    machine,
-    target.version,
-    edit work,
-  )
+  of(steps, machine, target.version, edit work)
 }
 
 pub data Approval is Json { version: Version, preview_id: Text }
@@ -146,6 +141,8 @@ fn save(admin: Admin, edit tx: Tx, id: Int, approval: Approval) -> Machine {
           }
       }
   }
+
+  claim before schema.read_steps { locks.hold_steps returned _ }
 
   locks.hold_steps(edit tx)
   machine = machines.lock(admin, edit tx, id)

@@ -133,10 +133,14 @@ fn save(admin: Admin, edit tx: Tx, rollout: Rollout) -> Saved {
   claim if succeeds {
     every approved in rollout.machines {
       any save_one(_, _, _, id, approval, _) returned _ {
-        id == approved.id and approval.preview_id == approved.preview_id
+        id == approved.id
+          and approval.version == rollout.version
+          and approval.preview_id == approved.preview_id
       }
     }
   }
+
+  claim before schema.read_steps { locks.hold_steps returned _ }
 
   locks.hold_steps(edit tx)
   machines.lock_in_order(admin, edit tx, rollout.machines.map(approved => approved.id))
