@@ -32,6 +32,46 @@ Build it with `stet build`, which writes tmp/main, or with `stet release` to dep
     api '/machines/1/upgrade?version=2'
     api /machines/1/upgrade --json '{"version": 2, "preview_id": "1-1-2-1"}'
 
+### Rolling an upgrade out to the fleet
+
+Each machine has `booted`, the version of its latest boot that got a config, or null. An edit to a config or a step, or a saved upgrade, gets `breaks_boot` if some machine could no longer boot at that version. Going on from above:
+
+    # 1. Add the new step. It can still be edited.
+    api /steps --json '{"version": 3, "step": {"defaults": {"watchdog": "on"}}}'
+
+    # 2. See who can take it. If the reply has `next`, pass that as `after` for the next page.
+    api '/rollout?version=3'
+    # {"items":[{"status":"waiting","id":1,"name":"gate","version":2,"booted":2,"preview_id":"1-2-3-1",
+    #   "changes":[{"key":"watchdog","before":null,"after":"on"}]}]}
+
+    # 3. For each machine that's `refused`, mend its keys or the step, as `code` and `field` say.
+
+    # 4. Ship the firmware. A machine goes from `waiting` to `ready` once it has booted at 3 or later.
+    curl -s -H "Authorization: Bearer $KEY" '127.0.0.1:8080/boot?version=3'
+
+    # 5. Once the firmware is there to stay, preview again, and save up to 1,000 machines at a time.
+    api '/rollout?version=3'
+    api /rollout --json '{"version": 3, "machines": [{"id": 1, "preview_id": "1-2-3-1"}]}'
+    # {"items":[{"id":1,"name":"gate","revision":3,"version":3,"booted":3}]}
+
+A rollout saves all of its machines or none, and can be sent again if its reply is lost. If it's refused, `field` names the first machine that stopped it. A `waiting` machine that has booted a lower version gets `breaks_boot`. One whose `booted` is null is saved, so be sure of its firmware. That's so of every machine that hasn't booted since this feature was deployed.
+
+### The limit on one request's work
+
+A rollout or an edit to a step gets `too_large`, and changes nothing, if it takes over 50 million units of work. That's about three seconds. A rollout counts each machine in its list, and an edit counts each whose last boot goes through the step.
+
+| Units | For |
+|-|-|
+| 200 | Each machine |
+| 1 | Each 8 bytes of its stored keys, as JSON |
+| 1 | Each 2 bytes of the keys that a rollout saves for it, as JSON |
+| 1 | Each step on its way to the rollout's version or its last boot's, whichever is higher |
+| 1 | At each of those steps, each key that comes out, each 512 bytes of their names and values, and each removal and default that the step declares |
+
+So an edit under 10,000 machines of 50 short keys, each booted 10 versions on, takes about 9 million. Six of the very largest configs fit in a one-step rollout. If a rollout is too large, send fewer machines at a time. If an edit is, save rollouts to the version before that step, which shortens each machine's way, or add a new step instead.
+
+A boot at a machine's `booted` version takes no lock. Any other waits for an edit to a step, or for a rollout of that machine, to end. If many are waiting, they can take up the server's database connections and delay other requests for as long.
+
 ### Replacing an owner
 
 No request can remove an owner, so that a stolen account can't remove the others. If one has left, or their password has leaked, restart the server with a new owner and `REMOVE_OWNER`:
@@ -47,12 +87,14 @@ That adds `root2` and then removes `root`, before anything is served. The name i
 
 | Route | Body | What it does |
 |-|-|-|
-| `GET /boot?version=N` | | For a machine's key: its config at version N. Nothing is saved |
+| `GET /boot?version=N` | | For a machine's key: its config at version N. Only N is saved, as its `booted` |
 | `GET`, `POST /machines` | `name`, `version`, `keys` | Lists machines, or adds one |
 | `GET`, `PUT /machines/:id` | `revision`, `version`, `keys` | Shows its config, or replaces the keys at the stored version |
 | `DELETE /machines/:id?revision=N` | | Deletes it and its API keys |
 | `GET /machines/:id/upgrade?version=N` | | The diff, and its `preview_id` |
 | `POST /machines/:id/upgrade` | `version`, `preview_id` | Saves that upgrade |
+| `GET /rollout?version=N` | | Each machine below N, as `ready`, `waiting` or `refused`, with its preview |
+| `POST /rollout` | `version`, and `machines`, each with `id` and `preview_id` | Saves all of those upgrades, or none |
 | `GET`, `POST /machines/:id/api-keys` | `label`, your `password` | Lists its keys, or issues one, which is shown once |
 | `DELETE /machines/:id/api-keys/:key_id` | | Revokes a key |
 | `GET`, `POST /steps` | `version`, `step` | Lists the steps, or adds the next version's |
@@ -63,7 +105,7 @@ That adds `root2` and then removes `root`, before anything is served. The name i
 | `DELETE /admins/:id` | | Removes an admin |
 | `GET /healthz` | | For anyone: whether the server is up. It doesn't ask the database |
 
-A `revision` is the one that you last read. To page through machines or steps, pass a reply's `next` as `?after=`.
+A `revision` is the one that you last read. To page through machines, steps or a rollout's preview, pass a reply's `next` as `?after=`. A page of the preview is short if its configs are large or have many steps to take, so go on until there's no `next`.
 
 A refusal is a 409 with a `code`:
 
@@ -76,6 +118,8 @@ A refusal is a 409 with a `code`:
 | `bad_split` | The key in `field` doesn't have one piece for each new key |
 | `too_many_keys`, `schema_full` | The config or the steps would outgrow their limit (NOTES.md) |
 | `stale_revision`, `stale_preview` | Something has changed since you looked |
+| `breaks_boot` | The machine in `field` would be refused at the version that it last booted. The message says why |
+| `too_large` | A rollout or an edit to a step is too much work for one request |
 | `step_frozen` | A saved upgrade has gone through the step |
 | `not_next_version`, `name_taken` | The new step or machine doesn't fit with those that exist |
 
@@ -91,24 +135,28 @@ These hold for every config and every set of steps, in the functions that upgrad
 - A diff has every key that differs, with its true values, and no other key.
 
 These hold in the routes, whatever rows the database returns:
-- A machine is sent the config that was read for it, upgraded by the steps that were read, to the version that it asked for. Once those are read, the upgrade is only refused for the reasons above.
+- A machine is sent the config that was read for it, upgraded by the steps that were read, to the version that it asked for. Once those are read, the upgrade is only refused for the reasons above. A boot only writes after its upgrade has worked.
 - A preview is the diff from the machine's config to that same upgrade.
-- What a save hands over to be stored is that upgrade too, and only if its `preview_id` is the one that was sent. If the upgrade can be done and the id matches, it's handed over. A save to the version that's already stored writes no config.
+- What a save hands over to be stored is that upgrade too, and only if its `preview_id` is the one that was sent. If the upgrade can be done and the id matches, it's handed over, to be checked against the machine's last boot. A save to the version that's already stored writes no config.
 - A `preview_id` changes with the machine, its revision, the target version, and the total of the revisions of the steps on the way. An edit to any of those steps changes that total, given that each edit raises a revision.
 - An edit to a config or a step is only written if it names the revision that's stored, and a step only if it isn't frozen.
+- A machine's status in a rollout's preview is `refused` just if the steps that were read refuse its upgrade. Otherwise it has the id and the diff of its own preview, and is `ready` just if `booted` is at least the target.
+- A rollout only saves machines that are in its list, each by the function that its own save uses, and with its own `preview_id`. It only succeeds if every one of them was saved or was already at that version.
+- An edit to a step only succeeds if the fleet was checked after the write, and each machine that the check read can still boot at its `booted` version. That it reads all of the machines that it should is only tested.
 - A machine is only deleted if the request names the revision that was read for it.
 
 These hold for the whole server, including routes that are added later:
-- Every route asks for an admin, except `POST /login` and the read-only `GET /boot` and `GET /healthz`.
-- Only the six functions that main.stet lists write machines or steps. The one that replaces a config is only called by an edit or an approved upgrade, in the transaction that read the machine.
+- Every route asks for an admin, except `POST /login`, `GET /boot` and `GET /healthz`. Of the routes that only read, only `GET /boot` may save anything.
+- Only the seven functions that main.stet lists write machines or steps. The one that replaces a config is only called by an edit or an approved upgrade, in the transaction that locked the steps and read the machine.
 - The config that it's handed has the version that was read, or else is that machine's upgrade by the steps that were read. So no edit skips a step.
+- It only writes a config that the steps which were read take to the machine's `booted` version, if it has one, and it only gives `breaks_boot` for one that they don't.
 - Only `DELETE /admins/:id` and `REMOVE_OWNER` remove an account. Only the second skips the library's check of rank, and it runs after `ADMIN_NAME` and before anything is served. That the check keeps a request from removing an owner is only tested.
 
 ## Where the proofs stop
 
-A proof can't see what a SQL statement does. So it's only tested that the statements find the right machine and the right steps, store what they're handed, and freeze just the steps that a saved upgrade went through. Adding a machine, revoking a deleted one's keys, adding a step, and the check that a new machine's version exists are only tested too.
+A proof can't see what a SQL statement does. So it's only tested that the statements find the right machine and the right steps, store what they're handed, and freeze just the steps that a saved upgrade went through. That a boot stores its version, which machines are on a page of a rollout's preview, and the count of work are only tested. Adding a machine, revoking a deleted one's keys, adding a step, and the check that a new machine's version exists are only tested too.
 
-The proofs also stop at a handler's inputs and its result. They trust Postgres to run transactions as if one at a time, and Stet's server library to route requests, read and write JSON, and look up sessions and keys. The proof about routes says that they ask for an admin. Who counts as one is up to `sign_in` in access.stet and the roles that main.stet sets, which are only tested.
+The proofs also stop at a handler's inputs and its result. They trust Postgres to roll back a request that fails, the locks in locks.stet and on a machine's row to keep what was read true until the commit, and Stet's server library to route requests, read and write JSON, and look up sessions and keys. The proof about routes says that they ask for an admin. Who counts as one is up to `sign_in` in access.stet and the roles that main.stet sets, which are only tested.
 
 ## What's checked at run time
 
@@ -116,12 +164,15 @@ On every write, the database checks that:
 - A machine's version never falls, and versions have no gaps.
 - No step is deleted, and a frozen one isn't edited.
 - Each edit to a config or a step raises its revision, and no revision falls.
+- No update takes a machine above its `booted` version, and one that changes `booted` leaves its name, revision and config alone.
 - The last owner isn't removed, and no owner has a removed one's name.
 
 ## What's only tested
 
-- That the whole server stores, sends and refuses what a plain model does, with the same codes, while edits come between a preview and its save.
+- That the whole server stores, sends and refuses what a plain model does, with the same codes, while edits and boots come between a preview and its save or rollout.
 - That admins who write or delete at once don't overwrite each other, and that a save which is sent twice is made once.
+- That a machine can boot again as it last did when its boot and a change come at once, or two changes do.
+- That a rollout is saved whole or not at all, through races, crashes and lost replies, and that its refusal names the first machine.
 - That editing or deleting one machine or step leaves the others as they were.
 - That a machine gets only its own config, and can't tell what's in another's, even from a refusal.
 - Signing in, when a session or a key ends, and what only an owner may do.
@@ -129,3 +180,4 @@ On every write, the database checks that:
 - That callers get 503 while the database is down, and lose no session or key by it.
 - That the refusal of a NUL names its field.
 - The limits on names, values and steps, and the largest config, through the most versions, on the built server.
+- On the built server too, `too_large`, and that a page of the preview, a rollout of 1,000 and an edit to a step each take under 10 seconds among 10,000 machines, while some keep booting.
