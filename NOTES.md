@@ -1,19 +1,21 @@
 # Notes
 
 ## Open questions
-None.
+- Should an edit still be undoable once an upgrade has been saved after it? For now that undo gets `downgrade`, since the config as it was has an older version (rule 4). The other way is to take the old keys through the steps, but that would save an upgrade that nobody previewed (rule 5).
 
 ## Rules that must always hold
 1. Upgrading a config that's already at the target version returns it unchanged, so upgrading twice is the same as upgrading once.
 2. Upgrading from a to c gives the same as upgrading from a to b and then from b to c.
 3. No key is dropped silently. It's in the output, or a declared step renamed or removed it, or the upgrade is refused.
 4. A config is never downgraded, and a stored version never falls, even after a firmware rollback.
-5. An upgrade that I save is the one that I previewed, and neither my save nor my deletion wipes out an edit that I haven't seen.
+5. An upgrade that I save is the one that I previewed, and no save, deletion or undo of mine wipes out an edit that I haven't seen.
 6. A machine gets only its own config, and changes only its own `booted`. Only an admin changes anything else.
 7. A machine's stored version only changes by a saved upgrade, through every step on the way.
 8. No request removes an owner, and the last owner is never removed, even by two servers that start at once.
 9. A machine that still exists and has its key can always boot again at the version that it last booted, even if that boot and my change came at once.
 10. A rollout saves every machine that I listed, just as I previewed it, or none.
+11. An undo takes back that machine's latest edit and no other, once at most.
+12. An undo that's refused changes nothing.
 
 ## Other rules
 - Versions run from 1 to 1,000. Version 1 has no step, steps are added in order, and none is ever deleted.
@@ -26,12 +28,15 @@ None.
 - A save to the version that's already stored gets 200 and the stored config, whatever its `preview_id`.
 - A `preview_id` only stops a stale save, and needn't be secret.
 - A machine whose firmware is rolled back below its stored version is refused at boot, until it's deleted and added again. `breaks_boot` can't foresee that, so save an upgrade only once the firmware is there to stay.
-- A boot raises no revision and makes no preview stale. One that's refused leaves `booted` as it was. A machine whose `booted` is null holds up no edit or save, even if its keys can't take the steps.
-- `breaks_boot` comes after every other refusal of an edit or a machine's save, and names the lowest id that would break. In a rollout, the first machine in the list that has any refusal decides the reply.
+- A boot raises no revision and makes no preview stale. One that's refused leaves `booted` as it was. A machine whose `booted` is null holds up no edit, undo or save, even if its keys can't take the steps.
+- `breaks_boot` comes after every other refusal of an edit, an undo or a machine's save, and names the lowest id that would break. In a rollout, the first machine in the list that has any refusal decides the reply.
 - Work is counted as it's done, so a machine that's refused before the limit is reached gives its own refusal, and not `too_large`. An edit to a step counts only the machines whose last boot goes through that step, and gets `too_large` after `schema_full`.
 - A rollout leaves alone a machine that's already at its version, whatever the `preview_id`, and freezes only the steps that the others go through.
 - A rollout to a version that no step leads to is refused as its first machine's own save would be. On both rollout routes, a version outside 1 to 1,000 gets 400, as it does in a machine's own preview.
 - An edit replaces all of a config's keys, and has to name the stored version. Any higher one gets `needs_upgrade`, even past 1,000, and a lower one gets `downgrade`. `stale_revision` comes before both. A new machine may be added at any version that exists.
+- An undo that gets `breaks_boot` can be sent again once the steps or the machine's last boot allow it. An edit to a step isn't checked against keys that only an undo would bring back.
+- An undo raises the revision, so it makes a preview stale. A boot, an edit to a step and a save to the stored version all leave an edit undoable.
+- An edit that an older build makes, during a deploy or after going back, can't be undone, and nor can the one before it.
 - A deletion gets 400 for a missing or malformed revision, then 404 for an unknown machine, and then `stale_revision` for any revision but the stored one. One that's refused leaves the config and the machine's keys working.
 - A key's or a machine's name is 1 to 128 ASCII letters, digits, dots, dashes or underscores, and case matters. A value, a default or a separator is text of up to 4,096 bytes, with no NUL.
 - A value, a default or a separator that's too long or has a NUL gets a 400 with its `field`. So does a NUL in an API key's label.
