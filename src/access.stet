@@ -50,6 +50,11 @@ Machines is tables.Shared { name = "machine" }
 
 pub fn machines_for_admin(_: Admin) -> sql.Writable<Machines, sql.Everyone> { Machines.rows() }
 
+pub type LastEdits {}
+LastEdits is tables.Shared { name = "last_edit" }
+
+pub fn last_edits_for_admin(_: Admin) -> sql.Writable<LastEdits, sql.Everyone> { LastEdits.rows() }
+
 pub type OwnMachine = sql.Writable<Machines, sql.Everyone>
 
 // Fails with 401 unless the caller signed in with a machine's key.

@@ -109,5 +109,18 @@ pub Migrations is db.Schema {
       "machine",
       "new.booted is null or new.booted >= new.version",
     ),
+
+    // A machine's config as it was just before its latest edit. An older build's edit isn't kept,
+    // but `revision` shows that there has been one.
+    db.step(
+      "create_last_edit",
+      """
+        create table last_edit (
+          machine_id bigint primary key references machine on delete cascade,
+          revision bigint not null,
+          version bigint not null,
+          keys json not null)
+        """,
+    ).ignorable(),
   ]
 }

@@ -10,6 +10,7 @@ import server/row
 import server/verbs { Verbs }
 import ./access { Admin }
 import ./last_boots
+import ./last_edits
 import ./locks
 import ./nul
 import ./schema { Steps }
@@ -164,6 +165,7 @@ fn replace_config(admin: Admin, edit tx: Tx, id: Int, edited: ConfigEdit) -> Mac
 
   steps = machine.read_steps(edit tx, machine.version)
   config = Config { version: machine.version, keys: edited.keys }
+  last_edits.remember(admin, edit tx, machine)
   var work = Work()
   save_config(admin, edit tx, steps, machine, config, edit work)
 }

@@ -15,6 +15,7 @@ import ./access
 import ./admins
 import ./boot
 import ./database
+import ./last_edits
 import ./locks
 import ./machine_keys
 import ./machines
@@ -24,9 +25,11 @@ import ./refusals
 import ./rollouts
 import ./schema
 
-// Only these write the machines and the steps, so that a new route can't go round their claims.
+// Only these write the machines, their last edits and the steps, so that a new route can't go round
+// their claims.
 claim never uses Db.write except [
   boot.boot_and_record,
+  last_edits.remember,
   machines.add_machine,
   machines.save_config,
   machines.delete_machine,

@@ -1487,6 +1487,29 @@ test "whatever fails, a rollout saves all of its machines or none, and can be se
   })
 }
 
+// ## Undoing an edit
+
+fn kept_edits() -> List<List<Text?>> {
+  test_db.rows("select machine_id, revision, version, keys::text from last_edit order by 1")
+}
+
+test "only what a machine's latest edit replaced is kept, and only until the machine is deleted" {
+  with_server(() => {
+    (admin, machine, gate) = set_up_gate()
+    door = add_machine(admin, "door", 2, `{"a":"1"}`)
+    expect boot_at(gate, 2).status() == 200 and kept_edits().is_empty()
+
+    _ = edit_config(admin, machine, 1, 1, `{"disk":"sda2"}`)
+    _ = edit_config(admin, door, 1, 2, `{}`)
+    _ = edit_config(admin, machine, 2, 1, `{}`)
+    expect_about(edit_config(admin, machine, 3, 1, `{"disk":"a","root":"b"}`), "breaks_boot", 1)
+    expect kept_edits() == [["1", "2", "1", `{"disk":"sda2"}`], ["2", "1", "2", `{"a":"1"}`]]
+
+    expect delete_machine(admin, machine, 3).status() == 204
+    expect kept_edits() == [["2", "1", "2", `{"a":"1"}`]]
+  })
+}
+
 // ## The server beside a model
 // In each round, an admin previews an upgrade, others make some changes, and the first then saves.
 
