@@ -1,8 +1,25 @@
-// What each machine's latest edit replaced. It's in a table of its own, so that a boot or a rollout
-// never reads it. Call these with the machine locked.
+// An admin takes back a machine's latest edit. What that replaced is kept in a table of its own, so
+// that a boot or a rollout never reads it. The machine's lock covers its row there too.
+import error
+import json { Json }
+import sql { Row }
 import server/db { Tx }
+import server/http
+import server/verbs { Verbs }
 import ./access { Admin }
+import ./locks
 import ./machines { Machine }
+import ./schema
+import ./step { Keys }
+import ./upgrade { Config, Version }
+import ./work { Work }
+
+pub fn add_routes(edit router: http.Router<Text>) {
+  router.with(schema.long_upgrades, group => group.change("POST /machines/:id/undo", undo))
+}
+
+// A machine as it was just before its latest edit.
+data Replaced is Row { revision: Int, version: Version, keys: json.AsText<Keys> }
 
 // Call this just before an edit is saved. The database copies the keys, which may be megabytes.
 pub fn remember(admin: Admin, edit tx: Tx, machine: Machine) {
@@ -13,4 +30,36 @@ pub fn remember(admin: Admin, edit tx: Tx, machine: Machine) {
     on conflict (machine_id) do update
     set revision = excluded.revision, version = excluded.version, keys = excluded.keys
     """)
+}
+
+// Returns what was kept for the machine, and forgets it unless the transaction is rolled back.
+fn take_replaced(admin: Admin, edit tx: Tx, id: Int) -> Replaced? {
+  tx.execute_one<Replaced>("""
+    delete from {access.last_edits_for_admin(admin)} where machine_id = {id}
+    returning revision, version, keys
+    """)
+}
+
+fn nothing_to_undo() -> error.Error {
+  error.conflict("The machine has no edit to undo.", code: "nothing_to_undo")
+}
+
+data Undo is Json { revision: Int }
+
+fn undo(admin: Admin, edit tx: Tx, id: Int, sent: Undo) -> Machine {
+  locks.hold_steps(edit tx)
+  machine = machines.lock(admin, edit tx, id)
+  machines.check_revision(sent.revision, machine.revision)
+  replaced = take_replaced(admin, edit tx, id) else fail nothing_to_undo()
+  if replaced.version != machine.version {
+    fail error.conflict("An upgrade has been saved since that edit.", code: "downgrade")
+  }
+
+  // An older build has edited the machine since, and didn't keep what it replaced.
+  if replaced.revision != machine.revision - 1 { fail nothing_to_undo() }
+
+  steps = machine.read_steps(edit tx, machine.version)
+  config = Config { version: replaced.version, keys: replaced.keys.value }
+  var work = Work()
+  machines.save_config(admin, edit tx, steps, machine, config, edit work)
 }

@@ -128,7 +128,7 @@ fn add_machine(admin: Admin, edit tx: Tx, new: NewMachine) -> Created<Machine> {
   Created(added else fail error.conflict("Another machine has that name.", code: "name_taken"))
 }
 
-fn check_revision(last_read: Int, stored: Int) {
+pub fn check_revision(last_read: Int, stored: Int) {
   if last_read != stored {
     fail error.conflict("The config has changed since you read it.", code: "stale_revision")
   }

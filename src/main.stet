@@ -30,6 +30,7 @@ import ./schema
 claim never uses Db.write except [
   boot.boot_and_record,
   last_edits.remember,
+  last_edits.take_replaced,
   machines.add_machine,
   machines.save_config,
   machines.delete_machine,
@@ -38,9 +39,14 @@ claim never uses Db.write except [
   schema.freeze_steps,
 ]
 
-// A stored config is only replaced by an admin's edit or an approved upgrade, and only in the
-// transaction that locked and read it. Only an approved upgrade freezes a step.
-claim never uses machines.save_config except [machines.replace_config, previews.save_upgrade]
+// A stored config is only replaced by an admin's edit, its undo or an approved upgrade, and only in
+// the transaction that locked and read it. Only an approved upgrade freezes a step.
+claim never uses machines.save_config except [
+  last_edits.undo,
+  machines.replace_config,
+  previews.save_upgrade,
+]
+
 claim never uses schema.freeze_steps except [previews.save_upgrade]
 claim never uses previews.save_upgrade except [previews.save, rollouts.save]
 
@@ -92,6 +98,7 @@ fn add_routes(edit router: http.Router<Text>) {
   admins.add_routes(edit router)
   schema.add_routes(edit router)
   machines.add_routes(edit router)
+  last_edits.add_routes(edit router)
   previews.add_routes(edit router)
   rollouts.add_routes(edit router)
   machine_keys.add_routes(edit router)

@@ -1510,6 +1510,161 @@ test "only what a machine's latest edit replaced is kept, and only until the mac
   })
 }
 
+fn undo(admin: TestClient, machine: Str, revision: Int) -> Reply {
+  admin.post("{machine}/undo", json.object().put("revision", revision).finish())
+}
+
+fn expect_config(reply: Reply, revision: Int, held: Str) {
+  expect reply.status() == 200
+  expect reply.int_at("revision") == revision and reply.json_at("keys") == held
+}
+
+test "an undo takes back a machine's latest edit, once" {
+  with_server(() => {
+    admin = log_in("root")
+    _ = add_step(admin, 2, `{"renames":{"disk":"root"}}`)
+    a = add_machine(admin, "a", 1, `{"disk":"sda1","quiet":"yes"}`)
+    b = add_machine(admin, "b", 1, `{"disk":"sdb1"}`)
+    booting = with_key(issue_key(admin, a))
+
+    expect_error(undo(admin, a, 1), 409, "nothing_to_undo")
+    expect_error(undo(admin, a, 5), 409, "stale_revision")
+    expect_bad_field(admin.post("{a}/undo", `{}`), "revision")
+    expect undo(admin, "/machines/99", 1).status() == 404
+    expect undo(booting, a, 1).status() == 401 and booting.get("/machines").status() == 401
+
+    _ = edit_config(admin, a, 1, 1, `{"disk":"sad1","debug":"1"}`)
+    _ = edit_config(admin, b, 1, 1, `{"disk":"sdb2"}`)
+    expect_error(undo(admin, a, 1), 409, "stale_revision")
+    undone = undo(admin, a, 2)
+    expect_config(undone, 3, `{"disk":"sda1","quiet":"yes"}`)
+    expect admin.get(a).body == undone.body
+    expect_config(admin.get(b), 2, `{"disk":"sdb2"}`)
+
+    expect_error(undo(admin, a, 2), 409, "stale_revision")
+    expect_error(undo(admin, a, 3), 409, "nothing_to_undo")
+    expect boot_at(booting, 2).json_at("keys") == `{"root":"sda1","quiet":"yes"}`
+
+    _ = edit_config(admin, a, 3, 1, `{"disk":"sda2"}`)
+    expect_config(edit_config(admin, a, 4, 1, `{}`), 5, `{}`)
+    expect_error(edit_config(admin, a, 4, 1, `{"disk":"sda3"}`), 409, "stale_revision")
+    kill()
+    start([])
+    restored = undo(admin, a, 5)
+    expect_config(restored, 6, `{"disk":"sda2"}`)
+    expect restored.int_at("booted") == 2
+    expect_error(undo(admin, a, 6), 409, "nothing_to_undo")
+
+    expect_config(edit_config(admin, b, 2, 1, `{"disk":"sdb2"}`), 3, `{"disk":"sdb2"}`)
+    expect_config(undo(admin, b, 3), 4, `{"disk":"sdb2"}`)
+
+    expect_config(edit_config(admin, b, 4, 1, `{"disk":"sdb3"}`), 5, `{"disk":"sdb3"}`)
+    _ = (add_admin(admin, "ann"), add_admin(admin, "bo"))
+    others = [log_in("ann"), log_in("bo")]
+    replies = tasks.map_index(2, i => undo(others[i], b, 5)).sorted_by(reply => reply.status())
+    expect replies[0].status() == 200
+    expect_error(replies[1], 409, "stale_revision")
+    expect_config(admin.get(b), 6, `{"disk":"sdb2"}`)
+  })
+}
+
+test "an undo needs an admin and the stored revision, however long ago the edit was" {
+  with_server(() => {
+    (admin, machine, gate) = set_up_gate()
+    _ = edit_config(admin, machine, 1, 1, `{}`)
+    for body in ["", `{}`, `{"revision":null}`, `{"revision":"2"}`, `{"revision":2.5}`, `[2]`] {
+      expect admin.post("{machine}/undo", body).status() == 400
+      expect admin.post("/machines/99/undo", body).status() == 400
+    }
+
+    for revision in [1, 3, 0, -2, Int.min_value(), Int.max_value()] {
+      expect_error(undo(admin, machine, revision), 409, "stale_revision")
+    }
+
+    expect undo(gate, machine, 2).status() == 401 and undo(anonymous(), machine, 2).status() == 401
+    move_clock(day * 365 * 20)
+    expect_config(undo(log_in("root"), machine, 2), 3, `{"disk":"sda1"}`)
+  })
+}
+
+test "an undo never takes back a saved upgrade" {
+  is_rollout = each(false, true)
+  with_server(() => {
+    (admin, machine, gate) = set_up_gate()
+    _ = edit_config(admin, machine, 1, 1, `{"disk":"sad1"}`)
+    saved = if is_rollout {
+      roll_out(admin, 2, [pick(preview_rollout(admin, 2), 0)])
+    } else {
+      preview_and_save(admin, machine, 2)
+    }
+
+    expect saved.status() == 200
+    before = (everything(admin), kept_edits())
+    expect_error(undo(admin, machine, 2), 409, "stale_revision")
+    expect_error(undo(admin, machine, 3), 409, "downgrade")
+    expect (everything(admin), kept_edits()) == before
+
+    _ = edit_config(admin, machine, 3, 2, `{}`)
+    expect_config(undo(admin, machine, 4), 5, `{"root":"sad1"}`)
+    expect boot_at(gate, 2).json_at("keys") == `{"root":"sad1"}`
+  })
+}
+
+test "an undo makes a preview stale, and a saved upgrade isn't an edit to undo" {
+  with_server(() => {
+    (admin, machine, _) = set_up_gate()
+    _ = edit_config(admin, machine, 1, 1, `{"disk":"sad1"}`)
+    seen = preview(admin, machine, 2)
+    expect preview_and_save(admin, machine, 1).int_at("revision") == 2
+    expect undo(admin, machine, 2).status() == 200
+    expect_error(save(admin, machine, 2, seen), 409, "stale_preview")
+
+    expect_config(preview_and_save(admin, machine, 2), 4, `{"root":"sda1"}`)
+    expect_error(undo(admin, machine, 4), 409, "nothing_to_undo")
+  })
+}
+
+test "an undo that would break the machine's last boot changes nothing, and can be sent later" {
+  with_server(() => {
+    (admin, gate) = set_up_two_keys()
+    _ = edit_config(admin, "/machines/1", 1, 1, `{"a":"1"}`)
+    expect boot_at(gate, 3).status() == 200
+    expect edit_step(admin, 3, 1, `{"renames":{"a":"b"}}`).status() == 200
+
+    before = (everything(admin), kept_edits())
+    expect_about(undo(admin, "/machines/1", 2), "breaks_boot", 1)
+    expect (everything(admin), kept_edits()) == before
+
+    expect boot_at(gate, 2).status() == 200
+    expect_config(undo(admin, "/machines/1", 2), 3, `{"a":"1","b":"2"}`)
+  })
+}
+
+test "an edit by an older build can't be undone, and nor can the one before it" {
+  test_db.run(
+    main,
+    database.Migrations.steps[..19],
+    settings: ["ADMIN_NAME=root", "ADMIN_PASSWORD={password}"],
+    inserts: ["insert into machine (name, revision, version, keys) values ('gate', 2, 1, '\{}')"],
+    () => {
+      admin = log_in("root")
+      expect_error(undo(admin, "/machines/1", 2), 409, "nothing_to_undo")
+
+      // An older build that's still serving makes the second of these edits.
+      _ = edit_config(admin, "/machines/1", 2, 1, `{"a":"1"}`)
+      with db.Pool = db.new_pool(), db.Db = test_db.of_scene() {
+        db.transaction(
+          tx => tx.must_change("update machine set keys = '\{\"a\":\"2\"}', revision = 4")
+        )
+      }
+
+      expect_error(undo(admin, "/machines/1", 4), 409, "nothing_to_undo")
+      _ = edit_config(admin, "/machines/1", 4, 1, `{"a":"3"}`)
+      expect_config(undo(admin, "/machines/1", 5), 6, `{"a":"2"}`)
+    },
+  )
+}
+
 // ## The server beside a model
 // In each round, an admin previews an upgrade, others make some changes, and the first then saves.
 
@@ -1748,6 +1903,9 @@ fn set_up_machine(name: Str) -> Customer {
   machine = add_machine(admin, name, 1, json.object().put("host", "{name}.example").finish())
   booting = with_key(issue_key(admin, machine))
   _ = booting.get("/boot?version=2")
+  _ = edit_config(admin, machine, 1, 1, json.object().put("host", "{name}.test").finish())
+  _ = undo(admin, machine, 2)
+  _ = edit_config(admin, machine, 3, 1, json.object().put("host", "{name}.invalid").finish())
 
   // These are at the rollout's version already, so it works each time that it's sent.
   spares = ["a", "b"].map(n => (try_add_machine(admin, "{name}-{n}", 1, `{}`).int_at("id"), Text()))
@@ -1758,6 +1916,7 @@ fn set_up_machine(name: Str) -> Customer {
     staff_only: ["/steps/*", "/machines/*", "/rollout", "/admins/*", "/password", "/logout"],
     never_changes: [
       ([booting], "select id, name, revision, version, keys::text from machine"),
+      ([booting], "select machine_id, revision, version, keys::text from last_edit"),
       ([booting], "select version, revision, is_frozen, step::text from upgrade_step"),
     ],
   }
