@@ -15,11 +15,12 @@ pub fn ModelStep.to_json(self, version: Int) -> Text {
 
 pub data ModelMachine { version: Int, keys: Map<Text, Text>, revision: Int = 1 }
 
-// Steps are filed under the version that they lead to, and last boots under the machine's place.
+// Steps are filed under the version that they lead to, and the rest under the machine's place.
 pub data Fleet {
   steps: Map<Int, ModelStep>,
   machines: List<ModelMachine>,
   booted: Map<Int, Int> = Map(),
+  before_edit: Map<Int, ModelMachine> = Map(),
 }
 
 fn Fleet.check_version(self, machine: Int, version: Int) {
@@ -80,7 +81,18 @@ pub fn Fleet.edit_config(
   @check_version(machine, version)
   if version != @machines[machine].version { fail Refused { code: "needs_upgrade" } }
   @change_safely(fleet => {
+    fleet.before_edit[machine] = fleet.machines[machine]
     fleet.machines[machine] = ModelMachine { version, keys, revision: revision + 1 }
+  })
+}
+
+pub fn Fleet.undo(edit self, machine: Int, revision: Int) {
+  if revision != @machines[machine].revision { fail Refused { code: "stale_revision" } }
+  before = @before_edit.get(machine) else fail Refused { code: "nothing_to_undo" }
+  @check_version(machine, before.version)
+  @change_safely(fleet => {
+    fleet.machines[machine] = ModelMachine { ..before, revision: revision + 1 }
+    _ = fleet.before_edit.swap_remove(machine)
   })
 }
 

@@ -1640,6 +1640,79 @@ test "an undo that would break the machine's last boot changes nothing, and can 
   })
 }
 
+test "when an undo comes at once with another change to its machine, only one of them happens" {
+  set_time_limit(5m)
+  rival = each("undo", "edit", "upgrade", "deletion")
+  with_server(() => {
+    (admin, machine, _) = set_up_gate()
+    _ = edit_config(admin, machine, 1, 1, `{"disk":"sad1"}`)
+    seen = preview(admin, machine, 2)
+    statuses = simulate(only: [], () => tasks.map_index(2, i => {
+      if i == 0 { return undo(admin, machine, 2).status() }
+      match rival {
+        "undo" => undo(admin, machine, 2).status()
+        "edit" => edit_config(admin, machine, 2, 1, `{}`).status()
+        "upgrade" => save(admin, machine, 2, seen).status()
+        else => delete_machine(admin, machine, 2).status()
+      }
+    }))
+
+    is_undone = statuses[0] == 200 or rival == "undo"
+    if rival == "deletion" and not is_undone {
+      expect statuses == [404, 204] and kept_edits().is_empty()
+      return
+    }
+
+    expect statuses.sorted() == [200, 409]
+    if is_undone {
+      expect_config(admin.get(machine), 3, `{"disk":"sda1"}`)
+      expect_error(undo(admin, machine, 3), 409, "nothing_to_undo")
+    } else if rival == "edit" {
+      expect_config(undo(admin, machine, 3), 4, `{"disk":"sad1"}`)
+    } else {
+      expect_error(undo(admin, machine, 3), 409, "downgrade")
+      expect_config(admin.get(machine), 3, `{"root":"sad1"}`)
+    }
+  })
+}
+
+test "of an undo and a boot or a step's edit at once that break a boot together, one is refused" {
+  set_time_limit(5m)
+  is_boot = each(false, true)
+  with_server(() => {
+    (admin, gate) = set_up_two_keys()
+    renaming: Str = `{"renames":{"a":"b"}}`
+    _ = edit_config(admin, "/machines/1", 1, 1, `{"a":"1"}`)
+    _ = if is_boot { edit_step(admin, 2, 1, renaming) } else { boot_at(gate, 2) }
+    statuses = simulate(only: [], () => tasks.map_index(2, i => {
+      if i == 0 { return undo(admin, "/machines/1", 2).status() }
+      if is_boot { boot_at(gate, 2).status() } else { edit_step(admin, 2, 1, renaming).status() }
+    }))
+
+    expect statuses.sorted() == [200, 409]
+    expect boot_at(gate, 2).status() == if is_boot { statuses[1] } else { 200 }
+  })
+}
+
+test "whatever fails, an edit that was saved can be undone, and just once" {
+  set_time_limit(5m)
+  with_server(() => {
+    (admin, machine, _) = set_up_gate()
+    _ = edit_config(admin, machine, 1, 1, `{"disk":"sda2"}`)
+    _ = simulate(() => (edit_config(admin, machine, 2, 1, `{}`), undo(admin, machine, 3)))
+
+    match admin.get(machine).int_at("revision") {
+      2 => expect_config(undo(admin, machine, 2), 3, `{"disk":"sda1"}`)
+      3 => expect_config(undo(admin, machine, 3), 4, `{"disk":"sda2"}`)
+      else => {
+        expect_error(undo(admin, machine, 3), 409, "stale_revision")
+        expect_error(undo(admin, machine, 4), 409, "nothing_to_undo")
+        expect_config(admin.get(machine), 4, `{"disk":"sda2"}`)
+      }
+    }
+  })
+}
+
 test "an edit by an older build can't be undone, and nor can the one before it" {
   test_db.run(
     main,
@@ -1676,6 +1749,7 @@ type Contents = only_a | only_b | both
 type Change =
   | edit_step(version: StepVersion, is_renaming: Bool, is_stale: Bool)
   | edit_config(which: Which, version: AnyVersion, contents: Contents, is_stale: Bool)
+  | undo(which: Which, is_stale: Bool)
   | upgrade(which: Which, target: AnyVersion)
   | boot(which: Which, version: AnyVersion)
 
@@ -1745,6 +1819,11 @@ fn Twins.change(edit self, change: Change) {
       revision = @model.machines[at].revision - if is_stale { 1 } else { 0 }
       reply = edit_config(@admin, @paths[at], revision, version, json.encode(held))
       expect_same(reply, () => @model.edit_config(at, revision, version, held))
+    }
+    :undo(which, is_stale) => {
+      at = Int(which)
+      revision = @model.machines[at].revision - if is_stale { 1 } else { 0 }
+      expect_same(undo(@admin, @paths[at], revision), () => @model.undo(at, revision))
     }
     :upgrade(which, target) => @play(Round { which, target, meanwhile: [] })
     :boot(which, version) => @boot(Int(which), version)
@@ -1825,6 +1904,26 @@ test "a deletion goes through just if the machine is as I read it" (
     } else {
       expect_error(reply, 409, "stale_revision")
       twins.compare_and_boot(4)
+    }
+  })
+}
+
+data UndoRound { which: Which, contents: Contents, meanwhile: Changes }
+type UndoRounds = List<UndoRound> where 1 <= it.size <= 3
+
+// Few random edits name the stored version, so each round begins with one that does.
+test "the server undoes and refuses to undo what the model does" (rounds: UndoRounds) {
+  set_time_limit(5m)
+  with_server(() => {
+    var twins = Twins()
+    for round in rounds {
+      version = twins.model.machines[Int(round.which)].version
+      twins.change(:edit_config(round.which, version, round.contents, false))
+      for change in round.meanwhile { twins.change(change) }
+      for _ in 0..2 {
+        twins.change(:undo(round.which, false))
+        twins.compare()
+      }
     }
   })
 }
