@@ -90,6 +90,9 @@ def check():
     timed(admin, "PUT", machine, {"revision": 2, "version": 1, "keys": before})
     timed(admin, "PUT", "/steps/3", {"revision": 1, "step": step})
 
+    timed(admin, "PUT", machine, {"revision": 3, "version": 1, "keys": after})
+    assert timed(admin, "POST", machine + "/undo", {"revision": 4})["keys"] == before
+
     preview = timed(admin, "GET", f"{machine}/upgrade?version={LAST_VERSION}")
     assert len(preview["changes"]) == 10
     approval = {"version": LAST_VERSION, "preview_id": preview["preview_id"]}
@@ -105,8 +108,8 @@ def check():
     assert timed(admin, "GET", machine)["keys"] == after
     assert timed(key, "GET", f"/boot?version={LAST_VERSION}")["keys"] == after
     assert call(key, "GET", "/boot?version=1", status=409)["code"] == "downgrade"
-    assert timed(admin, "DELETE", machine + "?revision=3", status=409)["code"] == "stale_revision"
-    timed(admin, "DELETE", machine + "?revision=4", status=204)
+    assert timed(admin, "DELETE", machine + "?revision=5", status=409)["code"] == "stale_revision"
+    timed(admin, "DELETE", machine + "?revision=6", status=204)
 
 
 settings = {**os.environ, "ADMIN_NAME": "root", "ADMIN_PASSWORD": PASSWORD}
