@@ -47,6 +47,41 @@ fn nothing_to_undo() -> error.Error {
 data Undo is Json { revision: Int }
 
 fn undo(admin: Admin, edit tx: Tx, id: Int, sent: Undo) -> Machine {
+  // What's stored is what was kept for that machine, from just before the revision that the admin
+  // last read. So nothing is taken back but one change, which they've seen.
+  claim before machines.save_config(_, _, _, machine, config, _) {
+    machines.was_found(id, machine)
+      and machine.revision == sent.revision
+      and any take_replaced(_, _, asked) returned some(replaced) {
+        asked == id
+          and replaced.revision + 1 == machine.revision
+          and config.version == replaced.version
+          and identical(config.keys, replaced.keys.value)
+      }
+  }
+
+  claim if succeeds {
+    any machines.save_config returned saved { identical(result, saved) }
+  }
+
+  // An undo of the machine's latest change, at the stored revision, only fails in `save_config`.
+  claim if fails {
+    locks.hold_steps failed _
+      or machines.lock failed _
+      or take_replaced failed _
+      or take_replaced returned none
+      or schema.read_steps failed _
+      or machines.save_config failed _
+      or any machines.lock returned machine {
+        machine.revision != sent.revision or any take_replaced returned some(replaced) {
+          replaced.version != machine.version or replaced.revision + 1 != machine.revision
+        }
+      }
+  }
+
+  claim before take_replaced { machines.lock returned _ }
+  claim before schema.read_steps { locks.hold_steps returned _ }
+
   locks.hold_steps(edit tx)
   machine = machines.lock(admin, edit tx, id)
   machines.check_revision(sent.revision, machine.revision)

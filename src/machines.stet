@@ -148,6 +148,11 @@ fn replace_config(admin: Admin, edit tx: Tx, id: Int, edited: ConfigEdit) -> Mac
       and identical(config.keys, edited.keys)
   }
 
+  // It first asks for what it replaces to be kept.
+  claim before save_config(_, _, _, machine, _, _) {
+    any last_edits.remember(_, _, kept) returned _ { identical(kept, machine) }
+  }
+
   claim if succeeds {
     any save_config returned saved { identical(result, saved) }
   }

@@ -72,6 +72,10 @@ claim before machines.save_config(_, _, _, machine, config, _) inside db.change 
   }
 }
 
+// Only an edit leaves something to undo, and only an undo uses that up.
+claim never uses last_edits.remember except [machines.replace_config]
+claim never uses last_edits.take_replaced except [last_edits.undo]
+
 // Only the startup can overrule an owner's rank, after ADMIN_NAME is added and before any request.
 claim never uses members.remove_account except [admins.remove_admin, owners.remove_from_env]
 claim never uses members.allowed_by_app except [owners.remove_from_env]
