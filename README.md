@@ -34,7 +34,7 @@ Build it with `stet build`, which writes tmp/main, or with `stet release` to dep
 
 ### Rolling an upgrade out to the fleet
 
-Each machine has `booted`, the version of its latest boot that got a config, or null. An edit to a config or a step, or a saved upgrade, gets `breaks_boot` if some machine could no longer boot at that version. Going on from above:
+Each machine has `booted`, the version of its latest boot that got a config, or null. An edit to a config or a step, an undo or a saved upgrade gets `breaks_boot` if some machine could no longer boot at that version. Going on from above:
 
     # 1. Add the new step. It can still be edited.
     api /steps --json '{"version": 3, "step": {"defaults": {"watchdog": "on"}}}'
@@ -72,6 +72,26 @@ So an edit under 10,000 machines of 50 short keys, each booted 10 versions on, t
 
 A boot at a machine's `booted` version takes no lock. Any other waits for an edit to a step, or for a rollout of that machine, to end. If many are waiting, they can take up the server's database connections and delay other requests for as long.
 
+### Undoing an edit
+
+Any admin can put a machine's config back as it was just before its latest edit, which is the latest `PUT /machines/:id` that got 200. Going on from the rollout:
+
+    api /machines/1 -X PUT --json '{"revision": 3, "version": 3, "keys": {"root": "sad1"}}'
+    api /machines/1/undo --json '{"revision": 4}'
+    # {"id":1,"name":"gate","revision":5,"version":3,"booted":3,
+    #   "keys":{"root":"sda1","port":"ttyS0","baud":"9600","timeout":"5","watchdog":"on"}}
+
+Only the latest edit is kept, and an undo can't be undone. One that's refused changes nothing, and gets the first of these that fits:
+
+| Reply | Why |
+|-|-|
+| 400 | `revision` is missing or malformed |
+| 404 | No machine has that id |
+| 409 `stale_revision` | `revision` isn't the stored one |
+| 409 `nothing_to_undo` | The machine is new, its latest edit is already undone, or that was made before this feature was deployed |
+| 409 `downgrade` | An upgrade has been saved since the edit, so the config as it was has an older version. Mend it with another edit |
+| 409 `breaks_boot` | With its old keys, the machine would be refused at the version that it last booted |
+
 ### Replacing an owner
 
 No request can remove an owner, so that a stolen account can't remove the others. If one has left, or their password has leaked, restart the server with a new owner and `REMOVE_OWNER`:
@@ -90,6 +110,7 @@ That adds `root2` and then removes `root`, before anything is served. The name i
 | `GET /boot?version=N` | | For a machine's key: its config at version N. Only N is saved, as its `booted` |
 | `GET`, `POST /machines` | `name`, `version`, `keys` | Lists machines, or adds one |
 | `GET`, `PUT /machines/:id` | `revision`, `version`, `keys` | Shows its config, or replaces the keys at the stored version |
+| `POST /machines/:id/undo` | `revision` | Takes back its latest edit |
 | `DELETE /machines/:id?revision=N` | | Deletes it and its API keys |
 | `GET /machines/:id/upgrade?version=N` | | The diff, and its `preview_id` |
 | `POST /machines/:id/upgrade` | `version`, `preview_id` | Saves that upgrade |
@@ -111,13 +132,14 @@ A refusal is a 409 with a `code`:
 
 | Code | Why |
 |-|-|
-| `downgrade` | The stored config is newer than the version asked for |
+| `downgrade` | The stored config is newer than the version asked for, or than the one that an undo would put back |
 | `needs_upgrade` | An edit names a higher version than the stored one. Preview and save the upgrade instead |
 | `unknown_version` | No step leads there |
 | `collision` | Two values would land on the key in `field` |
 | `bad_split` | The key in `field` doesn't have one piece for each new key |
 | `too_many_keys`, `schema_full` | The config or the steps would outgrow their limit (NOTES.md) |
 | `stale_revision`, `stale_preview` | Something has changed since you looked |
+| `nothing_to_undo` | The machine has no edit to take back |
 | `breaks_boot` | The machine in `field` would be refused at the version that it last booted. The message says why |
 | `too_large` | A rollout or an edit to a step is too much work for one request |
 | `step_frozen` | A saved upgrade has gone through the step |
@@ -143,18 +165,19 @@ These hold in the routes, whatever rows the database returns:
 - A machine's status in a rollout's preview is `refused` just if the steps that were read refuse its upgrade. Otherwise it has the id and the diff of its own preview, and is `ready` just if `booted` is at least the target.
 - A rollout only saves machines that are in its list, each by the function that its own save uses, and with its own `preview_id`. It only succeeds if every one of them was saved or was already at that version.
 - An edit to a step only succeeds if the fleet was checked after the write, and each machine that the check read can still boot at its `booted` version. That it reads all of the machines that it should is only tested.
+- An undo is only written if it names the revision that's stored. What it hands over to be stored is the config that was read as kept for that machine, and only if that's from the revision just before. If it's also at the stored version, it's handed over, to be checked against the machine's last boot.
 - A machine is only deleted if the request names the revision that was read for it.
 
 These hold for the whole server, including routes that are added later:
 - Every route asks for an admin, except `POST /login`, `GET /boot` and `GET /healthz`. Of the routes that only read, only `GET /boot` may save anything.
-- Only the seven functions that main.stet lists write machines or steps. The one that replaces a config is only called by an edit or an approved upgrade, in the transaction that locked the steps and read the machine.
+- Only the nine functions that main.stet lists write machines, their last edits or steps. The one that replaces a config is only called by an edit, an undo or an approved upgrade, in the transaction that locked the steps and read the machine.
 - The config that it's handed has the version that was read, or else is that machine's upgrade by the steps that were read. So no edit skips a step.
 - It only writes a config that the steps which were read take to the machine's `booted` version, if it has one, and it only gives `breaks_boot` for one that they don't.
 - Only `DELETE /admins/:id` and `REMOVE_OWNER` remove an account. Only the second skips the library's check of rank, and it runs after `ADMIN_NAME` and before anything is served. That the check keeps a request from removing an owner is only tested.
 
 ## Where the proofs stop
 
-A proof can't see what a SQL statement does. So it's only tested that the statements find the right machine and the right steps, store what they're handed, and freeze just the steps that a saved upgrade went through. That a boot stores its version, which machines are on a page of a rollout's preview, and the count of work are only tested. Adding a machine, revoking a deleted one's keys, adding a step, and the check that a new machine's version exists are only tested too.
+A proof can't see what a SQL statement does. So it's only tested that the statements find the right machine and the right steps, store what they're handed, and freeze just the steps that a saved upgrade went through. It's also only tested that an edit keeps the config that it replaced, and that an undo finds that and uses it up. That a boot stores its version, which machines are on a page of a rollout's preview, and the count of work are only tested. Adding a machine, revoking a deleted one's keys, adding a step, and the check that a new machine's version exists are only tested too.
 
 The proofs also stop at a handler's inputs and its result. They trust Postgres to roll back a request that fails, the locks in locks.stet and on a machine's row to keep what was read true until the commit, and Stet's server library to route requests, read and write JSON, and look up sessions and keys. The proof about routes says that they ask for an admin. Who counts as one is up to `sign_in` in access.stet and the roles that main.stet sets, which are only tested.
 
@@ -169,10 +192,11 @@ On every write, the database checks that:
 
 ## What's only tested
 
-- That the whole server stores, sends and refuses what a plain model does, with the same codes, while edits and boots come between a preview and its save or rollout.
+- That the whole server stores, sends and refuses what a plain model does, with the same codes, while edits, undos and boots come between a preview and its save or rollout.
 - That admins who write or delete at once don't overwrite each other, and that a save which is sent twice is made once.
 - That a machine can boot again as it last did when its boot and a change come at once, or two changes do.
 - That a rollout is saved whole or not at all, through races, crashes and lost replies, and that its refusal names the first machine.
+- That an undo takes back its machine's latest edit and no other, once at most, through races, crashes, lost replies and an older build's edits, and that a refused one changes nothing.
 - That editing or deleting one machine or step leaves the others as they were.
 - That a machine gets only its own config, and can't tell what's in another's, even from a refusal.
 - Signing in, when a session or a key ends, and what only an owner may do.
