@@ -156,30 +156,36 @@ These hold for every config and every set of steps, in the functions that upgrad
 - Any other upgrade is done, unless it gets to a version where the step is missing, two values would land on one key, a split has the wrong number of pieces, or there would be over 500 keys. Then it's always refused, with that version and a reason that's true.
 - A diff has every key that differs, with its true values, and no other key.
 
-These hold in the routes, whatever rows the database returns:
-- A machine is sent the config that was read for it, upgraded by the steps that were read, to the version that it asked for. Once those are read, the upgrade is only refused for the reasons above. A boot only writes after its upgrade has worked.
-- A preview is the diff from the machine's config to that same upgrade.
-- What a save hands over to be stored is that upgrade too, and only if its `preview_id` is the one that was sent. If the upgrade can be done and the id matches, it's handed over, to be checked against the machine's last boot. A save to the version that's already stored writes no config.
-- A `preview_id` changes with the machine, its revision, the target version, and the total of the revisions of the steps on the way. An edit to any of those steps changes that total, given that each edit raises a revision.
-- An edit to a config or a step is only written if it names the revision that's stored, and a step only if it isn't frozen.
-- A machine's status in a rollout's preview is `refused` just if the steps that were read refuse its upgrade. Otherwise it has the id and the diff of its own preview, and is `ready` just if `booted` is at least the target.
-- A rollout only saves machines that are in its list, each by the function that its own save uses, and with its own `preview_id`. It only succeeds if every one of them was saved or was already at that version.
-- An edit to a step only succeeds if the fleet was checked after the write, and each machine that the check read can still boot at its `booted` version. That it reads all of the machines that it should is only tested.
-- An undo is only written if it names the revision that's stored. What it hands over to be stored is the config that was read as kept for that machine, and only if that's from the revision just before. If it's also at the stored version, it's handed over, to be checked against the machine's last boot.
-- A machine is only deleted if the request names the revision that was read for it.
+These hold in the routes, for whatever rows the database returns:
+- A boot gets its machine's config, upgraded by the steps to the version that it asked for. The upgrade is only refused for the reasons above, and a boot writes nothing until it has worked.
+- A machine's preview is the diff from its config to that same upgrade.
+- A save stores that upgrade too, and only if the `preview_id` that was sent matches. If it matches and the upgrade can be done, only the machine's last boot or the database can stop the save. A save to the version that's already stored writes no config.
+- A `preview_id` changes with the machine, its revision and the target version. It also changes when a step on the way is edited, given that each edit raises the step's revision.
+- An edit, an undo or a deletion only goes through if it names the stored revision. A frozen step isn't edited.
+- An undo stores the config that was kept for that machine, and only if it's from the revision just before. If it is, and no upgrade has been saved since, only the machine's last boot or the database can stop the undo.
+- An edit to a step only succeeds if each machine that's checked against the new step can still boot at its `booted` version. That the right machines are checked is only tested.
+- A rollout only saves machines that are in its list, each as its own save would, and with its own `preview_id`. It only succeeds if every one of them was saved or was already at that version.
+- In a rollout's preview, a machine is `refused` exactly when its upgrade is. Otherwise it has the id and the diff of its own preview, and is `ready` exactly when `booted` is at least the target. This is proved of the function that works out one machine's status. That the route gives it the right machine, steps and version is only tested.
 
 These hold for the whole server, including routes that are added later:
 - Every route asks for an admin, except `POST /login`, `GET /boot` and `GET /healthz`. Of the routes that only read, only `GET /boot` may save anything.
-- Only the nine functions that main.stet lists write machines, their last edits or steps. The one that replaces a config is only called by an edit, an undo or an approved upgrade, in the transaction that locked the steps and read the machine.
-- The config that it's handed has the version that was read, or else is that machine's upgrade by the steps that were read. So no edit skips a step.
-- It only writes a config that the steps which were read take to the machine's `booted` version, if it has one, and it only gives `breaks_boot` for one that they don't.
-- Only `DELETE /admins/:id` and `REMOVE_OWNER` remove an account. Only the second skips the library's check of rank, and it runs after `ADMIN_NAME` and before anything is served. That the check keeps a request from removing an owner is only tested.
+- Only the nine functions that main.stet lists write machines, their last edits or steps.
+- A config is only replaced by an edit, an undo or an approved upgrade, in the transaction that locked the steps and read the machine.
+- The new config has the same version as the old one, or else is its upgrade by the steps. So no edit skips a step.
+- A config is only replaced if the machine can still boot at its `booted` version, if it has one. That check refuses no config that would boot.
+- Only `DELETE /admins/:id` and `REMOVE_OWNER` remove an account. Only `REMOVE_OWNER` skips the check that the caller outranks that account, and it runs after `ADMIN_NAME` and before anything is served. That the check keeps a request from removing an owner is only tested.
 
 ## Where the proofs stop
 
-A proof can't see what a SQL statement does. So it's only tested that the statements find the right machine and the right steps, store what they're handed, and freeze just the steps that a saved upgrade went through. It's also only tested that an edit keeps the config that it replaced, and that an undo finds that and uses it up. That a boot stores its version, which machines are on a page of a rollout's preview, and the count of work are only tested. Adding a machine, revoking a deleted one's keys, adding a step, and the check that a new machine's version exists are only tested too.
+A proof can't see what a SQL statement does. So above, a config or a step is the one that a statement returned, and to store it is to pass it to a statement. It's only tested that the statements:
+- Find the right machine and steps, and the right machines for a page of a rollout's preview.
+- Store what they're given, including a boot's version, and change nothing else.
+- Freeze just the steps that a saved upgrade went through.
+- Keep the config that an edit replaced, and use it up at an undo.
 
-The proofs also stop at a handler's inputs and its result. They trust Postgres to roll back a request that fails, the locks in locks.stet and on a machine's row to keep what was read true until the commit, and Stet's server library to route requests, read and write JSON, and look up sessions and keys. The proof about routes says that they ask for an admin. Who counts as one is up to `sign_in` in access.stet and the roles that main.stet sets, which are only tested.
+For an edit, a deletion or a rollout, the proofs say when it mustn't go through. That a good one does go through is only tested. So are the `code`, `field` and message that a refusal is sent with, and the count of work behind `too_large`. Adding a machine at a version that exists, adding a step, and revoking a deleted machine's keys are only tested too.
+
+The proofs trust Postgres to roll back a request that fails, and the locks to keep what was read true until the commit. They trust Stet's server library to route requests, read and write JSON, and look up sessions and keys. They say that a route asks for an admin, but who counts as one is only tested.
 
 ## What's checked at run time
 
