@@ -1079,6 +1079,25 @@ test "a machine's last boot can go down, outlasts a restart, and is shown wherev
   })
 }
 
+fn probe(machine: TestClient, version: Int) -> Reply {
+  machine.call("HEAD", "/boot?version={version}", "")
+}
+
+test "a HEAD gets the status that a boot would, and isn't one" {
+  with_server(() => {
+    (admin, machine, gate) = set_up_gate()
+    expect probe(gate, 2).status() == 200
+    expect admin.get(machine).json_at("booted") == "null"
+
+    expect boot_at(gate, 1).status() == 200
+    expect probe(gate, 2).status() == 200 and probe(gate, 3).status() == 409
+    expect probe(anonymous(), 2).status() == 401 and probe(gate, 0).status() == 400
+    expect admin.get(machine).int_at("booted") == 1
+    expect preview_rollout(admin, 2).text_at("items.0.status") == "waiting"
+    expect_about(preview_and_save(admin, machine, 2), "breaks_boot", 1)
+  })
+}
+
 fn expect_about(reply: Reply, code: Str, id: Int) {
   expect_error(reply, 409, code)
   expect reply.text_at("field") == "machines.{id}"
