@@ -1887,6 +1887,12 @@ fn Twins.compare(self) {
 }
 
 fn Twins.compare_and_boot(edit self, version: Int) {
+  // A probe is answered as the boot will be, and the comparison shows that it changed nothing.
+  for at, machine in @booting {
+    is_refused = @model.status(at, version) == "refused"
+    expect probe(machine, version).status() == if is_refused { 409 } else { 200 }
+  }
+
   @compare()
   for at in 0..@booting.size { @boot(at, version) }
 }
