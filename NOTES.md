@@ -1,7 +1,7 @@
 # Notes
 
 ## Open questions
-- Should an edit still be undoable once an upgrade has been saved after it? For now that undo gets `downgrade`, since the config as it was has an older version (rule 4). The other way is to take the old keys through the steps, but that would save an upgrade that nobody previewed (rule 5).
+None.
 
 ## Rules that must always hold
 1. Upgrading a config that's already at the target version returns it unchanged, so upgrading twice is the same as upgrading once.
@@ -28,6 +28,7 @@
 - A save to the version that's already stored gets 200 and the stored config, whatever its `preview_id`.
 - A `preview_id` only stops a stale save, and needn't be secret.
 - A machine whose firmware is rolled back below its stored version is refused at boot, until it's deleted and added again. `breaks_boot` can't foresee that, so save an upgrade only once the firmware is there to stay.
+- Any `GET /boot` that gets 200 is a boot, whoever sent it.
 - A boot raises no revision and makes no preview stale. One that's refused leaves `booted` as it was. A machine whose `booted` is null holds up no edit, undo or save, even if its keys can't take the steps.
 - `breaks_boot` comes after every other refusal of an edit, an undo or a machine's save, and names the lowest id that would break. In a rollout, the first machine in the list that has any refusal decides the reply.
 - Work is counted as it's done, so a machine that's refused before the limit is reached gives its own refusal, and not `too_large`. An edit to a step counts only the machines whose last boot goes through that step, and gets `too_large` after `schema_full`.

@@ -108,6 +108,7 @@ That adds `root2` and then removes `root`, before anything is served. The name i
 | Route | Body | What it does |
 |-|-|-|
 | `GET /boot?version=N` | | For a machine's key: its config at version N. Only N is saved, as its `booted` |
+| `HEAD /boot?version=N` | | The status that the `GET` would get. It isn't a boot, and changes nothing |
 | `GET`, `POST /machines` | `name`, `version`, `keys` | Lists machines, or adds one |
 | `GET`, `PUT /machines/:id` | `revision`, `version`, `keys` | Shows its config, or replaces the keys at the stored version |
 | `POST /machines/:id/undo` | `revision` | Takes back its latest edit |

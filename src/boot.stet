@@ -36,15 +36,22 @@ spec fn is_blocked(version: Version) -> Bool {
 data Wanted is http.Query { version: Version }
 
 // The upgrade isn't saved, so the machine can still boot its older firmware.
-fn fetch_config(caller: http.SignedIn<Text>, wanted: Wanted) -> Config {
+fn fetch_config(caller: http.SignedIn<Text>, request: http.Request, wanted: Wanted) -> Config {
   claim if succeeds { is_own_upgrade(result, wanted.version) }
 
-  // Nothing refuses it but the check of its key and the two transactions, whose claims are below.
+  // The library answers a HEAD by this handler too, and sends no config.
+  claim if request.method != "GET" { Db.write never called }
+
+  // Nothing refuses it but the check of its key and its transactions, whose claims are below.
   claim if fails {
     access.own_machine failed _ or db.snapshot failed _ or db.beside_the_request failed _
   }
 
   own = access.own_machine(caller)
+  if request.method != "GET" {
+    return db.snapshot(tx => look_up(edit tx, own, wanted.version))
+  }
+
   if db.snapshot(tx => boot_as_before(edit tx, own, wanted.version)) is some(config) {
     return config
   }
@@ -52,6 +59,13 @@ fn fetch_config(caller: http.SignedIn<Text>, wanted: Wanted) -> Config {
   // As a route that writes, this would lock the key and then the machine. A deletion locks them in
   // the other order, so a machine that kept booting could put off its own deletion for good.
   db.beside_the_request(() => db.transaction(tx => boot_and_record(edit tx, own, wanted.version)))
+}
+
+fn look_up(edit tx: Tx, own: access.OwnMachine, version: Version) -> Config {
+  claim if fails { Tx.one<Machine> returned none or is_blocked(version) }
+
+  machine = error.found(tx.one<Machine>("select * from {own}"))
+  schema.upgraded(edit tx, machine.config(), version).config
 }
 
 // Most boots are at the version that's recorded, and take no lock. Returns none for any other.
