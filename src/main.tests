@@ -1506,6 +1506,36 @@ test "whatever fails, a rollout saves all of its machines or none, and can be se
   })
 }
 
+// `place` is which of three requests saves the machine. One that has a single machine isn't a
+// rollout.
+type Place = Int where 0 <= it <= 2
+type StoredVersion = Int where 1 <= it <= 4
+data Placed { version: StoredVersion, place: Place }
+type AllPlaced = List<Placed> where 4 <= it.size <= 9
+
+// A deadlock is tried again, so a few only show in the log. Many use up the requests' time.
+test "saves of different machines that are sent at once all go through" (fleet: AllPlaced) {
+  set_time_limit(5m)
+  with_server(() => {
+    admin = log_in("root")
+    for version in 2..=5 { _ = add_step(admin, version, `{}`) }
+    for at, placed in fleet { _ = add_machine(admin, "m{at}", placed.version, `{}`) }
+    seen = preview_rollout(admin, 5)
+    var lists = Map<Int, List<Pick>>()
+    for at, placed in fleet { lists.get_or_insert(placed.place, []).push(pick(seen, at)) }
+
+    since = checkpoint()
+    statuses = tasks.map(lists.values(), picks => {
+      [(id, preview_id)] = picks else return roll_out(admin, 5, picks).status()
+      body = json.object().put("version", 5).put("preview_id", preview_id)
+      admin.post("/machines/{id}/upgrade", body.finish()).status()
+    })
+
+    expect statuses.all(status => status == 200) and not since.was_logged("40P01")
+    expect column(admin.get("/machines"), "revision").all(revision => revision == "2")
+  })
+}
+
 // ## Undoing an edit
 
 fn kept_edits() -> List<List<Text?>> {
