@@ -1536,6 +1536,52 @@ test "saves of different machines that are sent at once all go through" (fleet: 
   })
 }
 
+// ## Steps that thaw
+
+test "a step can be edited again once every machine that was saved through it is deleted" {
+  with_server(() => {
+    admin = log_in("root")
+    _ = add_step(admin, 2, `{"removals":["disk"]}`)
+    real = add_machine(admin, "real", 1, `{"disk":"sda1"}`)
+    _ = add_machine(admin, "hand", 2, `{}`)
+    (t1, t2) = (add_machine(admin, "t1", 1, `{}`), add_machine(admin, "t2", 1, `{}`))
+    for trial in [t1, t2] { expect preview_and_save(admin, trial, 2).status() == 200 }
+
+    mended: Str = `{"renames":{"disk":"root"}}`
+    expect delete_machine(admin, t1, 2).status() == 204
+    expect_error(edit_step(admin, 2, 1, mended), 409, "step_frozen")
+    expect delete_machine(admin, t2, 2).status() == 204
+    expect admin.get("/steps/2").json_at("is_frozen") == "false"
+
+    seen = preview(admin, real, 2)
+    expect edit_step(admin, 2, 1, mended).json_at("is_frozen") == "false"
+    expect_error(save(admin, real, 2, seen), 409, "stale_preview")
+    expect boot_at(with_key(issue_key(admin, real)), 2).json_at("keys") == `{"root":"sda1"}`
+
+    expect preview_and_save(admin, real, 2).status() == 200
+    expect admin.get("/steps/2").json_at("is_frozen") == "true"
+    expect_error(edit_step(admin, 2, 2, `{}`), 409, "step_frozen")
+  })
+}
+
+test "a deletion only thaws the steps that no other machine was saved through" {
+  with_server(() => {
+    admin = log_in("root")
+    _ = (add_step(admin, 2, `{}`), add_step(admin, 3, `{}`))
+    (x, _) = (add_machine(admin, "x", 1, `{}`), add_machine(admin, "y", 2, `{}`))
+    seen = preview_rollout(admin, 3)
+    expect roll_out(admin, 3, [pick(seen, 0), pick(seen, 1)]).status() == 200
+    expect_error(delete_machine(admin, x, 1), 409, "stale_revision")
+    expect frozen_versions(admin) == [2, 3]
+
+    kill()
+    start([])
+    expect delete_machine(admin, x, 2).status() == 204
+    expect edit_step(admin, 2, 1, `{}`).status() == 200
+    expect_error(edit_step(admin, 3, 1, `{}`), 409, "step_frozen")
+  })
+}
+
 // ## Undoing an edit
 
 fn kept_edits() -> List<List<Text?>> {
