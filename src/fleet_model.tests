@@ -6,7 +6,7 @@ pub data Refused { code: Text, machine: Int? = none }
 
 // Each step adds a key that names its version and revision, so a config shows which steps it has
 // been through. Some also rename `a` to `b`, which is a collision if the config has both.
-pub data ModelStep { is_renaming: Bool, revision: Int = 1, is_frozen: Bool = false }
+pub data ModelStep { is_renaming: Bool, revision: Int = 1 }
 
 pub fn ModelStep.to_json(self, version: Int) -> Text {
   renames = if @is_renaming { `{"a":"b"}` } else { `{}` }
@@ -21,6 +21,17 @@ pub data Fleet {
   machines: List<ModelMachine>,
   booted: Map<Int, Int> = Map(),
   before_edit: Map<Int, ModelMachine> = Map(),
+  saved_through: Map<Int, List<Int>> = Map(),
+}
+
+pub fn Fleet.is_frozen(self, version: Int) -> Bool {
+  @saved_through.any((_, versions) => versions.has(version))
+}
+
+// Only the steps notice, so don't ask about that machine again.
+pub fn Fleet.delete(edit self, machine: Int) {
+  _ = @booted.swap_remove(machine)
+  _ = @saved_through.swap_remove(machine)
 }
 
 fn Fleet.check_version(self, machine: Int, version: Int) {
@@ -63,7 +74,7 @@ fn Fleet.change_safely(edit self, change: fn(edit Fleet)) {
 
 pub fn Fleet.edit_step(edit self, version: Int, revision: Int, is_renaming: Bool) {
   step = @steps[version]
-  if step.is_frozen { fail Refused { code: "step_frozen" } }
+  if @is_frozen(version) { fail Refused { code: "step_frozen" } }
   if revision != step.revision { fail Refused { code: "stale_revision" } }
   @change_safely(fleet => {
     fleet.steps[version] = ModelStep { is_renaming, revision: revision + 1 }
@@ -109,7 +120,10 @@ pub fn Fleet.save_upgrade(edit self, machine: Int, target: Int, seen: Fleet) {
   }
 
   @change_safely(fleet => {
-    for version in stored.version + 1..=target { fleet.steps[version].is_frozen = true }
+    for version in stored.version + 1..=target {
+      fleet.saved_through.get_or_insert(machine, []).push(version)
+    }
+
     fleet.machines[machine] = ModelMachine { version: target, keys, revision: stored.revision + 1 }
   })
 }

@@ -1582,6 +1582,27 @@ test "a deletion only thaws the steps that no other machine was saved through" {
   })
 }
 
+test "a step isn't edited under a machine that's saved through it as the last other is deleted" {
+  set_time_limit(5m)
+  with_server(() => {
+    (admin, machine, _) = set_up_gate()
+    trial = add_machine(admin, "trial", 1, `{}`)
+    _ = preview_and_save(admin, trial, 2)
+    seen = preview(admin, machine, 2)
+    statuses = simulate(only: [], () => tasks.map_index(3, i => match i {
+      0 => delete_machine(admin, trial, 2).status()
+      1 => edit_step(admin, 2, 1, `{}`).status()
+      else => save(admin, machine, 2, seen).status()
+    }))
+
+    expect statuses.sorted() == [200, 204, 409]
+    is_saved = statuses[2] == 200
+    expect admin.get(machine).int_at("version") == if is_saved { 2 } else { 1 }
+    expect admin.get("/steps/2").int_at("revision") == if is_saved { 1 } else { 2 }
+    expect frozen_versions(admin).has(2) == is_saved
+  })
+}
+
 // ## Undoing an edit
 
 fn kept_edits() -> List<List<Text?>> {
@@ -1945,8 +1966,7 @@ fn Twins.play(edit self, round: Round) {
 }
 
 fn Twins.compare(self) {
-  expect frozen_versions(@admin)
-    == @model.steps.keys().filter(version => @model.steps[version].is_frozen)
+  expect frozen_versions(@admin) == @model.steps.keys().filter(version => @model.is_frozen(version))
   for at, machine in @model.machines {
     stored = @admin.get(@paths[at])
     expect machine == ModelMachine {
@@ -2005,6 +2025,38 @@ test "a deletion goes through just if the machine is as I read it" (
     } else {
       expect_error(reply, 409, "stale_revision")
       twins.compare_and_boot(4)
+    }
+  })
+}
+
+// Each of its saves raises the machine by that many versions, if there are so many.
+data Trial { added_at: StoredVersion, saves: Rises }
+type Rise = Int where 1 <= it <= 2
+type Rises = List<Rise> where 1 <= it.size <= 2
+type Trials = List<Trial> where 1 <= it.size <= 3
+
+test "as machines are saved and deleted, just the model's steps are frozen" (trials: Trials) {
+  set_time_limit(5m)
+  with_server(() => {
+    var twins = Twins()
+    for Trial { added_at, saves } in trials {
+      at = twins.paths.size
+      twins.paths.push(add_machine(twins.admin, "m{at}", added_at, `{}`))
+      twins.model.machines.push(ModelMachine { version: added_at, keys: Map() })
+      for rise in saves {
+        target = min(twins.model.machines[at].version + rise, 4)
+        reply = preview_and_save(twins.admin, twins.paths[at], target)
+        expect_same(reply, () => twins.model.save_upgrade(at, target, copy twins.model))
+      }
+    }
+
+    for at in Which.all.size..twins.paths.size {
+      revision = twins.model.machines[at].revision
+      expect delete_machine(twins.admin, twins.paths[at], revision).status() == 204
+      twins.model.delete(at)
+      expect frozen_versions(twins.admin)
+        == [2, 3, 4].filter(version => twins.model.is_frozen(version))
+      for version in 2..=4 { twins.change(:edit_step(version, false, false)) }
     }
   })
 }
