@@ -16,6 +16,8 @@ None.
 10. A rollout saves every machine that I listed, just as I previewed it, or none.
 11. An undo takes back that machine's latest edit and no other, once at most.
 12. An undo that's refused changes nothing.
+13. A step is never edited while a machine that was saved through it exists, even if the edit, a save and a deletion come at once.
+14. Saves never fail just because they were sent at once.
 
 ## Other rules
 - Versions run from 1 to 1,000. Version 1 has no step, steps are added in order, and none is ever deleted.
@@ -24,7 +26,7 @@ None.
 - A step's renames, splits and removals all name keys of the old version and happen at once, so two keys can swap names. One key can be in only one of the three. A declaration about a key that the config lacks does nothing.
 - Defaults come last, and only fill in missing keys. So a key that's both removed and given a default is reset.
 - Two values that would land on one key are refused, even if they're equal.
-- A step freezes at the first saved upgrade through it. A fetch, a preview or a config written by hand freezes nothing. Until then the step can be edited, which changes what machines get at their next boot, so long as none would be refused at its `booted` version.
+- A step is frozen just while a machine that was saved through it exists. A fetch, a preview or a machine that's added at its version or above freezes nothing. Otherwise the step can be edited, which changes what machines get at their next boot, so long as none would be refused at its `booted` version.
 - A save to the version that's already stored gets 200 and the stored config, whatever its `preview_id`.
 - A `preview_id` only stops a stale save, and needn't be secret.
 - A machine whose firmware is rolled back below its stored version is refused at boot, until it's deleted and added again. `breaks_boot` can't foresee that, so save an upgrade only once the firmware is there to stay.

@@ -56,6 +56,12 @@ Each machine has `booted`, the version of its latest boot that got a config, or 
 
 A rollout saves all of its machines or none, and can be sent again if its reply is lost. If it's refused, `field` names the first machine that stopped it. A `waiting` machine that has booted a lower version gets `breaks_boot`. One whose `booted` is null is saved, so be sure of its firmware. That's so of every machine that hasn't booted since this feature was deployed.
 
+### Mending a frozen step
+
+A step is frozen while a machine that was saved through it exists. So if a trial shows that a step is wrong, delete the machines that were saved through it. Its `is_frozen` is then false, and it can be edited until the next save through it.
+
+A step that was already frozen when this feature was deployed stays frozen for good, since nothing recorded which machines went through it. So does one that an older build saves a machine through, during a deploy or after going back.
+
 ### The limit on one request's work
 
 A rollout or an edit to a step gets `too_large`, and changes nothing, if it takes over 50 million units of work. That's about three seconds. A rollout counts each machine in its list, and an edit counts each whose last boot goes through the step.
@@ -143,7 +149,7 @@ A refusal is a 409 with a `code`:
 | `nothing_to_undo` | The machine has no edit to take back |
 | `breaks_boot` | The machine in `field` would be refused at the version that it last booted. The message says why |
 | `too_large` | A rollout or an edit to a step is too much work for one request |
-| `step_frozen` | A saved upgrade has gone through the step |
+| `step_frozen` | A machine that was saved through the step still exists, or the step is frozen for good |
 | `not_next_version`, `name_taken` | The new step or machine doesn't fit with those that exist |
 
 ## What's proved

@@ -122,5 +122,36 @@ pub Migrations is db.Schema {
           keys json not null)
         """,
     ).ignorable(),
+
+    // A machine has been saved through the steps above `saved_from`, up to its version. From here
+    // on, only an older build sets a step's own `is_frozen`, which is for good.
+    db.step(
+      "add_machine_saved_from",
+      """
+        alter table machine add column saved_from bigint;
+        create function note_saved_from() returns trigger language plpgsql as $$
+        begin new.saved_from = coalesce(old.saved_from, old.version); return new; end $$;
+        create trigger note_saved_from before update on machine
+        for each row when (new.version > old.version) execute function note_saved_from()
+        """,
+    ),
+
+    // This also stops an older build's edit. As one of db_rules, it would have every save, addition
+    // and deletion of a machine take turns to commit.
+    db.step(
+      "step_in_use_is_not_edited",
+      """
+        create function refuse_step_in_use() returns trigger
+        language plpgsql set search_path from current as $$
+        begin
+          if exists (select 1 from machine where saved_from < old.version and version >= old.version) then
+            raise check_violation using message = 'a machine was saved through this step';
+          end if;
+          return new;
+        end $$;
+        create trigger refuse_step_in_use before update on upgrade_step
+        for each row when (new.revision <> old.revision) execute function refuse_step_in_use()
+        """,
+    ),
   ]
 }

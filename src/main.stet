@@ -36,18 +36,19 @@ claim never uses Db.write except [
   machines.delete_machine,
   schema.add_step,
   schema.replace_step,
-  schema.freeze_steps,
 ]
 
+// Nothing else writes or locks a step's row, so saves of different machines can't deadlock on one.
+claim never uses access.steps_for_admin except [schema.add_step, schema.replace_step]
+
 // A stored config is only replaced by an admin's edit, its undo or an approved upgrade, and only in
-// the transaction that locked and read it. Only an approved upgrade freezes a step.
+// the transaction that locked and read it.
 claim never uses machines.save_config except [
   last_edits.undo,
   machines.replace_config,
   previews.save_upgrade,
 ]
 
-claim never uses schema.freeze_steps except [previews.save_upgrade]
 claim never uses previews.save_upgrade except [previews.save, rollouts.save]
 
 claim before machines.save_config(_, _, _, machine, _, _) inside db.change {

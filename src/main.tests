@@ -791,7 +791,9 @@ test "the database itself refuses a downgrade, a gap in the versions, or a chang
       expect db.transaction(
         tx => tx.execute("update machine set version = 1, revision = 3")
       ) fails _
-      expect db.transaction(tx => tx.execute("update upgrade_step set is_frozen = false")) fails _
+      expect db.transaction(
+        tx => tx.execute("update upgrade_step set step = '\{}', revision = 2 where version = 2")
+      ) fails _
       expect db.transaction(
         tx => tx.execute("insert into upgrade_step (version, step) values (5, '\{}')")
       ) fails _
@@ -1603,6 +1605,30 @@ test "a step isn't edited under a machine that's saved through it as the last ot
   })
 }
 
+test "a step that an older build froze stays frozen" {
+  test_db.run(
+    main,
+    database.Migrations.steps[..20],
+    settings: ["ADMIN_NAME=root", "ADMIN_PASSWORD={password}"],
+    inserts: [
+      "insert into upgrade_step (version, is_frozen, step) values (2, true, '\{}'), (3, false, '\{}')",
+      "insert into machine (name, revision, version, keys) values ('gate', 2, 2, '\{}')",
+    ],
+    () => {
+      admin = log_in("root")
+      expect frozen_versions(admin) == [2]
+      expect preview_and_save(admin, "/machines/1", 3).status() == 200
+      expect frozen_versions(admin) == [2, 3]
+      expect delete_machine(admin, "/machines/1", 3).status() == 204
+      expect frozen_versions(admin) == [2]
+      expect_error(edit_step(admin, 2, 1, `{}`), 409, "step_frozen")
+      with db.Pool = db.new_pool(), db.Db = test_db.of_scene() {
+        expect db.transaction(tx => tx.execute("update upgrade_step set is_frozen = false")) fails _
+      }
+    },
+  )
+}
+
 // ## Undoing an edit
 
 fn kept_edits() -> List<List<Text?>> {
@@ -2167,7 +2193,7 @@ fn set_up_machine(name: Str) -> Customer {
     staff: [log_in("root"), admin],
     staff_only: ["/steps/*", "/machines/*", "/rollout", "/admins/*", "/password", "/logout"],
     never_changes: [
-      ([booting], "select id, name, revision, version, keys::text from machine"),
+      ([booting], "select id, name, revision, version, saved_from, keys::text from machine"),
       ([booting], "select machine_id, revision, version, keys::text from last_edit"),
       ([booting], "select version, revision, is_frozen, step::text from upgrade_step"),
     ],

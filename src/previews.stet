@@ -113,12 +113,6 @@ fn save(admin: Admin, edit tx: Tx, id: Int, approval: Approval) -> Machine {
       and is_upgrade(machine, approval.version, approval.preview_id, config)
   }
 
-  // It first asks for the steps that it goes through to be frozen, and never for any others.
-  claim before machines.save_config { schema.freeze_steps returned _ }
-  claim before schema.freeze_steps(_, _, from, to) {
-    to == approval.version and any machines.lock returned machine { from == machine.version }
-  }
-
   // A success means that it was stored, unless the config was at that version already.
   claim if succeeds {
     (any machines.save_config returned saved { identical(result, saved) })
@@ -177,12 +171,6 @@ pub fn save_upgrade(
       }
   }
 
-  // It first asks for the steps that it goes through to be frozen, and never for any others.
-  claim before machines.save_config { schema.freeze_steps returned _ }
-  claim before schema.freeze_steps(_, _, from, to) {
-    from == machine.version and to == approval.version
-  }
-
   claim if succeeds {
     any machines.save_config returned saved { identical(result, saved) }
   }
@@ -192,6 +180,5 @@ pub fn save_upgrade(
     fail error.conflict("That isn't the current preview of this upgrade.", code: "stale_preview")
   }
 
-  schema.freeze_steps(admin, edit tx, machine.version, approval.version)
   machines.save_config(admin, edit tx, steps, machine, upgraded.config, edit work)
 }

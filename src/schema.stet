@@ -18,17 +18,12 @@ import ./work { Work }
 pub fn add_routes(edit router: http.Router<Text>) {
   router.read("GET /steps", list_steps)
   router.change("POST /steps", add_step)
-  router.query("GET /steps/:version", show_step)
+  router.query("GET /steps/:version", find_step)
   router.with(many_upgrades, group => group.change("PUT /steps/:version", replace_step))
 }
 
 // `version` is the one that the step leads to, and `revision` goes up at each edit.
-data StoredStep is Json, Row {
-  version: Version,
-  revision: Int,
-  is_frozen: Bool,
-  step: json.AsText<Step>,
-}
+data StoredStep is Row { version: Version, revision: Int, step: json.AsText<Step> }
 
 fn latest_version(edit tx: Tx) -> Version {
   row.required(tx.one<Version?>("select max(version) from {access.steps()}")) else first_version
@@ -156,14 +151,6 @@ pub fn upgraded(edit tx: Tx, config: Config, target: Version) -> Upgraded {
   read_steps(edit tx, config.version, target).upgraded(config, target, edit work)
 }
 
-// Once one config has been saved through a step, every other has to go through the same one.
-pub fn freeze_steps(admin: Admin, edit tx: Tx, from: Version, to: Version) {
-  tx.execute("""
-    update {access.steps_for_admin(admin)} set is_frozen = true
-    where version > {from} and version <= {to} and not is_frozen
-    """)
-}
-
 pub fn error_for(refusal: Refusal) -> error.Error {
   match refusal {
     :downgrade => error.conflict("The stored config is newer than that.", code: "downgrade")
@@ -184,19 +171,36 @@ pub fn error_for(refusal: Refusal) -> error.Error {
 
 // ## Routes
 
-fn list_steps(_: Admin, paging: owned.Wanted<100>) -> Page<StoredStep> {
-  db.page<StoredStep>(access.steps(), "version", paging.page())
+data ShownStep is Json, Row {
+  version: Version,
+  revision: Int,
+  is_frozen: Bool,
+  step: json.AsText<Step>,
 }
 
-fn show_step(_: Admin, edit tx: Tx, version: Version) -> StoredStep { find_step(edit tx, version) }
+// While a machine that was saved through a step exists, every other has to go through the same one.
+// That's worked out from the machines, so that no save or deletion has to write a step.
+fn shown_steps(admin: Admin) -> sql.Rows<ShownStep> {
+  """
+    select version, revision, step, is_frozen or coalesce(version <@ (
+      select range_agg(int8range(saved_from, machine.version, '(]'))
+      from {access.machines_for_admin(admin)} where saved_from is not null
+    ), false) as is_frozen
+    from {access.steps()}
+    """
+}
 
-fn find_step(edit tx: Tx, version: Version) -> StoredStep {
-  error.found(tx.one<StoredStep>("select * from {access.steps()} where version = {version}"))
+fn list_steps(admin: Admin, paging: owned.Wanted<100>) -> Page<ShownStep> {
+  db.page<ShownStep>(shown_steps(admin), "version", paging.page())
+}
+
+fn find_step(admin: Admin, edit tx: Tx, version: Version) -> ShownStep {
+  error.found(tx.one<ShownStep>("select * from {shown_steps(admin)} where version = {version}"))
 }
 
 data NewStep is Json { version: Version, step: Step }
 
-fn add_step(admin: Admin, edit tx: Tx, new: NewStep) -> Created<StoredStep> {
+fn add_step(admin: Admin, edit tx: Tx, new: NewStep) -> Created<ShownStep> {
   nul.refuse_in_step("step", new.step)
   locks.take_steps(edit tx)
   next = latest_version(edit tx) + 1
@@ -204,7 +208,7 @@ fn add_step(admin: Admin, edit tx: Tx, new: NewStep) -> Created<StoredStep> {
     fail error.conflict("The next version is {next}.", code: "not_next_version")
   }
 
-  added = row.required(tx.execute_one<StoredStep>("""
+  added = row.required(tx.execute_one<ShownStep>("""
     insert into {access.steps_for_admin(admin)} (version, step)
     values ({new.version}, {json.AsText(new.step)}) returning *
     """))
@@ -214,10 +218,10 @@ fn add_step(admin: Admin, edit tx: Tx, new: NewStep) -> Created<StoredStep> {
 
 data StepEdit is Json { revision: Int, step: Step }
 
-fn replace_step(admin: Admin, edit tx: Tx, version: Version, edited: StepEdit) -> StoredStep {
+fn replace_step(admin: Admin, edit tx: Tx, version: Version, edited: StepEdit) -> ShownStep {
   // Only a step that isn't frozen is replaced, and only at the revision that the admin last read.
   claim before Db.write {
-    any find_step(_, asked) returned stored {
+    any find_step(_, _, asked) returned stored {
       asked == version and not stored.is_frozen and stored.revision == edited.revision
     }
   }
@@ -232,7 +236,7 @@ fn replace_step(admin: Admin, edit tx: Tx, version: Version, edited: StepEdit) -
 
   nul.refuse_in_step("step", edited.step)
   locks.take_steps(edit tx)
-  stored = find_step(edit tx, version)
+  stored = find_step(admin, edit tx, version)
   if stored.is_frozen {
     fail error.conflict("A saved upgrade has used this step. Add a new one.", code: "step_frozen")
   }
@@ -241,7 +245,7 @@ fn replace_step(admin: Admin, edit tx: Tx, version: Version, edited: StepEdit) -
     fail error.conflict("The step has changed since you read it.", code: "stale_revision")
   }
 
-  replaced = row.required(tx.execute_one<StoredStep>("""
+  replaced = row.required(tx.execute_one<ShownStep>("""
     update {access.steps_for_admin(admin)}
     set step = {json.AsText(edited.step)}, revision = revision + 1
     where version = {version} returning *
