@@ -1301,6 +1301,79 @@ test "machines that were added before boots were recorded have no last boot" {
   )
 }
 
+// ## Boots that wait
+
+// A statement takes none of a test's time, so this makes an edit to the step last until `time` is
+// up.
+fn stall_step(version: Int, time: Duration) {
+  var connection = test_db.of_scene()
+  connection.idle_transaction_timeout = none
+  with db.Pool = db.new_pool(), db.Db = connection {
+    db.transaction_no_retry(tx => {
+      _ = tx.one<Int>(
+        "select version from upgrade_step where version = {version} for no key update"
+      )
+      _ = tasks.sleep(time)
+    })
+  }
+}
+
+fn after<R>(delay: Duration, f: fn() -> R) -> R {
+  _ = tasks.sleep(delay)
+  f()
+}
+
+const second_port = 9_000
+
+// Runs the scene with a second copy of the server at `second_port`.
+fn with_second_copy(scene: fn()) {
+  process = start_command("PORT={second_port}")
+  wait_for(1m, () => process.stdout().contains("ready"))
+  scene()
+  process.signal(:term)
+  _ = process.wait_for_exit(1m)
+}
+
+fn on_copy(client: TestClient, is_second: Bool) -> TestClient {
+  if is_second { client.with_port(second_port) } else { client }
+}
+
+data Ask { version: AnyVersion, is_on_second: Bool }
+
+// Sends the boots a second apart, during a long edit to step 3 that leaves it empty.
+fn boot_during_edit(admin: TestClient, machine: TestClient, asks: [Ask]) -> List<Reply> {
+  revision = admin.get("/steps/3").int_at("revision")
+  (_, edited, replies) = tasks.all(
+    () => stall_step(3, 10s),
+    () => after(1s, () => edit_step(admin, 3, revision, `{}`)),
+    () => tasks.map_index(asks.size, at => after(2s + 1s * at, () => {
+      boot_at(on_copy(machine, asks[at].is_on_second), asks[at].version)
+    })),
+  )
+
+  expect edited.status() == 200
+  replies
+}
+
+test "a boot that was kept waiting doesn't overwrite a later one, unless that's refused" {
+  is_on_second = each(false, true)
+  with_server(() => with_second_copy(() => {
+    (admin, machine, gate) = set_up_gate()
+    _ = (add_step(admin, 3, `{}`), boot_at(gate, 1))
+    earlier = Ask { version: 2, is_on_second: false }
+
+    replies = boot_during_edit(admin, gate, [earlier, Ask { version: 1, is_on_second }])
+    expect replies.map(reply => reply.json_at("keys")) == [`{"root":"sda1"}`, `{"disk":"sda1"}`]
+    expect admin.get(machine).int_at("booted") == 1
+    expect_about(preview_and_save(admin, machine, 2), "breaks_boot", 1)
+
+    refused = boot_during_edit(admin, gate, [earlier, Ask { version: 4, is_on_second }])
+    expect refused[0].status() == 200
+    expect_error(refused[1], 409, "unknown_version")
+    expect admin.get(machine).int_at("booted") == 2
+  }))
+}
+
 // ## Rollouts
 
 fn preview_rollout(admin: TestClient, version: Int) -> Reply {
