@@ -1374,6 +1374,40 @@ test "a boot that was kept waiting doesn't overwrite a later one, unless that's 
   }))
 }
 
+// More than a server has connections to the database.
+const crowd_size = 20
+
+type Asks = List<Ask> where 2 <= it.size <= 4
+
+test "of any boots that get a config, the last to be asked for decides" (asks: Asks) {
+  set_time_limit(5m)
+  (is_crowded, was_booted) = (each(false, true), each(false, true))
+  with_server(() => with_second_copy(() => {
+    (admin, machine, gate) = set_up_gate()
+    _ = (add_step(admin, 3, `{}`), add_step(admin, 4, `{}`))
+    door = with_key(issue_key(admin, add_machine(admin, "door", 1, `{}`)))
+    var expected: Int? = none
+    if was_booted {
+      expected = boot_at(gate, min(asks[asks.size - 1].version, 4)).int_at("version")
+    }
+
+    (replies, _) = tasks.all(
+      () => boot_during_edit(admin, gate, asks),
+      () => tasks.map_index(
+        if is_crowded { crowd_size } else { 0 },
+        _ => after(1.5s, () => boot_at(door, 2)),
+      ),
+    )
+
+    for at, ask in asks {
+      expect replies[at].status() == if ask.version <= 4 { 200 } else { 409 }
+      if ask.version <= 4 { expected = ask.version }
+    }
+
+    expect admin.get(machine).json_at("booted").to_int() == expected
+  }))
+}
+
 // ## Rollouts
 
 fn preview_rollout(admin: TestClient, version: Int) -> Reply {
