@@ -18,6 +18,7 @@ None.
 12. An undo that's refused changes nothing.
 13. A step is never edited while a machine that was saved through it exists, even if the edit, a save and a deletion come at once.
 14. Saves never fail just because they were sent at once.
+15. `booted` is the version of the last boot that a machine asked for and got a config from.
 
 ## Other rules
 - Versions run from 1 to 1,000. Version 1 has no step, steps are added in order, and none is ever deleted.

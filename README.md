@@ -34,7 +34,7 @@ Build it with `stet build`, which writes tmp/main, or with `stet release` to dep
 
 ### Rolling an upgrade out to the fleet
 
-Each machine has `booted`, the version of its latest boot that got a config, or null. An edit to a config or a step, an undo or a saved upgrade gets `breaks_boot` if some machine could no longer boot at that version. Going on from above:
+Each machine has `booted`, the version of the last boot that it asked for and got a config from, or null. An edit to a config or a step, an undo or a saved upgrade gets `breaks_boot` if some machine could no longer boot at that version. Going on from above:
 
     # 1. Add the new step. It can still be edited.
     api /steps --json '{"version": 3, "step": {"defaults": {"watchdog": "on"}}}'
@@ -55,6 +55,10 @@ Each machine has `booted`, the version of its latest boot that got a config, or 
     # {"items":[{"id":1,"name":"gate","revision":3,"version":3,"booted":3}]}
 
 A rollout saves all of its machines or none, and can be sent again if its reply is lost. If it's refused, `field` names the first machine that stopped it. A `waiting` machine that has booted a lower version gets `breaks_boot`. One whose `booted` is null is saved, so be sure of its firmware. That's so of every machine that hasn't booted since this feature was deployed.
+
+### Boots that overlap
+
+Of a machine's boots that get a config, the one that was asked for last decides `booted`, on whichever copy of the server. Each takes a number from the database as it arrives, before it waits for any edit or rollout. So two boots may count in either order only if the second arrives before the first has its number. That takes a few milliseconds, or up to about a third of a second while that copy is working on a long edit or rollout. It can take seconds if the copy or the database is overloaded, as by the very largest configs, or if `SQL_POOL` is below its usual 16. An older build's boots take no number.
 
 ### Mending a frozen step
 

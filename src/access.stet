@@ -62,3 +62,8 @@ pub fn own_machine(caller: http.SignedIn<Text>) -> OwnMachine {
   id = api_keys_sql.device_of(caller).to_int() else panic("a key's device is a machine's id")
   Machines.rows().where("id = {id}")
 }
+
+pub type BootOrder {}
+BootOrder is tables.Shared { name = "boot_order" }
+
+pub fn boot_order(_: OwnMachine) -> sql.Writable<BootOrder, sql.Everyone> { BootOrder.rows() }

@@ -4,8 +4,10 @@ import server/db { Db, Tx }
 import server/http
 import server/verbs { Verbs }
 import ./access
+import ./boot_order
 import ./locks
 import ./machines { Machine }
+import ./queues { Queue }
 import ./schema
 import ./upgrade { Config, Version }
 
@@ -42,23 +44,30 @@ fn fetch_config(caller: http.SignedIn<Text>, request: http.Request, wanted: Want
   // The library answers a HEAD by this handler too, and sends no config.
   claim if request.method != "GET" { Db.write never called }
 
-  // Nothing refuses it but the check of its key and its transactions, whose claims are below.
+  // Nothing refuses it but the check of its key, its number and the transactions below.
   claim if fails {
-    access.own_machine failed _ or db.snapshot failed _ or db.beside_the_request failed _
+    access.own_machine failed _
+      or boot_order.is_settled failed _
+      or db.snapshot failed _
+      or db.beside_the_request failed _
   }
 
-  own = access.own_machine(caller)
-  if request.method != "GET" {
-    return db.snapshot(tx => look_up(edit tx, own, wanted.version))
-  }
-
-  if db.snapshot(tx => boot_as_before(edit tx, own, wanted.version)) is some(config) {
-    return config
+  (own, version) = (access.own_machine(caller), wanted.version)
+  if request.method != "GET" or boot_order.is_settled(own, version) {
+    return db.snapshot(tx => look_up(edit tx, own, version))
   }
 
   // As a route that writes, this would lock the key and then the machine. A deletion locks them in
   // the other order, so a machine that kept booting could put off its own deletion for good.
-  db.beside_the_request(() => db.transaction(tx => boot_and_record(edit tx, own, wanted.version)))
+  db.beside_the_request(() => {
+    number = boot_order.take_number(own)
+    if db.snapshot(tx => boot_as_before(edit tx, own, version)) is some(config)
+        and db.transaction(tx => keep_booted(edit tx, own, version, number)) {
+      return config
+    }
+
+    Queue.boots.run(() => db.transaction(tx => boot_and_record(edit tx, own, version, number)))
+  })
 }
 
 fn look_up(edit tx: Tx, own: access.OwnMachine, version: Version) -> Config {
@@ -68,7 +77,7 @@ fn look_up(edit tx: Tx, own: access.OwnMachine, version: Version) -> Config {
   schema.upgraded(edit tx, machine.config(), version).config
 }
 
-// Most boots are at the version that's recorded, and take no lock. Returns none for any other.
+// A boot at the version that's recorded needn't lock the steps. Returns none for any other.
 fn boot_as_before(edit tx: Tx, own: access.OwnMachine, version: Version) -> Config? {
   claim if fails { is_blocked(version) }
 
@@ -76,24 +85,44 @@ fn boot_as_before(edit tx: Tx, own: access.OwnMachine, version: Version) -> Conf
   schema.upgraded(edit tx, machine.config(), version).config
 }
 
-fn boot_and_record(edit tx: Tx, own: access.OwnMachine, version: Version) -> Config {
+// Keeps earlier boots from changing `booted`. Returns false, and does nothing, if one just has.
+fn keep_booted(edit tx: Tx, own: access.OwnMachine, version: Version, number: Int) -> Bool {
+  if not boot_order.decide(edit tx, own, number) { return true }
+  is_kept = tx.one<Int>("select id from {own} where booted = {version}") is not none
+  if not is_kept { tx.rollback() }
+  is_kept
+}
+
+fn boot_and_record(edit tx: Tx, own: access.OwnMachine, version: Version, number: Int) -> Config {
   // A version is only recorded once the machine's config has been upgraded to it.
   claim before Db.write {
     any schema.upgraded returned upgraded { is_own_upgrade(upgraded.config, version) }
   }
 
-  claim if succeeds { Db.write called }
+  // It's recorded just if no later boot has been.
+  claim before record {
+    last boot_order.decide(_, _, asked) returned true and asked == number
+  }
+
+  claim if succeeds { record called or boot_order.decide returned false }
 
   // Neither the steps nor the config can change in between.
   claim before Tx.one<Machine> { locks.hold_steps returned _ }
 
   claim if fails {
-    locks.hold_steps failed _ or Tx.one<Machine> returned none or is_blocked(version)
+    locks.hold_steps failed _
+      or Tx.one<Machine> returned none
+      or is_blocked(version)
+      or boot_order.decide failed _
   }
 
   locks.hold_steps(edit tx)
   machine = error.found(tx.one<Machine>("select * from {own} for no key update"))
   upgraded = schema.upgraded(edit tx, machine.config(), version)
-  tx.must_change("update {own} set booted = {version} where id = {machine.id}")
+  if boot_order.decide(edit tx, own, number) { record(edit tx, own, machine.id, version) }
   upgraded.config
+}
+
+fn record(edit tx: Tx, own: access.OwnMachine, id: Int, version: Version) {
+  tx.must_change("update {own} set booted = {version} where id = {id}")
 }

@@ -153,5 +153,17 @@ pub Migrations is db.Schema {
         for each row when (new.revision <> old.revision) execute function refuse_step_in_use()
         """,
     ),
+
+    // The numbers of the last boot that a machine asked for, and of the one that its `booted` is
+    // from.
+    db.step(
+      "create_boot_order",
+      """
+        create table boot_order (
+          machine_id bigint primary key references machine on delete cascade,
+          asked bigint not null default 1,
+          decided bigint not null default 0 check (decided <= asked))
+        """,
+    ).ignorable(),
   ]
 }

@@ -3,7 +3,8 @@
 // machine's write, and start again for as long as machines were busy.
 //
 // A transaction takes one of these first, and then locks its machines (`machines.lock`), in order
-// of id. Each lock lasts until it ends, and covers every copy of the server.
+// of id, and last their rows in boot_order. Each lock lasts until it ends, and covers every copy of
+// the server.
 import server/db { Tx }
 
 // No step is added or edited until this transaction ends. Any number of them can hold this at once.

@@ -31,8 +31,8 @@ pub fn add_routes(edit router: http.Router<Text>) {
   })
 }
 
-// `revision` goes up each time that the config is saved. `booted` is the version of the machine's
-// latest boot that got a config.
+// `revision` goes up each time that the config is saved. `booted` is the version of the last boot
+// that the machine asked for and got a config from.
 pub data Machine is Row {
   id: Int,
   name: Name,

@@ -14,6 +14,7 @@ import server/session_sql
 import ./access
 import ./admins
 import ./boot
+import ./boot_order
 import ./database
 import ./last_edits
 import ./locks
@@ -25,10 +26,12 @@ import ./refusals
 import ./rollouts
 import ./schema
 
-// Only these write the machines, their last edits and the steps, so that a new route can't go round
-// their claims.
+// Only these write the machines, their boots, their last edits and the steps, so that a new route
+// can't go round their claims.
 claim never uses Db.write except [
   boot.boot_and_record,
+  boot_order.decide,
+  boot_order.take_number,
   last_edits.remember,
   last_edits.take_replaced,
   machines.add_machine,

@@ -1379,9 +1379,12 @@ const crowd_size = 20
 
 type Asks = List<Ask> where 2 <= it.size <= 4
 
-test "of any boots that get a config, the last to be asked for decides" (asks: Asks) {
+test "of any boots that get a config, the last to be asked for decides" (
+  asks: Asks,
+  is_crowded: Bool,
+  was_booted: Bool,
+) {
   set_time_limit(5m)
-  (is_crowded, was_booted) = (each(false, true), each(false, true))
   with_server(() => with_second_copy(() => {
     (admin, machine, gate) = set_up_gate()
     _ = (add_step(admin, 3, `{}`), add_step(admin, 4, `{}`))
@@ -1406,6 +1409,39 @@ test "of any boots that get a config, the last to be asked for decides" (asks: A
 
     expect admin.get(machine).json_at("booted").to_int() == expected
   }))
+}
+
+test "a later boot decides, even from behind a crowd or just as the earlier one ends" {
+  set_time_limit(5m)
+  with_server(() => with_second_copy(() => {
+    (admin, machine, gate) = set_up_gate()
+    _ = (add_step(admin, 3, `{}`), boot_at(gate, 1))
+    door = with_key(issue_key(admin, add_machine(admin, "door", 1, `{}`)))
+    asks = [Ask { version: 2, is_on_second: false }, Ask { version: 1, is_on_second: true }]
+    _ = tasks.all(
+      () => boot_during_edit(admin, gate, asks),
+      () => tasks.map_index(crowd_size, _ => after(1.5s, () => boot_at(door, 2))),
+    )
+    expect admin.get(machine).int_at("booted") == 1
+
+    for ms in 0..100 by 4 {
+      _ = tasks.all(
+        () => boot_during_edit(admin, gate, asks[..1]),
+        () => after(9.95s + 1ms * ms, () => boot_at(gate, 1)),
+      )
+      expect admin.get(machine).int_at("booted") == 1
+    }
+  }))
+}
+
+test "a machine that's deleted as it boots gets its config, or is told that it's gone" {
+  set_time_limit(5m)
+  with_server(() => {
+    (admin, machine, gate) = set_up_gate()
+    statuses = race(gate, 2, () => delete_machine(admin, machine, 1))
+    expect statuses[0] is 200 | 401 | 404 and statuses[1] == 204
+    expect test_db.rows("select * from boot_order").is_empty()
+  })
 }
 
 // ## Rollouts
