@@ -1671,13 +1671,42 @@ test "saves of different machines that are sent at once all go through" (fleet: 
 
     since = checkpoint()
     statuses = tasks.map(lists.values(), picks => {
-      [(id, preview_id)] = picks else return roll_out(admin, 5, picks).status()
-      body = json.object().put("version", 5).put("preview_id", preview_id)
-      admin.post("/machines/{id}/upgrade", body.finish()).status()
+      [only] = picks else return roll_out(admin, 5, picks).status()
+      save_pick(admin, 5, only).status()
     })
 
     expect statuses.all(status => status == 200) and not since.was_logged("40P01")
     expect column(admin.get("/machines"), "revision").all(revision => revision == "2")
+  })
+}
+
+// Returns a signed-in admin, a client for the first machine, and what to send to save each of the
+// others at version 2.
+fn set_up_spares(count: Int) -> (TestClient, TestClient, List<Pick>) {
+  (admin, _, gate) = set_up_gate()
+  for n in 0..count { _ = add_machine(admin, "m{n}", 1, `{}`) }
+  seen = preview_rollout(admin, 2)
+  (admin, gate, List.filled_by(count, n => pick(seen, n + 1)))
+}
+
+fn save_pick(admin: TestClient, version: Int, picked: Pick) -> Reply {
+  body = json.object().put("version", version).put("preview_id", picked.1)
+  admin.post("/machines/{picked.0}/upgrade", body.finish())
+}
+
+test "saves that take longer together than one request may all go through" {
+  set_time_limit(5m)
+  is_rollout = each(false, true)
+  with_server(() => {
+    (admin, _, picks) = set_up_spares(100)
+    patient = admin.with_timeout(1h)
+    set_peer("sql", :slow(1s))
+    statuses = tasks.map(picks, picked => {
+      if is_rollout { return roll_out(patient, 2, [picked]).status() }
+      save_pick(patient, 2, picked).status()
+    })
+
+    expect statuses.all(status => status == 200)
   })
 }
 
