@@ -9,13 +9,14 @@ import server/verbs { Verbs }
 import ./access { Admin }
 import ./locks
 import ./machines { Machine }
+import ./queues { Queue }
 import ./schema
 import ./step { Keys }
 import ./upgrade { Config, Version }
 import ./work { Work }
 
 pub fn add_routes(edit router: http.Router<Text>) {
-  router.with(schema.long_upgrades, group => group.change("POST /machines/:id/undo", undo))
+  router.with(schema.long_upgrades, group => group.write("POST /machines/:id/undo", undo_in_turn))
 }
 
 // A machine as it was just before its latest edit.
@@ -45,6 +46,10 @@ fn nothing_to_undo() -> error.Error {
 }
 
 data Undo is Json { revision: Int }
+
+fn undo_in_turn(admin: Admin, id: Int, sent: Undo) -> Machine {
+  Queue.configs.run(() => db.transaction(tx => undo(admin, edit tx, id, sent)))
+}
 
 fn undo(admin: Admin, edit tx: Tx, id: Int, sent: Undo) -> Machine {
   // What's stored is what was kept for that machine, from just before the revision that the admin

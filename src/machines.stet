@@ -13,6 +13,7 @@ import ./last_boots
 import ./last_edits
 import ./locks
 import ./nul
+import ./queues { Queue }
 import ./schema { Steps }
 import ./step { Keys, Name, max_keys }
 import ./upgrade { Config, Version, first_version }
@@ -27,7 +28,7 @@ pub fn add_routes(edit router: http.Router<Text>) {
   router.with(whole_configs, group => {
     group.change("POST /machines", add_machine)
     group.query("GET /machines/:id", find)
-    group.change("PUT /machines/:id", replace_config)
+    group.write("PUT /machines/:id", replace_in_turn)
   })
 }
 
@@ -138,6 +139,10 @@ pub fn check_revision(last_read: Int, stored: Int) {
 type EditedVersion = Int where it >= first_version
 
 data ConfigEdit is Json { revision: Int, version: EditedVersion, keys: SentKeys }
+
+fn replace_in_turn(admin: Admin, id: Int, edited: ConfigEdit) -> Machine {
+  Queue.configs.run(() => db.transaction(tx => replace_config(admin, edit tx, id, edited)))
+}
 
 fn replace_config(admin: Admin, edit tx: Tx, id: Int, edited: ConfigEdit) -> Machine {
   // What's stored is what was sent, and it only replaces the revision that the admin last read.

@@ -54,22 +54,22 @@ claim never uses machines.save_config except [
 
 claim never uses previews.save_upgrade except [previews.save, rollouts.save]
 
-claim before machines.save_config(_, _, _, machine, _, _) inside db.change {
+claim before machines.save_config(_, _, _, machine, _, _) inside db.transaction {
   any machines.lock returned found { identical(found, machine) }
 }
 
 // The steps are locked for each such write, and its handler claims to read them after that.
-claim before machines.save_config inside db.change { locks.hold_steps returned _ }
+claim before machines.save_config inside db.transaction { locks.hold_steps returned _ }
 
 // A config is checked against its machine's last boot by every stored step on the way there.
-claim before machines.save_config(_, _, steps, machine, _, _) inside db.change {
+claim before machines.save_config(_, _, steps, machine, _, _) inside db.transaction {
   any schema.read_steps(_, from, to) returned stored {
     identical(stored, steps) and from <= machine.version and (machine.booted else to) <= to
   }
 }
 
 // A stored version only changes by an upgrade, through every stored step on the way.
-claim before machines.save_config(_, _, _, machine, config, _) inside db.change {
+claim before machines.save_config(_, _, _, machine, config, _) inside db.transaction {
   config.version == machine.version or any schema.Steps.upgraded returned upgraded {
     schema.stored_steps_give(machine.config(), config.version, upgraded)
       and identical(config, upgraded.config)

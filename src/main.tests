@@ -1710,6 +1710,20 @@ test "saves that take longer together than one request may all go through" {
   })
 }
 
+test "a save that's waiting for its turn is refused once its admin has signed out" {
+  with_server(() => {
+    (admin, _, picks) = set_up_spares(crowd_size)
+    (_, _, statuses, _) = tasks.all(
+      () => stall_step(2, 10s),
+      () => after(1s, () => edit_step(log_in("root"), 2, 1, `{"removals":["a"]}`)),
+      () => tasks.map(picks, picked => after(3s, () => save_pick(admin, 2, picked).status())),
+      () => after(4s, () => admin.post("/logout", "")),
+    )
+
+    expect statuses.has(401) and statuses.all(status => status is 401 | 409)
+  })
+}
+
 // ## Steps that thaw
 
 test "a step can be edited again once every machine that was saved through it is deleted" {

@@ -8,6 +8,7 @@ import ./access { Admin }
 import ./diff
 import ./locks
 import ./machines { Machine }
+import ./queues { Queue }
 import ./schema { Steps, Upgraded }
 import ./upgrade { Config, Version }
 import ./work { Work }
@@ -15,7 +16,7 @@ import ./work { Work }
 pub fn add_routes(edit router: http.Router<Text>) {
   router.with(schema.long_upgrades, group => {
     group.query("GET /machines/:id/upgrade", preview)
-    group.change("POST /machines/:id/upgrade", save)
+    group.with(queues.patient, saves => saves.write("POST /machines/:id/upgrade", save_in_turn))
   })
 }
 
@@ -105,6 +106,10 @@ fn preview(admin: Admin, edit tx: Tx, id: Int, target: Target) -> Preview {
 }
 
 pub data Approval is Json { version: Version, preview_id: Text }
+
+fn save_in_turn(admin: Admin, id: Int, approval: Approval) -> Machine {
+  Queue.configs.run(() => db.transaction(tx => save(admin, edit tx, id, approval)))
+}
 
 fn save(admin: Admin, edit tx: Tx, id: Int, approval: Approval) -> Machine {
   // What's stored is that machine's upgrade by the stored steps, and has the id that was approved.

@@ -12,6 +12,7 @@ import ./diff
 import ./locks
 import ./machines { Listed, Machine }
 import ./previews { Approval, Target }
+import ./queues { Queue }
 import ./refusals
 import ./schema { Steps }
 import ./step { Name }
@@ -24,7 +25,9 @@ const long_lists = http.Options { max_body: 1 << 20 }
 pub fn add_routes(edit router: http.Router<Text>) {
   router.with(schema.many_upgrades, group => {
     group.query("GET /rollout", preview)
-    group.with(long_lists, for_lists => for_lists.change("POST /rollout", save))
+    group.with(long_lists, for_lists => {
+      for_lists.with(queues.patient, saves => saves.write("POST /rollout", save_in_turn))
+    })
   })
 }
 
@@ -115,6 +118,10 @@ type AllApproved = List<Approved>
 
 data Rollout is Json { version: Version, machines: AllApproved }
 data Saved is Json { items: List<Listed> }
+
+fn save_in_turn(admin: Admin, rollout: Rollout) -> Saved {
+  Queue.rollouts.run(() => db.transaction(tx => save(admin, edit tx, rollout)))
+}
 
 // It's one transaction, so a refusal rolls back the machines that came before it.
 fn save(admin: Admin, edit tx: Tx, rollout: Rollout) -> Saved {
