@@ -1444,6 +1444,36 @@ test "a machine that's deleted as it boots gets its config, or is told that it's
   })
 }
 
+fn timed(f: fn() -> Reply) -> (Reply, Duration) {
+  began = Clock.monotonic()
+  reply = f()
+  (reply, Clock.monotonic() - began)
+}
+
+test "a boot waits for the edit that's under way, and not for those behind it" {
+  set_time_limit(5m)
+  with_server(() => {
+    (admin, _, gate) = set_up_gate()
+    for version in 3..=17 { _ = add_step(admin, version, `{"defaults":{"n":"x"}}`) }
+
+    // Each edit takes five seconds.
+    (_, edits, (booted, waited)) = tasks.all(
+      () => tasks.map_index(14, at => stall_step(at + 4, 6s + 5s * at)),
+      () => tasks.map_index(14, at => {
+        after(1s + 20ms * at, () => edit_step(admin, at + 4, 1, `{"defaults":{"n":"y"}}`))
+      }),
+      () => after(1.5s, () => timed(() => boot_at(gate, 3))),
+    )
+
+    expect 4s < waited < 5s
+    expect booted.json_at("keys") == `{"root":"sda1","n":"x"}`
+    for at, edited in edits {
+      revision = admin.get("/steps/{at + 4}").int_at("revision")
+      expect (edited.status(), revision) == if at < 5 { (200, 2) } else { (503, 1) }
+    }
+  })
+}
+
 // ## Rollouts
 
 fn preview_rollout(admin: TestClient, version: Int) -> Reply {
