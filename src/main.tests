@@ -1474,6 +1474,56 @@ test "a boot waits for the edit that's under way, and not for those behind it" {
   })
 }
 
+type Waiter = step_edit | new_step | config_edit | undo | save | rollout | boot
+data Queued { waiter: Waiter, is_crowd: Bool, is_on_second: Bool }
+type AllQueued = List<Queued> where it.size <= 2
+
+// Whether these are refused doesn't matter, since they wait first.
+fn send_waiter(waiter: Waiter, admin: TestClient, door: TestClient) -> Reply {
+  match waiter {
+    :step_edit => edit_step(admin, 4, 1, `{}`)
+    :new_step => add_step(admin, 5, `{}`)
+    :config_edit => edit_config(admin, "/machines/2", 1, 1, `{}`)
+    :undo => undo(admin, "/machines/2", 1)
+    :save => save_pick(admin, 2, (2, "2-1-2-1"))
+    :rollout => roll_out(admin, 2, [(2, "2-1-2-1")])
+    :boot => boot_at(door, 2)
+  }
+}
+
+// The edit that's under way ends after 10 seconds, and any to step 4 after 25.
+test "whatever is queued on either copy, a boot waits for one edit at most" (
+  queued: AllQueued,
+  is_next_on_second: Bool,
+) {
+  set_time_limit(5m)
+  with_server(() => with_second_copy(() => {
+    (admin, _, gate) = set_up_gate()
+    _ = (add_step(admin, 3, `{}`), add_step(admin, 4, `{}`), boot_at(gate, 1))
+    door = with_key(issue_key(admin, add_machine(admin, "door", 1, `{}`)))
+    all_queued =
+      [Queued { waiter: :step_edit, is_crowd: false, is_on_second: is_next_on_second }] + queued
+
+    _ = tasks.all(
+      () => boot_during_edit(admin, gate, []),
+      () => stall_step(4, 25s),
+      () => tasks.map(all_queued, one => {
+        (by, booting) = (on_copy(admin, one.is_on_second), on_copy(door, one.is_on_second))
+        tasks.map_index(
+          if one.is_crowd { crowd_size } else { 1 },
+          _ => after(2s, () => send_waiter(one.waiter, by, booting)),
+        )
+      }),
+      () => after(4s, () => {
+        for (version, longest) in [(1, 1s), (2, 8s)] {
+          (booted, waited) = timed(() => boot_at(gate, version))
+          expect booted.status() == 200 and waited < longest
+        }
+      }),
+    )
+  }))
+}
+
 // ## Rollouts
 
 fn preview_rollout(admin: TestClient, version: Int) -> Reply {
