@@ -80,7 +80,13 @@ A rollout or an edit to a step gets `too_large`, and changes nothing, if it take
 
 So an edit under 10,000 machines of 50 short keys, each booted 10 versions on, takes about 9 million. Six of the very largest configs fit in a one-step rollout. If a rollout is too large, send fewer machines at a time. If an edit is, save rollouts to the version before that step, which shortens each machine's way, or add a new step instead.
 
-A boot at a machine's `booted` version takes no lock. Any other waits for an edit to a step, or for a rollout of that machine, to end. If many are waiting, they can take up the server's database connections and delay other requests for as long.
+### Requests that come at once
+
+A boot at a machine's `booted` version waits for no edit or rollout. Any other waits for the edit to a step that's under way, or for a rollout of that machine, but not for the edits queued behind it. Before an edit begins, it gives the boots that are waiting up to two seconds to get through, which is enough for a few thousand small configs. Any that are left wait for that edit too.
+
+Steps are written one at a time, across all copies of the server. An addition or an edit that isn't done 30 seconds after it was sent gets 503, and changes nothing.
+
+Each copy works on three rollouts at a time, and on four saves, edits or undos of single machines. The rest wait their turn without holding a connection to the database. A save or a rollout waits however long that takes, so a proxy or a client may give up first. It's safe to send it again.
 
 ### Undoing an edit
 

@@ -66,4 +66,6 @@ pub fn own_machine(caller: http.SignedIn<Text>) -> OwnMachine {
 pub type BootOrder {}
 BootOrder is tables.Shared { name = "boot_order" }
 
+pub fn boot_order_for_admin(_: Admin) -> sql.Rows<BootOrder> { BootOrder.rows().read_only() }
+
 pub fn boot_order(_: OwnMachine) -> sql.Writable<BootOrder, sql.Everyone> { BootOrder.rows() }

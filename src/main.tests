@@ -1456,9 +1456,9 @@ test "a boot waits for the edit that's under way, and not for those behind it" {
     (admin, _, gate) = set_up_gate()
     for version in 3..=17 { _ = add_step(admin, version, `{"defaults":{"n":"x"}}`) }
 
-    // Each edit takes five seconds.
+    // Each edit takes about five seconds, so five of them fit in a request's time.
     (_, edits, (booted, waited)) = tasks.all(
-      () => tasks.map_index(14, at => stall_step(at + 4, 6s + 5s * at)),
+      () => tasks.map_index(14, at => stall_step(at + 4, 6s + 5.5s * at)),
       () => tasks.map_index(14, at => {
         after(1s + 20ms * at, () => edit_step(admin, at + 4, 1, `{"defaults":{"n":"y"}}`))
       }),
@@ -1472,6 +1472,23 @@ test "a boot waits for the edit that's under way, and not for those behind it" {
       expect (edited.status(), revision) == if at < 5 { (200, 2) } else { (503, 1) }
     }
   })
+}
+
+test "a crowd of boots all go before an edit that's queued on another copy" {
+  set_time_limit(5m)
+  with_server(() => with_second_copy(() => {
+    (admin, _, gate) = set_up_gate()
+    _ = (add_step(admin, 3, `{}`), add_step(admin, 4, `{}`))
+    _ = tasks.all(
+      () => boot_during_edit(admin, gate, []),
+      () => stall_step(4, 25s),
+      () => after(2s, () => edit_step(on_copy(admin, true), 4, 1, `{}`)),
+      () => tasks.map_index(crowd_size, _ => {
+        (booted, waited) = after(4s, () => timed(() => boot_at(gate, 2)))
+        expect booted.status() == 200 and waited < 8s
+      }),
+    )
+  }))
 }
 
 type Waiter = step_edit | new_step | config_edit | undo | save | rollout | boot

@@ -10,6 +10,7 @@ pub table Queue | at_once: Int {
   boots         | 4
   configs       | 4
   rollouts      | 3
+  steps         | 1
 }
 
 // For a route that waits for its turn however many are ahead of it.

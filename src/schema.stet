@@ -8,18 +8,20 @@ import server/owned
 import server/row
 import server/verbs { Verbs }
 import ./access { Admin }
+import ./boot_order
 import ./last_boots
 import ./locks
 import ./nul
+import ./queues { Queue }
 import ./step { Step, max_keys }
 import ./upgrade { Config, Refusal, Version, first_version }
 import ./work { Work }
 
 pub fn add_routes(edit router: http.Router<Text>) {
   router.read("GET /steps", list_steps)
-  router.change("POST /steps", add_step)
+  router.write("POST /steps", add_in_turn)
   router.query("GET /steps/:version", find_step)
-  router.with(many_upgrades, group => group.change("PUT /steps/:version", replace_step))
+  router.with(many_upgrades, group => group.write("PUT /steps/:version", replace_in_turn))
 }
 
 // `version` is the one that the step leads to, and `revision` goes up at each edit.
@@ -200,8 +202,15 @@ fn find_step(admin: Admin, edit tx: Tx, version: Version) -> ShownStep {
 
 data NewStep is Json { version: Version, step: Step }
 
+fn add_in_turn(admin: Admin, new: NewStep) -> Created<ShownStep> {
+  Queue.steps.run(() => db.transaction(tx => add_step(admin, edit tx, new)))
+}
+
 fn add_step(admin: Admin, edit tx: Tx, new: NewStep) -> Created<ShownStep> {
+  claim before locks.take_steps { locks.wait_for_other_writers returned _ }
+
   nul.refuse_in_step("step", new.step)
+  locks.wait_for_other_writers(edit tx)
   locks.take_steps(edit tx)
   next = latest_version(edit tx) + 1
   if new.version != next {
@@ -218,6 +227,13 @@ fn add_step(admin: Admin, edit tx: Tx, new: NewStep) -> Created<ShownStep> {
 
 data StepEdit is Json { revision: Int, step: Step }
 
+// An ordinary transaction can't pause for the boots that are waiting.
+fn replace_in_turn(admin: Admin, version: Version, edited: StepEdit) -> ShownStep {
+  Queue.steps.run(
+    () => db.transaction_no_retry(tx => replace_step(admin, edit tx, version, edited))
+  )
+}
+
 fn replace_step(admin: Admin, edit tx: Tx, version: Version, edited: StepEdit) -> ShownStep {
   // Only a step that isn't frozen is replaced, and only at the revision that the admin last read.
   claim before Db.write {
@@ -227,6 +243,7 @@ fn replace_step(admin: Admin, edit tx: Tx, version: Version, edited: StepEdit) -
   }
 
   claim before find_step { locks.take_steps returned _ }
+  claim before locks.take_steps { locks.wait_for_other_writers returned _ }
 
   // The fleet is checked against the step as it's written.
   claim before Db.write { last_boots.check_step never called }
@@ -235,6 +252,8 @@ fn replace_step(admin: Admin, edit tx: Tx, version: Version, edited: StepEdit) -
   }
 
   nul.refuse_in_step("step", edited.step)
+  locks.wait_for_other_writers(edit tx)
+  boot_order.let_waiting_boots_through(admin, edit tx)
   locks.take_steps(edit tx)
   stored = find_step(admin, edit tx, version)
   if stored.is_frozen {
