@@ -44,28 +44,20 @@ fn fetch_config(caller: http.SignedIn<Text>, request: http.Request, wanted: Want
   // The library answers a HEAD by this handler too, and sends no config.
   claim if request.method != "GET" { Db.write never called }
 
-  // Nothing refuses it but the check of its key, its number and the transactions below.
+  // Nothing refuses it but the check of its key, its queue and its transactions.
   claim if fails {
-    access.own_machine failed _
-      or boot_order.is_settled failed _
-      or db.snapshot failed _
-      or db.beside_the_request failed _
+    access.own_machine failed _ or db.snapshot failed _ or db.beside_the_request failed _
   }
 
   (own, version) = (access.own_machine(caller), wanted.version)
-  if request.method != "GET" or boot_order.is_settled(own, version) {
-    return db.snapshot(tx => look_up(edit tx, own, version))
-  }
+  if request.method != "GET" { return db.snapshot(tx => look_up(edit tx, own, version)) }
+  if db.snapshot(tx => boot_as_before(edit tx, own, version)) is some(config) { return config }
 
   // As a route that writes, this would lock the key and then the machine. A deletion locks them in
   // the other order, so a machine that kept booting could put off its own deletion for good.
   db.beside_the_request(() => {
-    number = boot_order.take_number(own)
-    if db.snapshot(tx => boot_as_before(edit tx, own, version)) is some(config)
-        and db.transaction(tx => keep_booted(edit tx, own, version, number)) {
-      return config
-    }
-
+    number = db.transaction(tx => boot_order.arrive(edit tx, own, version))
+      else return db.snapshot(tx => look_up(edit tx, own, version))
     Queue.boots.run(() => db.transaction(tx => boot_and_record(edit tx, own, version, number)))
   })
 }
@@ -77,20 +69,14 @@ fn look_up(edit tx: Tx, own: access.OwnMachine, version: Version) -> Config {
   schema.upgraded(edit tx, machine.config(), version).config
 }
 
-// A boot at the version that's recorded needn't lock the steps. Returns none for any other.
+// Most boots are at the version that's recorded, with no earlier one to overrule. Those take no
+// lock and write nothing. Returns none for any other.
 fn boot_as_before(edit tx: Tx, own: access.OwnMachine, version: Version) -> Config? {
   claim if fails { is_blocked(version) }
 
-  machine = try tx.one<Machine>("select * from {own} where booted = {version}")
+  machine =
+    try tx.one<Machine>("select * from {boot_order.if_settled(own)} where booted = {version}")
   schema.upgraded(edit tx, machine.config(), version).config
-}
-
-// Keeps earlier boots from changing `booted`. Returns false, and does nothing, if one just has.
-fn keep_booted(edit tx: Tx, own: access.OwnMachine, version: Version, number: Int) -> Bool {
-  if not boot_order.decide(edit tx, own, number) { return true }
-  is_kept = tx.one<Int>("select id from {own} where booted = {version}") is not none
-  if not is_kept { tx.rollback() }
-  is_kept
 }
 
 fn boot_and_record(edit tx: Tx, own: access.OwnMachine, version: Version, number: Int) -> Config {

@@ -10,21 +10,24 @@ import ./access { Admin, OwnMachine }
 import ./locks
 import ./upgrade { Version }
 
-// Whether a boot at this version has nothing to record, and no earlier boot to overrule.
-pub fn is_settled(own: OwnMachine, version: Version) -> Bool {
-  db.one<Int>("""
-    select id from {own} where booted = {version} and not exists (
-      select 1 from {access.boot_order(own)} where machine_id = machine.id and asked > decided)
+// The machine, unless one of its boots may still be waiting to decide.
+pub fn if_settled(own: OwnMachine) -> OwnMachine {
+  own.where("""
+    not exists (select 1 from {access.boot_order(own)} where machine_id = machine.id and asked > decided)
     """)
-    is not none
 }
 
-// Commits at once. Fails with 404 if the machine has been deleted.
-pub fn take_number(own: OwnMachine) -> Int {
-  error.found(db.execute_one<Int>("""
+// Returns the boot's number. If `booted` is its version already, it's sure of a config (NOTES.md,
+// rule 9), so it decides here, and this returns none. Fails with 404 if the machine is gone.
+pub fn arrive(edit tx: Tx, own: OwnMachine, version: Version) -> Int? {
+  number = error.found(tx.execute_one<Int>("""
     insert into {access.boot_order(own)} (machine_id) select id from {own} for key share
     on conflict (machine_id) do update set asked = boot_order.asked + 1 returning asked
     """))
+
+  // That locked the row, so no earlier boot changes `booted` from here on.
+  is_as_before = tx.one<Int>("select id from {own} where booted = {version}") is not none
+  if is_as_before and decide(edit tx, own, number) { none } else { number }
 }
 
 // Call this for a boot that has its config. Returns false if a later one has had its own. Otherwise

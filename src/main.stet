@@ -30,8 +30,8 @@ import ./schema
 // can't go round their claims.
 claim never uses Db.write except [
   boot.boot_and_record,
+  boot_order.arrive,
   boot_order.decide,
-  boot_order.take_number,
   last_edits.remember,
   last_edits.take_replaced,
   machines.add_machine,

@@ -1434,6 +1434,20 @@ test "a later boot decides, even from behind a crowd or just as the earlier one 
   }))
 }
 
+test "after a refused boot, one at the usual version still doesn't wait for an edit" {
+  with_server(() => {
+    (admin, _, gate) = set_up_gate()
+    _ = (add_step(admin, 3, `{}`), boot_at(gate, 1))
+    expect_error(boot_at(gate, 4), 409, "unknown_version")
+    (_, (booted, waited)) = tasks.all(
+      () => boot_during_edit(admin, gate, []),
+      () => after(2s, () => timed(() => boot_at(gate, 1))),
+    )
+
+    expect booted.json_at("keys") == `{"disk":"sda1"}` and waited < 1s
+  })
+}
+
 test "a machine that's deleted as it boots gets its config, or is told that it's gone" {
   set_time_limit(5m)
   with_server(() => {
