@@ -32,6 +32,8 @@ None.
 - A `preview_id` only stops a stale save, and needn't be secret.
 - A machine whose firmware is rolled back below its stored version is refused at boot, until it's deleted and added again. `breaks_boot` can't foresee that, so save an upgrade only once the firmware is there to stay.
 - Any `GET /boot` that gets 200 is a boot, whoever sent it.
+- Boots that arrive too close together to tell apart may count in either order, within the limit in README.md. A boot that's overruled by a later one still gets its config.
+- A boot that's still waiting doesn't hold up a save. If the save gets in first, the boot is answered by what was saved.
 - A boot raises no revision and makes no preview stale. One that's refused leaves `booted` as it was. A machine whose `booted` is null holds up no edit, undo or save, even if its keys can't take the steps.
 - `breaks_boot` comes after every other refusal of an edit, an undo or a machine's save, and names the lowest id that would break. In a rollout, the first machine in the list that has any refusal decides the reply.
 - Work is counted as it's done, so a machine that's refused before the limit is reached gives its own refusal, and not `too_large`. An edit to a step counts only the machines whose last boot goes through that step, and gets `too_large` after `schema_full`.

@@ -58,7 +58,7 @@ A rollout saves all of its machines or none, and can be sent again if its reply 
 
 ### Boots that overlap
 
-Of a machine's boots that get a config, the one that was asked for last decides `booted`, on whichever copy of the server. Each takes a number from the database as it arrives, before it waits for any edit or rollout. So two boots may count in either order only if the second arrives before the first has its number. That takes a few milliseconds, or up to about a third of a second while that copy is working on a long edit or rollout. It can take seconds if the copy or the database is overloaded, as by the very largest configs, or if `SQL_POOL` is below its usual 16. An older build's boots take no number.
+Of a machine's boots that get a config, the one that was asked for last decides `booted`, on whichever copy of the server. Each takes a number from the database as it arrives, before it waits for any edit or rollout. So two boots may count in either order only if the second arrives before the first has its number. That takes a few milliseconds, or a few tenths of a second while that copy is working on a long edit or rollout. It can take seconds if the copy or the database is overloaded, as by the very largest configs, or if `SQL_POOL` is below its usual 16. An older build's boots take no number.
 
 ### Mending a frozen step
 
@@ -86,7 +86,7 @@ A boot at a machine's `booted` version waits for no edit or rollout. Any other w
 
 Steps are written one at a time, across all copies of the server. An addition or an edit that isn't done 30 seconds after it was sent gets 503, and changes nothing.
 
-Each copy works on three rollouts at a time, and on four saves, edits or undos of single machines. The rest wait their turn without holding a connection to the database. A save or a rollout waits however long that takes, so a proxy or a client may give up first. It's safe to send it again.
+Each copy works on three rollouts at a time, four saves, edits or undos of single machines, and four boots at a new version. The rest wait their turn without holding a connection to the database, so four that are waiting for a rollout's machines hold up others of their kind until it ends. A save or a rollout waits however long that takes, so a proxy or a client may give up first. It's safe to send it again.
 
 ### Undoing an edit
 
@@ -174,11 +174,12 @@ These hold for every config and every set of steps, in the functions that upgrad
 - A diff has every key that differs, with its true values, and no other key.
 
 These hold in the routes, for whatever rows the database returns:
-- A boot gets its machine's config, upgraded by the steps to the version that it asked for. The upgrade is only refused for the reasons above, and a boot writes nothing until it has worked.
+- A boot gets its machine's config, upgraded by the steps to the version that it asked for. The upgrade is only refused for the reasons above.
+- A boot's version is only recorded once that upgrade has worked, and the database has said that no later boot has decided. A `HEAD` writes nothing.
 - A machine's preview is the diff from its config to that same upgrade.
 - A save stores that upgrade too, and only if the `preview_id` that was sent matches. If it matches and the upgrade can be done, only the machine's last boot or the database can stop the save. A save to the version that's already stored writes no config.
 - A `preview_id` changes with the machine, its revision and the target version. It also changes when a step on the way is edited, given that each edit raises the step's revision.
-- An edit, an undo or a deletion only goes through if it names the stored revision. A frozen step isn't edited.
+- An edit, an undo or a deletion only goes through if it names the stored revision. A step that the database says is frozen isn't edited.
 - An undo stores the config that was kept for that machine, and only if it's from the revision just before. If it is, and no upgrade has been saved since, only the machine's last boot or the database can stop the undo.
 - An edit to a step only succeeds if each machine that's checked against the new step can still boot at its `booted` version. That the right machines are checked is only tested.
 - A rollout only saves machines that are in its list, each as its own save would, and with its own `preview_id`. It only succeeds if every one of them was saved or was already at that version.
@@ -186,7 +187,7 @@ These hold in the routes, for whatever rows the database returns:
 
 These hold for the whole server, including routes that are added later:
 - Every route asks for an admin, except `POST /login`, `GET /boot` and `GET /healthz`. Of the routes that only read, only `GET /boot` may save anything.
-- Only the nine functions that main.stet lists write machines, their last edits or steps.
+- Only the ten functions that main.stet lists write machines, their boots, their last edits or steps. Only adding or editing a step writes one, so a save doesn't.
 - A config is only replaced by an edit, an undo or an approved upgrade, in the transaction that locked the steps and read the machine.
 - The new config has the same version as the old one, or else is its upgrade by the steps. So no edit skips a step.
 - A config is only replaced if the machine can still boot at its `booted` version, if it has one. That check refuses no config that would boot.
@@ -197,10 +198,11 @@ These hold for the whole server, including routes that are added later:
 A proof can't see what a SQL statement does. So above, a config or a step is the one that a statement returned, and to store it is to pass it to a statement. It's only tested that the statements:
 - Find the right machine and steps, and the right machines for a page of a rollout's preview.
 - Store what they're given, including a boot's version, and change nothing else.
-- Freeze just the steps that a saved upgrade went through.
+- Call a step frozen just while a machine that was saved through it exists, or if an older build froze it.
+- Number a machine's boots in the order that they arrive, and say whether a later one has decided.
 - Keep the config that an edit replaced, and use it up at an undo.
 
-For an edit, a deletion or a rollout, the proofs say when it mustn't go through. That a good one does go through is only tested. So are the `code`, `field` and message that a refusal is sent with, and the count of work behind `too_large`. Adding a machine at a version that exists, adding a step, and revoking a deleted machine's keys are only tested too.
+For an edit, a deletion or a rollout, the proofs say when it mustn't go through. That a good one does go through is only tested. So are the `code`, `field` and message that a refusal is sent with, and the count of work behind `too_large`. So is the line by which each edit, undo, save and rollout waits its turn and passes on its request. Adding a machine at a version that exists, adding a step, and revoking a deleted machine's keys are only tested too.
 
 The proofs trust Postgres to roll back a request that fails, and the locks to keep what was read true until the commit. They trust Stet's server library to route requests, read and write JSON, and look up sessions and keys. They say that a route asks for an admin, but who counts as one is only tested.
 
@@ -218,6 +220,10 @@ On every write, the database checks that:
 - That the whole server stores, sends and refuses what a plain model does, with the same codes, while edits, undos and boots come between a preview and its save or rollout.
 - That admins who write or delete at once don't overwrite each other, and that a save which is sent twice is made once.
 - That a machine can boot again as it last did when its boot and a change come at once, or two changes do.
+- That the last boot to be asked for decides `booted`, on two copies of the server, and from behind a crowd of other boots.
+- That a boot waits for one edit to a step at most, whatever is queued on either copy.
+- That saves of different machines which are sent at once all go through, with no deadlock, even if together they take minutes.
+- That no step is edited under a machine that's saved through it, when an edit, a save and a deletion come at once.
 - That a rollout is saved whole or not at all, through races, crashes and lost replies, and that its refusal names the first machine.
 - That an undo takes back its machine's latest edit and no other, once at most, through races, crashes, lost replies and an older build's edits, and that a refused one changes nothing.
 - That editing or deleting one machine or step leaves the others as they were.
@@ -228,3 +234,4 @@ On every write, the database checks that:
 - That the refusal of a NUL names its field.
 - The limits on names, values and steps, and the largest config, through the most versions, on the built server.
 - On the built server too, `too_large`, and that a page of the preview, a rollout of 1,000 and an edit to a step each take under 10 seconds among 10,000 machines, while some keep booting.
+- On the built server too, that 20 rollouts of 500 which are sent at once take under 10 seconds. slow/long_edits.py, which the gate doesn't run, boots machines behind long edits and 50 large rollouts.

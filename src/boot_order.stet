@@ -30,14 +30,14 @@ pub fn arrive(edit tx: Tx, own: OwnMachine, version: Version) -> Int? {
   if is_as_before and decide(edit tx, own, number) { none } else { number }
 }
 
-// Call this for a boot that has its config. Returns false if a later one has had its own. Otherwise
+// Call this for a boot that gets a config. Returns false if a later one has decided. Otherwise
 // no other boot of the machine decides until this transaction ends.
 pub fn decide(edit tx: Tx, own: OwnMachine, number: Int) -> Bool {
-  tx.execute_and_count("""
+  changed = tx.execute_and_count("""
     update {access.boot_order(own)} set decided = {number}
     where machine_id = (select id from {own}) and decided < {number}
     """)
-    > 0
+  changed > 0
 }
 
 // `decided` goes up with each boot that's recorded.

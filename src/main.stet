@@ -41,7 +41,7 @@ claim never uses Db.write except [
   schema.replace_step,
 ]
 
-// Nothing else writes or locks a step's row, so saves of different machines can't deadlock on one.
+// Nothing else writes a step's row, so saves of different machines can't deadlock on one.
 claim never uses access.steps_for_admin except [schema.add_step, schema.replace_step]
 
 // A stored config is only replaced by an admin's edit, its undo or an approved upgrade, and only in
