@@ -54,15 +54,15 @@ Each machine has `booted`, the version of the last boot that it asked for and go
     api /rollout --json '{"version": 3, "machines": [{"id": 1, "preview_id": "1-2-3-1"}]}'
     # {"items":[{"id":1,"name":"gate","revision":3,"version":3,"booted":3}]}
 
-A rollout saves all of its machines or none, and can be sent again if its reply is lost. If it's refused, `field` names the first machine that stopped it. A `waiting` machine that has booted a lower version gets `breaks_boot`. One whose `booted` is null is saved, so be sure of its firmware. That's so of every machine that hasn't booted since this feature was deployed.
+A rollout saves all of its machines or none, and can be sent again if its reply is lost. If it's refused, `field` names the first machine that stopped it. A `waiting` machine that has booted a lower version gets `breaks_boot`. One whose `booted` is null is saved, so be sure of its firmware. That's so of every machine that hasn't booted since this feature was deployed. A machine whose firmware is rolled back below its stored version is refused at boot, until it's deleted and added again.
 
 ### Boots that overlap
 
-Of a machine's boots that get a config, the one that was asked for last decides `booted`, on whichever copy of the server. Each takes a number from the database as it arrives, before it waits for any edit or rollout. So two boots may count in either order only if the second arrives before the first has its number. That takes a few milliseconds, or a few tenths of a second while that copy is working on a long edit or rollout. It can take seconds if the copy or the database is overloaded, as by the very largest configs, or if `SQL_POOL` is below its usual 16. An older build's boots take no number.
+Of a machine's boots that get a config, the one that was asked for last decides `booted`, on whichever copy of the server. Each takes a number from the database as it arrives, before it waits for any edit or rollout. So two boots may count in either order only if the second arrives before the first has its number. That takes a few milliseconds, or a few tenths of a second while that copy is working on a long edit or rollout. It can take seconds if the copy or the database is overloaded, as by the very largest configs, or if `SQL_POOL` is below its usual 16. An older build's boots take no number. Any `GET /boot` that gets 200 is a boot, whoever sent it, and one that's overruled by a later one still gets its config.
 
 ### Mending a frozen step
 
-A step is frozen while a machine that was saved through it exists. So if a trial shows that a step is wrong, delete the machines that were saved through it. Its `is_frozen` is then false, and it can be edited until the next save through it.
+A step is frozen while a machine that was saved through it exists. So if a trial shows that a step is wrong, delete the machines that were saved through it. Its `is_frozen` is then false, and it can be edited until the next save through it, which changes what machines get at their next boot. A boot, a preview or a machine that's added at the step's version or above freezes nothing.
 
 A step that was already frozen when this feature was deployed stays frozen for good, since nothing recorded which machines went through it. So does one that an older build saves a machine through, during a deploy or after going back.
 
@@ -97,7 +97,7 @@ Any admin can put a machine's config back as it was just before its latest edit,
     # {"id":1,"name":"gate","revision":5,"version":3,"booted":3,
     #   "keys":{"root":"sda1","port":"ttyS0","baud":"9600","timeout":"5","watchdog":"on"}}
 
-Only the latest edit is kept, and an undo can't be undone. One that's refused changes nothing, and gets the first of these that fits:
+Only the latest edit is kept, and an undo can't be undone. A boot, an edit to a step and a save to the stored version all leave an edit undoable. An edit that an older build makes can't be undone, and nor can the one before it. An undo that's refused changes nothing, and gets the first of these that fits:
 
 | Reply | Why |
 |-|-|
@@ -106,7 +106,7 @@ Only the latest edit is kept, and an undo can't be undone. One that's refused ch
 | 409 `stale_revision` | `revision` isn't the stored one |
 | 409 `nothing_to_undo` | The machine is new, its latest edit is already undone, or that was made before this feature was deployed |
 | 409 `downgrade` | An upgrade has been saved since the edit, so the config as it was has an older version. Mend it with another edit |
-| 409 `breaks_boot` | With its old keys, the machine would be refused at the version that it last booted |
+| 409 `breaks_boot` | With its old keys, the machine would be refused at the version that it last booted. Send it again once the steps or its last boot allow it |
 
 ### Replacing an owner
 
