@@ -107,7 +107,7 @@ test "only an owner adds and removes admins, and a removed admin's machines stil
     expect root.delete("/admins/{ann_id}").status() == 204
     expect ann.get("/machines").status() == 401 and try_login("ann", password).status() == 401
     expect root.get("/admins").int_at("items.size") == 2
-    expect gate.get("/boot?version=1").status() == 200
+    expect boot_at(gate, 1).status() == 200
   })
 }
 
@@ -147,7 +147,7 @@ test "an owner is replaced in one restart, and the keys that they issued go on w
     expect root.get("/admins").status() == 401 and try_login("root", password).status() == 401
     root2 = log_in("root2")
     expect roles(root2) == Map.of_pairs([("ann", 1), ("root2", 2)])
-    expect gate.get("/boot?version=1").status() == 200
+    expect boot_at(gate, 1).status() == 200
 
     listed = root2.get("/admins")
     for (added, removed) in [("root2", "ROOT"), ("root", ""), ("ROOT", "")] {
@@ -519,7 +519,7 @@ test "deleting a machine leaves every other machine, and its keys" {
     expect delete_machine(admin, paths[1], 1).status() == 204
     for at in [0, 2] {
       expect admin.get(paths[at]).text_at("keys.host") == names[at]
-      expect booting[at].get("/boot?version=1").text_at("keys.host") == names[at]
+      expect boot_at(booting[at], 1).text_at("keys.host") == names[at]
     }
   })
 }
@@ -559,7 +559,7 @@ const second_keys: Str = `{"console":"ttyS0,9600","root":"sda1","timeout":"5"}`
 const third_keys: Str = `{"port":"ttyS0","baud":"9600","root":"sda1","timeout":"5"}`
 
 // Returns a signed-in admin, and a machine at the first of three versions.
-fn set_up_fleet() -> (TestClient, Text) {
+fn set_up_three_versions() -> (TestClient, Text) {
   admin = log_in("root")
   _ = add_step(
     admin,
@@ -575,27 +575,31 @@ fn preview(admin: TestClient, machine: Str, version: Int) -> Reply {
   admin.get("{machine}/upgrade?version={version}")
 }
 
-fn save(admin: TestClient, machine: Str, version: Int, seen: Reply) -> Reply {
-  body = json.object().put("version", version).put("preview_id", seen.text_at("preview_id"))
+fn preview_id_of(admin: TestClient, machine: Str, version: Int) -> Text {
+  preview(admin, machine, version).text_at("preview_id")
+}
+
+fn save(admin: TestClient, machine: Str, version: Int, preview_id: Str) -> Reply {
+  body = json.object().put("version", version).put("preview_id", preview_id)
   admin.post("{machine}/upgrade", body.finish())
 }
 
 fn preview_and_save(admin: TestClient, machine: Str, version: Int) -> Reply {
-  save(admin, machine, version, preview(admin, machine, version))
+  save(admin, machine, version, preview_id_of(admin, machine, version))
 }
 
 test "a preview shows the diff and saves nothing, and saving it twice is saving it once" {
   with_server(() => {
-    (admin, machine) = set_up_fleet()
+    (admin, machine) = set_up_three_versions()
     seen = preview(admin, machine, 2)
     expect seen.int_at("from") == 1 and seen.int_at("to") == 2 and seen.int_at("changes.size") == 4
     expect seen.json_at("changes.0") == `{"key":"console","before":null,"after":"ttyS0,9600"}`
     expect seen.json_at("changes.1") == `{"key":"quiet","before":"yes","after":null}`
     expect admin.get(machine).json_at("keys") == first_keys
 
-    saved = save(admin, machine, 2, seen)
+    saved = save(admin, machine, 2, seen.text_at("preview_id"))
     expect saved.json_at("keys") == second_keys and saved.int_at("version") == 2
-    expect save(admin, machine, 2, seen).body == saved.body
+    expect save(admin, machine, 2, seen.text_at("preview_id")).body == saved.body
     expect admin.get(machine).body == saved.body
     expect preview(admin, machine, 2).int_at("changes.size") == 0
   })
@@ -603,7 +607,7 @@ test "a preview shows the diff and saves nothing, and saving it twice is saving 
 
 test "saving two short upgrades gives the same config as saving one long one" {
   with_server(() => {
-    (admin, direct) = set_up_fleet()
+    (admin, direct) = set_up_three_versions()
     stepped = add_machine(admin, "door", 1, first_keys)
     _ = preview_and_save(admin, stepped, 2)
     expect preview_and_save(admin, stepped, 3).json_at("keys") == third_keys
@@ -613,8 +617,8 @@ test "saving two short upgrades gives the same config as saving one long one" {
 
 test "an upgrade that goes backward, skips a step or would lose a key is refused" {
   with_server(() => {
-    (admin, machine) = set_up_fleet()
-    seen = preview(admin, machine, 2)
+    (admin, machine) = set_up_three_versions()
+    seen = preview_id_of(admin, machine, 2)
     _ = preview_and_save(admin, machine, 3)
     expect_error(preview(admin, machine, 2), 409, "downgrade")
     expect_error(save(admin, machine, 2, seen), 409, "downgrade")
@@ -635,8 +639,8 @@ test "an upgrade that goes backward, skips a step or would lose a key is refused
 
 test "a preview only approves the upgrade that it showed" {
   with_server(() => {
-    (admin, machine) = set_up_fleet()
-    seen = preview(admin, machine, 3)
+    (admin, machine) = set_up_three_versions()
+    seen = preview_id_of(admin, machine, 3)
     twin = add_machine(admin, "door", 1, first_keys)
     expect_error(save(admin, twin, 3, seen), 409, "stale_preview")
     expect_error(save(admin, machine, 2, seen), 409, "stale_preview")
@@ -644,7 +648,7 @@ test "a preview only approves the upgrade that it showed" {
     _ = edit_step(admin, 2, 1, `{"removals":["root"]}`)
     expect_error(save(admin, machine, 3, seen), 409, "stale_preview")
 
-    seen_again = preview(admin, machine, 3)
+    seen_again = preview_id_of(admin, machine, 3)
     _ = edit_config(admin, machine, 1, 1, `{"root":"sda2"}`)
     expect_error(save(admin, machine, 3, seen_again), 409, "stale_preview")
   })
@@ -658,12 +662,12 @@ test "an edit to any step on the way makes a preview stale, and an edit to anoth
 
     // Step 3 goes first and stays the most edited, so the later edits can't hide behind it.
     for (version, revision) in [(3, 1), (3, 2), (4, 1), (5, 1)] {
-      stale = preview(admin, machine, 5)
+      stale = preview_id_of(admin, machine, 5)
       expect edit_step(admin, version, revision, `{"defaults":{"a":"1"}}`).status() == 200
       expect_error(save(admin, machine, 5, stale), 409, "stale_preview")
     }
 
-    seen = preview(admin, machine, 5)
+    seen = preview_id_of(admin, machine, 5)
     for version in [2, 6] {
       expect edit_step(admin, version, 1, `{"defaults":{"b":"2"}}`).status() == 200
     }
@@ -674,8 +678,8 @@ test "an edit to any step on the way makes a preview stale, and an edit to anoth
 
 test "when an upgrade and an edit are saved at once, neither wipes out the other" {
   with_server(() => {
-    (admin, machine) = set_up_fleet()
-    seen = preview(admin, machine, 3)
+    (admin, machine) = set_up_three_versions()
+    seen = preview_id_of(admin, machine, 3)
     statuses = tasks.map_index(2, i => {
       if i == 0 { return save(admin, machine, 3, seen).status() }
       edit_config(admin, machine, 1, 1, `{"a":"1"}`).status()
@@ -689,8 +693,8 @@ test "when an upgrade and an edit are saved at once, neither wipes out the other
 
 test "when two upgrades of one machine are saved at once, it ends at the version that won" {
   with_server(() => {
-    (admin, machine) = set_up_fleet()
-    seen = [preview(admin, machine, 2), preview(admin, machine, 3)]
+    (admin, machine) = set_up_three_versions()
+    seen = [preview_id_of(admin, machine, 2), preview_id_of(admin, machine, 3)]
     statuses = simulate(
       only: [],
       () => tasks.map_index(2, i => save(admin, machine, i + 2, seen[i]).status()),
@@ -706,8 +710,8 @@ test "when two upgrades of one machine are saved at once, it ends at the version
 
 test "an upgrade is saved once, even if a reply is lost and it's sent again" {
   with_server(() => {
-    (admin, machine) = set_up_fleet()
-    seen = preview(admin, machine, 3)
+    (admin, machine) = set_up_three_versions()
+    seen = preview_id_of(admin, machine, 3)
     _ = simulate(only: [:lost_reply], () => save(admin, machine, 3, seen))
     saved = save(admin, machine, 3, seen)
     expect saved.json_at("keys") == third_keys and saved.int_at("revision") == 2
@@ -716,7 +720,7 @@ test "an upgrade is saved once, even if a reply is lost and it's sent again" {
 
 test "a step can be edited until a saved upgrade has gone through it" {
   with_server(() => {
-    (admin, machine) = set_up_fleet()
+    (admin, machine) = set_up_three_versions()
     _ = preview_and_save(admin, add_machine(admin, "door", 2, `{}`), 3)
     expect_error(edit_step(admin, 3, 1, `{}`), 409, "step_frozen")
 
@@ -751,10 +755,10 @@ test "a saved upgrade freezes every step that it went through, and no other" {
 
 test "a fetch, a preview, a refused save and a config written by hand freeze nothing" {
   with_server(() => {
-    (admin, machine) = set_up_fleet()
+    (admin, machine) = set_up_three_versions()
     gate = with_key(issue_key(admin, machine))
-    expect gate.get("/boot?version=3").json_at("keys") == third_keys
-    expect_error(save(admin, machine, 3, preview(admin, machine, 2)), 409, "stale_preview")
+    expect boot_at(gate, 3).json_at("keys") == third_keys
+    expect_error(save(admin, machine, 3, preview_id_of(admin, machine, 2)), 409, "stale_preview")
 
     // No step is applied to a machine that's added at a later version.
     by_hand = add_machine(admin, "door", 3, `{}`)
@@ -763,14 +767,14 @@ test "a fetch, a preview, a refused save and a config written by hand freeze not
     expect frozen_versions(admin).is_empty()
 
     expect edit_step(admin, 3, 1, `{}`).status() == 200
-    expect gate.get("/boot?version=3").json_at("keys") == second_keys
+    expect boot_at(gate, 3).json_at("keys") == second_keys
   })
 }
 
 test "when a step is edited as an upgrade is saved through it, only one of them happens" {
   with_server(() => {
-    (admin, machine) = set_up_fleet()
-    seen = preview(admin, machine, 2)
+    (admin, machine) = set_up_three_versions()
+    seen = preview_id_of(admin, machine, 2)
     statuses = simulate(only: [], () => tasks.map_index(2, i => {
       if i == 0 { return save(admin, machine, 2, seen).status() }
       edit_step(admin, 2, 1, `{"removals":["root"]}`).status()
@@ -785,7 +789,7 @@ test "when a step is edited as an upgrade is saved through it, only one of them 
 
 test "the database itself refuses a downgrade, a gap in the versions, or a change to a frozen step" {
   with_server(() => {
-    (admin, machine) = set_up_fleet()
+    (admin, machine) = set_up_three_versions()
     _ = preview_and_save(admin, machine, 2)
     with db.Pool = db.new_pool(), db.Db = test_db.of_scene() {
       expect db.transaction(
@@ -805,7 +809,7 @@ test "the database itself refuses a downgrade, a gap in the versions, or a chang
 
 test "the database itself refuses an edit that isn't counted, or to delete a step" {
   with_server(() => {
-    _ = set_up_fleet()
+    _ = set_up_three_versions()
     with db.Pool = db.new_pool(), db.Db = test_db.of_scene() {
       expect db.transaction(tx => tx.execute("update machine set keys = '\{}'")) fails _
       expect db.transaction(tx => tx.execute("update machine set version = 2")) fails _
@@ -832,18 +836,18 @@ fn with_key(issued: Reply) -> TestClient {
 
 test "a machine gets its config at any version from the stored one on, and no upgrade is saved" {
   with_server(() => {
-    (admin, machine) = set_up_fleet()
+    (admin, machine) = set_up_three_versions()
     gate = with_key(issue_key(admin, machine))
-    expect gate.get("/boot?version=3").body == "\{\"version\":3,\"keys\":{third_keys}}"
-    expect gate.get("/boot?version=2").json_at("keys") == second_keys
-    expect gate.get("/boot?version=1").json_at("keys") == first_keys
+    expect boot_at(gate, 3).body == "\{\"version\":3,\"keys\":{third_keys}}"
+    expect boot_at(gate, 2).json_at("keys") == second_keys
+    expect boot_at(gate, 1).json_at("keys") == first_keys
     expect admin.get(machine).int_at("revision") == 1
 
-    expect gate.get("/boot?version=2").status() == 200  // Or the save would break its last boot.
+    expect boot_at(gate, 2).status() == 200  // Or the save would break its last boot.
     _ = preview_and_save(admin, machine, 2)
-    expect gate.get("/boot?version=3").json_at("keys") == third_keys
-    expect_error(gate.get("/boot?version=1"), 409, "downgrade")
-    expect_error(gate.get("/boot?version=4"), 409, "unknown_version")
+    expect boot_at(gate, 3).json_at("keys") == third_keys
+    expect_error(boot_at(gate, 1), 409, "downgrade")
+    expect_error(boot_at(gate, 4), 409, "unknown_version")
     for query in ["", "?version=0", "?version=two", "?version=1001"] {
       expect gate.get("/boot{query}").status() == 400
     }
@@ -871,7 +875,7 @@ test "an edit can't take a config past a step" {
 
     stored = admin.get(machine)
     expect stored.int_at("version") == 1 and stored.int_at("revision") == 1
-    expect gate.get("/boot?version=2").json_at("keys") == `{"root":"sda1"}`
+    expect boot_at(gate, 2).json_at("keys") == `{"root":"sda1"}`
   })
 }
 
@@ -888,14 +892,14 @@ test "a deletion has to name the stored revision, and one that's refused changes
       expect admin.delete("/machines/999{query}").status() == 400
     }
 
-    expect gate.get("/boot?version=1").json_at("keys") == `{"disk":"sdb1"}`
+    expect boot_at(gate, 1).json_at("keys") == `{"disk":"sdb1"}`
 
-    expect gate.get("/boot?version=2").status() == 200  // Or the save would break its last boot.
+    expect boot_at(gate, 2).status() == 200  // Or the save would break its last boot.
     expect preview_and_save(admin, machine, 2).int_at("revision") == 3
     expect_error(edit_config(admin, machine, 3, 1, `{}`), 409, "downgrade")
     expect_error(delete_machine(admin, machine, 2), 409, "stale_revision")
     expect delete_machine(admin, machine, 3).status() == 204
-    expect gate.get("/boot?version=2").status() == 401
+    expect boot_at(gate, 2).status() == 401
     expect delete_machine(admin, machine, 3).status() == 404
   })
 }
@@ -905,14 +909,14 @@ test "when a machine is deleted as an edit or an upgrade is saved, only one of t
   is_upgrade = each(false, true)
   with_server(() => {
     (admin, machine, gate) = set_up_gate()
-    seen = preview(admin, machine, 2)
+    seen = preview_id_of(admin, machine, 2)
     statuses = simulate(only: [], () => tasks.map_index(2, i => {
       if i == 0 { return delete_machine(admin, machine, 1).status() }
       if is_upgrade { return save(admin, machine, 2, seen).status() }
       edit_config(admin, machine, 1, 1, `{"disk":"sdb1"}`).status()
     }))
 
-    booted = gate.get("/boot?version=2")
+    booted = boot_at(gate, 2)
     if statuses[0] == 204 {
       expect statuses[1] == 404 and booted.status() == 401 and frozen_versions(admin).is_empty()
     } else {
@@ -924,18 +928,18 @@ test "when a machine is deleted as an edit or an upgrade is saved, only one of t
 
 test "a machine is refused a config that would lose a key" {
   with_server(() => {
-    (admin, _) = set_up_fleet()
+    (admin, _) = set_up_three_versions()
     door = with_key(issue_key(admin, add_machine(admin, "door", 1, `{"tty":"a","console":"b"}`)))
-    expect_error(door.get("/boot?version=2"), 409, "collision")
+    expect_error(boot_at(door, 2), 409, "collision")
   })
 }
 
 test "a machine that boots while its upgrade is saved gets the same config either way" {
   with_server(() => {
-    (admin, machine) = set_up_fleet()
-    (gate, seen) = (with_key(issue_key(admin, machine)), preview(admin, machine, 2))
+    (admin, machine) = set_up_three_versions()
+    (gate, seen) = (with_key(issue_key(admin, machine)), preview_id_of(admin, machine, 2))
     replies = simulate(only: [], () => tasks.map_index(3, i => {
-      if i == 1 { save(admin, machine, 2, seen) } else { gate.get("/boot?version=3") }
+      if i == 1 { save(admin, machine, 2, seen) } else { boot_at(gate, 3) }
     }))
 
     expect replies[0].json_at("keys") == third_keys and replies[2].json_at("keys") == third_keys
@@ -945,58 +949,58 @@ test "a machine that boots while its upgrade is saved gets the same config eithe
 
 test "a key reaches only its own machine, until it's revoked or the machine is deleted" {
   with_server(() => {
-    (admin, gate) = set_up_fleet()
+    (admin, gate) = set_up_three_versions()
     door = add_machine(admin, "door", 1, `{"root":"sdb1"}`)
     (gate_key, spare, door_key) =
       (issue_key(admin, gate), issue_key(admin, gate), issue_key(admin, door))
-    expect with_key(door_key).get("/boot?version=1").json_at("keys") == `{"root":"sdb1"}`
+    expect boot_at(with_key(door_key), 1).json_at("keys") == `{"root":"sdb1"}`
 
     listed = admin.get("{gate}/api-keys")
     expect listed.int_at("items.size") == 2 and not listed.contains(gate_key.text_at("key"))
     expect admin.delete("{door}/api-keys/{spare.text_at("id")}").status() == 404
     expect admin.delete("{gate}/api-keys/{gate_key.text_at("id")}").status() == 204
-    expect with_key(gate_key).get("/boot?version=1").status() == 401
-    expect with_key(spare).get("/boot?version=1").json_at("keys") == first_keys
+    expect boot_at(with_key(gate_key), 1).status() == 401
+    expect boot_at(with_key(spare), 1).json_at("keys") == first_keys
 
     _ = delete_machine(admin, door, 1)
     _ = add_machine(admin, "door", 1, `{}`)
-    expect with_key(door_key).get("/boot?version=1").status() == 401
+    expect boot_at(with_key(door_key), 1).status() == 401
   })
 }
 
 test "a key outlasts its issuer's session and password, and years without a boot" {
   with_server(() => {
-    (admin, machine) = set_up_fleet()
+    (admin, machine) = set_up_three_versions()
     gate = with_key(issue_key(admin, machine))
     body = json.object().put("password", password).put("new_password", "a newer password")
     expect admin.post("/password", body.finish()).status() == 200
     move_clock(day * 365 * 20)
-    expect gate.get("/boot?version=1").json_at("keys") == first_keys
+    expect boot_at(gate, 1).json_at("keys") == first_keys
   })
 }
 
 // A machine that got a 401 or a 404 would take its key for revoked, or itself for deleted.
 test "while the database is down, callers are told to try again, and then they get in as before" {
   with_server(() => {
-    (admin, machine) = set_up_fleet()
-    (gate, seen) = (with_key(issue_key(admin, machine)), preview(admin, machine, 2))
+    (admin, machine) = set_up_three_versions()
+    (gate, seen) = (with_key(issue_key(admin, machine)), preview_id_of(admin, machine, 2))
 
     set_peer("sql", :down)
-    expect gate.get("/boot?version=3").status() == 503
+    expect boot_at(gate, 3).status() == 503
     expect save(admin, machine, 2, seen).status() == 503
     expect try_login("root", password).status() == 503
 
     set_peer("sql", :ok)
     wait(1m)
-    expect gate.get("/boot?version=1").json_at("keys") == first_keys
-    expect gate.get("/boot?version=3").json_at("keys") == third_keys
+    expect boot_at(gate, 1).json_at("keys") == first_keys
+    expect boot_at(gate, 3).json_at("keys") == third_keys
     expect save(admin, machine, 2, seen).json_at("keys") == second_keys
   })
 }
 
 test "issuing a key takes the admin's password, and a machine that exists" {
   with_server(() => {
-    (admin, machine) = set_up_fleet()
+    (admin, machine) = set_up_three_versions()
     expect issue_key(admin, machine, "some other password").status() == 403
     expect issue_key(admin, "/machines/999").status() == 404
     expect admin.get("{machine}/api-keys").int_at("items.size") == 0
@@ -1006,16 +1010,14 @@ test "issuing a key takes the admin's password, and a machine that exists" {
 test "a key that's issued as its machine is deleted doesn't outlive it" {
   set_time_limit(5m)
   with_server(() => {
-    (admin, machine) = set_up_fleet()
+    (admin, machine) = set_up_three_versions()
     replies = simulate(only: [], () => tasks.map_index(2, i => {
       if i == 0 { return issue_key(admin, machine) }
       delete_machine(admin, machine, 1)
     }))
 
     expect replies[1].status() == 204
-    if replies[0].status() != 404 {
-      expect with_key(replies[0]).get("/boot?version=1").status() == 401
-    }
+    if replies[0].status() != 404 { expect boot_at(with_key(replies[0]), 1).status() == 401 }
   })
 }
 
@@ -1052,7 +1054,7 @@ test "a boot that gets its config is recorded, and changes nothing else" {
   with_server(() => {
     (admin, fleet) = set_up_four()
     expect column(admin.get("/machines"), "booted") == ["null", "null", "null", "null"]
-    seen = preview(admin, "/machines/1", 2)
+    seen = preview_id_of(admin, "/machines/1", 2)
 
     expect boot_at(fleet[0], 2).status() == 200 and boot_at(fleet[1], 1).status() == 200
     expect_error(boot_at(fleet[2], 2), 409, "bad_split")
@@ -1132,7 +1134,7 @@ test "an edit or a saved upgrade that would break a machine's last boot changes 
     expect_error(edit_config(admin, "/machines/1", 7, 1, crowded), 409, "stale_revision")
     expect_error(edit_config(admin, "/machines/1", 1, 2, crowded), 409, "needs_upgrade")
     expect_error(
-      save(admin, "/machines/2", 2, preview(admin, "/machines/1", 2)),
+      save(admin, "/machines/2", 2, preview_id_of(admin, "/machines/1", 2)),
       409,
       "stale_preview",
     )
@@ -1172,7 +1174,7 @@ test "an edit to a step that would break any machine's last boot changes nothing
 
 test "an edit to a step is checked through the steps before and after it, up to the last boot" {
   with_server(() => {
-    (admin, machine) = set_up_fleet()
+    (admin, machine) = set_up_three_versions()
     gate = with_key(issue_key(admin, machine))
     _ = add_step(admin, 4, `{"renames":{"x":"root"}}`)
     door = with_key(issue_key(admin, add_machine(admin, "door", 3, `{"console":"a"}`)))
@@ -1216,7 +1218,7 @@ test "when a machine boots as an edit or a save would break that boot, only one 
   is_upgrade = each(false, true)
   with_server(() => {
     (admin, machine, gate) = set_up_gate()
-    (seen, version) = (preview(admin, machine, 2), if is_upgrade { 1 } else { 2 })
+    (seen, version) = (preview_id_of(admin, machine, 2), if is_upgrade { 1 } else { 2 })
     statuses = race(gate, version, () => {
       if is_upgrade { return save(admin, machine, 2, seen) }
       edit_config(admin, machine, 1, 1, `{"disk":"sda1","root":"sdb1"}`)
@@ -1516,7 +1518,7 @@ fn send_waiter(waiter: Waiter, admin: TestClient, door: TestClient) -> Reply {
     :new_step => add_step(admin, 5, `{}`)
     :config_edit => edit_config(admin, "/machines/2", 1, 1, `{}`)
     :undo => undo(admin, "/machines/2", 1)
-    :save => save_pick(admin, 2, (2, "2-1-2-1"))
+    :save => save(admin, "/machines/2", 2, "2-1-2-1")
     :rollout => roll_out(admin, 2, [(2, "2-1-2-1")])
     :boot => boot_at(door, 2)
   }
@@ -1782,8 +1784,8 @@ test "saves of different machines that are sent at once all go through" (fleet: 
 
     since = checkpoint()
     statuses = tasks.map(lists.values(), picks => {
-      [only] = picks else return roll_out(admin, 5, picks).status()
-      save_pick(admin, 5, only).status()
+      [(id, preview_id)] = picks else return roll_out(admin, 5, picks).status()
+      save(admin, "/machines/{id}", 5, preview_id).status()
     })
 
     expect statuses.all(status => status == 200) and not since.was_logged("40P01")
@@ -1800,11 +1802,6 @@ fn set_up_spares(count: Int) -> (TestClient, TestClient, List<Pick>) {
   (admin, gate, List.filled_by(count, n => pick(seen, n + 1)))
 }
 
-fn save_pick(admin: TestClient, version: Int, picked: Pick) -> Reply {
-  body = json.object().put("version", version).put("preview_id", picked.1)
-  admin.post("/machines/{picked.0}/upgrade", body.finish())
-}
-
 test "saves that take longer together than one request may all go through" {
   set_time_limit(5m)
   is_rollout = each(false, true)
@@ -1812,9 +1809,9 @@ test "saves that take longer together than one request may all go through" {
     (admin, _, picks) = set_up_spares(100)
     patient = admin.with_timeout(1h)
     set_peer("sql", :slow(1s))
-    statuses = tasks.map(picks, picked => {
-      if is_rollout { return roll_out(patient, 2, [picked]).status() }
-      save_pick(patient, 2, picked).status()
+    statuses = tasks.map(picks, ((id, seen)) => {
+      if is_rollout { return roll_out(patient, 2, [(id, seen)]).status() }
+      save(patient, "/machines/{id}", 2, seen).status()
     })
 
     expect statuses.all(status => status == 200)
@@ -1827,7 +1824,9 @@ test "a save that's waiting for its turn is refused once its admin has signed ou
     (_, _, statuses, _) = tasks.all(
       () => stall_step(2, 10s),
       () => after(1s, () => edit_step(log_in("root"), 2, 1, `{"removals":["a"]}`)),
-      () => tasks.map(picks, picked => after(3s, () => save_pick(admin, 2, picked).status())),
+      () => tasks.map(picks, ((id, seen)) => {
+        after(3s, () => save(admin, "/machines/{id}", 2, seen).status())
+      }),
       () => after(4s, () => admin.post("/logout", "")),
     )
 
@@ -1852,7 +1851,7 @@ test "a step can be edited again once every machine that was saved through it is
     expect delete_machine(admin, t2, 2).status() == 204
     expect admin.get("/steps/2").json_at("is_frozen") == "false"
 
-    seen = preview(admin, real, 2)
+    seen = preview_id_of(admin, real, 2)
     expect edit_step(admin, 2, 1, mended).json_at("is_frozen") == "false"
     expect_error(save(admin, real, 2, seen), 409, "stale_preview")
     expect boot_at(with_key(issue_key(admin, real)), 2).json_at("keys") == `{"root":"sda1"}`
@@ -1887,7 +1886,7 @@ test "a step isn't edited under a machine that's saved through it as the last ot
     (admin, machine, _) = set_up_gate()
     trial = add_machine(admin, "trial", 1, `{}`)
     _ = preview_and_save(admin, trial, 2)
-    seen = preview(admin, machine, 2)
+    seen = preview_id_of(admin, machine, 2)
     statuses = simulate(only: [], () => tasks.map_index(3, i => match i {
       0 => delete_machine(admin, trial, 2).status()
       1 => edit_step(admin, 2, 1, `{}`).status()
@@ -2053,7 +2052,7 @@ test "an undo makes a preview stale, and a saved upgrade isn't an edit to undo" 
   with_server(() => {
     (admin, machine, _) = set_up_gate()
     _ = edit_config(admin, machine, 1, 1, `{"disk":"sad1"}`)
-    seen = preview(admin, machine, 2)
+    seen = preview_id_of(admin, machine, 2)
     expect preview_and_save(admin, machine, 1).int_at("revision") == 2
     expect undo(admin, machine, 2).status() == 200
     expect_error(save(admin, machine, 2, seen), 409, "stale_preview")
@@ -2085,7 +2084,7 @@ test "when an undo comes at once with another change to its machine, only one of
   with_server(() => {
     (admin, machine, _) = set_up_gate()
     _ = edit_config(admin, machine, 1, 1, `{"disk":"sad1"}`)
-    seen = preview(admin, machine, 2)
+    seen = preview_id_of(admin, machine, 2)
     statuses = simulate(only: [], () => tasks.map_index(2, i => {
       if i == 0 { return undo(admin, machine, 2).status() }
       match rival {
@@ -2283,7 +2282,7 @@ fn Twins.play(edit self, round: Round) {
   expect_same(seen, () => { _ = @model.keys_at(at, target) })
   for change in round.meanwhile { @change(change) }
   if seen.status() == 200 {
-    reply = save(@admin, @paths[at], target, seen)
+    reply = save(@admin, @paths[at], target, seen.text_at("preview_id"))
     expect_same(reply, () => @model.save_upgrade(at, target, as_seen))
   }
 }
@@ -2477,7 +2476,7 @@ fn set_up_machine(name: Str) -> Customer {
 
   machine = add_machine(admin, name, 1, json.object().put("host", "{name}.example").finish())
   booting = with_key(issue_key(admin, machine))
-  _ = booting.get("/boot?version=2")
+  _ = boot_at(booting, 2)
   _ = edit_config(admin, machine, 1, 1, json.object().put("host", "{name}.test").finish())
   _ = undo(admin, machine, 2)
   _ = edit_config(admin, machine, 3, 1, json.object().put("host", "{name}.invalid").finish())
@@ -2506,7 +2505,7 @@ test "each route keeps machines apart, and away from what's for admins" {
 test "a machine can't tell what's in another's config, even from a refusal" {
   set_time_limit(5m)
   two_worlds.run(with_server, worlds => {
-    (admin, gate) = set_up_fleet()
+    (admin, gate) = set_up_three_versions()
     door = with_key(issue_key(admin, add_machine(admin, "door", 1, `{"tty":"unsplit"}`)))
     _ = worlds.secretly_either(
       owner: admin,
@@ -2525,7 +2524,7 @@ test "a machine can't tell what's in another's config, even from a refusal" {
 
 test "a stranger gets nothing, and neither a session nor a key stands in for the other" {
   with_server(() => {
-    (admin, machine) = set_up_fleet()
+    (admin, machine) = set_up_three_versions()
     for path in [
       "/boot?version=1",
       "/steps",
@@ -2538,7 +2537,7 @@ test "a stranger gets nothing, and neither a session nor a key stands in for the
       expect anonymous().get(path).status() == 401
     }
 
-    expect admin.get("/boot?version=1").status() == 401
+    expect boot_at(admin, 1).status() == 401
     expect add_step(with_key(issue_key(admin, machine)), 4, `{}`).status() == 401
     expect admin.get("/steps/4").status() == 404
   })
