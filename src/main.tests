@@ -264,9 +264,7 @@ test "two servers that start at once never remove the last owner" {
   with_server(() => {
     expect copy_serves("ADMIN_NAME=bo")
     names: List<Text> = ["root", "bo"]
-    served = simulate(only: [], () => tasks.map_index(2, i => {
-      copy_serves("REMOVE_OWNER={names[i]}", 9_000 + i)
-    }))
+    served = race_many(2, i => { copy_serves("REMOVE_OWNER={names[i]}", 9_000 + i) })
 
     expect served[0] != served[1]
     kept = names[if served[0] { 1 } else { 0 }]
@@ -277,9 +275,7 @@ test "two servers that start at once never remove the last owner" {
 test "two servers that start at once to replace the same owner both serve" {
   set_time_limit(5m)
   with_server(() => {
-    served = simulate(only: [], () => tasks.map_index(2, i => {
-      copy_serves("ADMIN_NAME=bo REMOVE_OWNER=root", 9_000 + i)
-    }))
+    served = race_many(2, i => { copy_serves("ADMIN_NAME=bo REMOVE_OWNER=root", 9_000 + i) })
 
     expect served == [true, true]
     expect roles(log_in("bo")) == Map.of_pairs([("bo", 2)])
@@ -695,10 +691,7 @@ test "when two upgrades of one machine are saved at once, it ends at the version
   with_server(() => {
     (admin, machine) = set_up_three_versions()
     seen = [preview_id_of(admin, machine, 2), preview_id_of(admin, machine, 3)]
-    statuses = simulate(
-      only: [],
-      () => tasks.map_index(2, i => save(admin, machine, i + 2, seen[i]).status()),
-    )
+    statuses = race(() => save(admin, machine, 2, seen[0]), () => save(admin, machine, 3, seen[1]))
 
     expect statuses.sorted() == [200, 409]
     (stored, is_short) = (admin.get(machine), statuses[0] == 200)
@@ -775,10 +768,10 @@ test "when a step is edited as an upgrade is saved through it, only one of them 
   with_server(() => {
     (admin, machine) = set_up_three_versions()
     seen = preview_id_of(admin, machine, 2)
-    statuses = simulate(only: [], () => tasks.map_index(2, i => {
-      if i == 0 { return save(admin, machine, 2, seen).status() }
-      edit_step(admin, 2, 1, `{"removals":["root"]}`).status()
-    }))
+    statuses = race(
+      () => save(admin, machine, 2, seen),
+      () => edit_step(admin, 2, 1, `{"removals":["root"]}`),
+    )
 
     expect statuses.sorted() == [200, 409]
     expect admin.get(machine).json_at("keys")
@@ -910,11 +903,13 @@ test "when a machine is deleted as an edit or an upgrade is saved, only one of t
   with_server(() => {
     (admin, machine, gate) = set_up_gate()
     seen = preview_id_of(admin, machine, 2)
-    statuses = simulate(only: [], () => tasks.map_index(2, i => {
-      if i == 0 { return delete_machine(admin, machine, 1).status() }
-      if is_upgrade { return save(admin, machine, 2, seen).status() }
-      edit_config(admin, machine, 1, 1, `{"disk":"sdb1"}`).status()
-    }))
+    statuses = race(
+      () => delete_machine(admin, machine, 1),
+      () => {
+        if is_upgrade { return save(admin, machine, 2, seen) }
+        edit_config(admin, machine, 1, 1, `{"disk":"sdb1"}`)
+      },
+    )
 
     booted = boot_at(gate, 2)
     if statuses[0] == 204 {
@@ -938,9 +933,9 @@ test "a machine that boots while its upgrade is saved gets the same config eithe
   with_server(() => {
     (admin, machine) = set_up_three_versions()
     (gate, seen) = (with_key(issue_key(admin, machine)), preview_id_of(admin, machine, 2))
-    replies = simulate(only: [], () => tasks.map_index(3, i => {
+    replies = race_many(3, i => {
       if i == 1 { save(admin, machine, 2, seen) } else { boot_at(gate, 3) }
-    }))
+    })
 
     expect replies[0].json_at("keys") == third_keys and replies[2].json_at("keys") == third_keys
     expect replies[1].json_at("keys") == second_keys
@@ -1011,10 +1006,10 @@ test "a key that's issued as its machine is deleted doesn't outlive it" {
   set_time_limit(5m)
   with_server(() => {
     (admin, machine) = set_up_three_versions()
-    replies = simulate(only: [], () => tasks.map_index(2, i => {
+    replies = race_many(2, i => {
       if i == 0 { return issue_key(admin, machine) }
       delete_machine(admin, machine, 1)
-    }))
+    })
 
     expect replies[1].status() == 204
     if replies[0].status() != 404 { expect boot_at(with_key(replies[0]), 1).status() == 401 }
@@ -1206,11 +1201,14 @@ test "an edit to a step is checked against every machine of a large fleet" {
   })
 }
 
-// The status of a boot that's sent at once with a change, and the change's.
-fn race(machine: TestClient, version: Int, change: concurrent fn() -> Reply) -> List<Int> {
-  simulate(only: [], () => tasks.map_index(2, i => {
-    if i == 0 { boot_at(machine, version).status() } else { change().status() }
-  }))
+// Makes `count` calls at once. The test is run again with them in other orders.
+fn race_many<R>(count: Int, call: concurrent fn(Int) -> R) -> List<R> {
+  simulate(only: [], () => tasks.map_index(count, call))
+}
+
+// Like `race_many`, for two requests. Returns their statuses.
+fn race(first: concurrent fn() -> Reply, second: concurrent fn() -> Reply) -> List<Int> {
+  race_many(2, i => if i == 0 { first().status() } else { second().status() })
 }
 
 test "when a machine boots as an edit or a save would break that boot, only one of them happens" {
@@ -1219,10 +1217,13 @@ test "when a machine boots as an edit or a save would break that boot, only one 
   with_server(() => {
     (admin, machine, gate) = set_up_gate()
     (seen, version) = (preview_id_of(admin, machine, 2), if is_upgrade { 1 } else { 2 })
-    statuses = race(gate, version, () => {
-      if is_upgrade { return save(admin, machine, 2, seen) }
-      edit_config(admin, machine, 1, 1, `{"disk":"sda1","root":"sdb1"}`)
-    })
+    statuses = race(
+      () => boot_at(gate, version),
+      () => {
+        if is_upgrade { return save(admin, machine, 2, seen) }
+        edit_config(admin, machine, 1, 1, `{"disk":"sda1","root":"sdb1"}`)
+      },
+    )
 
     expect statuses.sorted() == [200, 409]
     expect admin.get(machine).json_at("booted")
@@ -1244,7 +1245,7 @@ test "when a machine boots as an edit to a step would break that boot, only one 
   set_time_limit(5m)
   with_server(() => {
     (admin, gate) = set_up_two_keys()
-    statuses = race(gate, 2, () => edit_step(admin, 2, 1, `{"renames":{"a":"b"}}`))
+    statuses = race(() => boot_at(gate, 2), () => edit_step(admin, 2, 1, `{"renames":{"a":"b"}}`))
     expect statuses.sorted() == [200, 409]
     expect boot_at(gate, 2).status() == statuses[0]
   })
@@ -1256,17 +1257,13 @@ test "of two edits at once that only break a boot together, one is refused" {
   with_server(() => {
     (admin, gate) = set_up_two_keys()
     expect boot_at(gate, 3).status() == 200
-    statuses = simulate(only: [], () => tasks.map_index(2, i => {
-      if i == 0 {
-        return edit_step(admin, 3, 1, `{"renames":{"c":"b"}}`).status()
-      }
-
-      if is_both_steps {
-        return edit_step(admin, 2, 1, `{"renames":{"a":"c"}}`).status()
-      }
-
-      edit_config(admin, "/machines/1", 1, 1, `{"c":"1","b":"2"}`).status()
-    }))
+    statuses = race(
+      () => edit_step(admin, 3, 1, `{"renames":{"c":"b"}}`),
+      () => {
+        if is_both_steps { return edit_step(admin, 2, 1, `{"renames":{"a":"c"}}`) }
+        edit_config(admin, "/machines/1", 1, 1, `{"c":"1","b":"2"}`)
+      },
+    )
 
     expect statuses.sorted() == [200, 409]
     expect boot_at(gate, 3).status() == 200
@@ -1454,7 +1451,7 @@ test "a machine that's deleted as it boots gets its config, or is told that it's
   set_time_limit(5m)
   with_server(() => {
     (admin, machine, gate) = set_up_gate()
-    statuses = race(gate, 2, () => delete_machine(admin, machine, 1))
+    statuses = race(() => boot_at(gate, 2), () => delete_machine(admin, machine, 1))
     expect statuses[0] is 200 | 401 | 404 and statuses[1] == 204
     expect test_db.rows("select * from boot_order").is_empty()
   })
@@ -1724,16 +1721,18 @@ test "a rollout is saved whole or not at all, whatever comes at the same time" {
     (admin, fleet) = set_up_four()
     seen = preview_rollout(admin, 2)
     (a, b) = (pick(seen, 0), pick(seen, 1))
-    statuses = simulate(only: [], () => tasks.map_index(2, i => {
-      if i == 0 { return roll_out(admin, 2, [a, b]).status() }
-      match rival {
-        "boot" => boot_at(fleet[1], 1).status()
-        "edit" => edit_config(admin, "/machines/2", 1, 1, `{}`).status()
-        "step" => edit_step(admin, 2, 1, `{}`).status()
-        "deletion" => delete_machine(admin, "/machines/2", 1).status()
-        else => roll_out(admin, 2, [b, a]).status()
-      }
-    }))
+    statuses = race(
+      () => roll_out(admin, 2, [a, b]),
+      () => {
+        match rival {
+          "boot" => boot_at(fleet[1], 1)
+          "edit" => edit_config(admin, "/machines/2", 1, 1, `{}`)
+          "step" => edit_step(admin, 2, 1, `{}`)
+          "deletion" => delete_machine(admin, "/machines/2", 1)
+          else => roll_out(admin, 2, [b, a])
+        }
+      },
+    )
 
     expect statuses.sorted() == match rival {
       "rollout" => [200, 200]
@@ -1887,11 +1886,11 @@ test "a step isn't edited under a machine that's saved through it as the last ot
     trial = add_machine(admin, "trial", 1, `{}`)
     _ = preview_and_save(admin, trial, 2)
     seen = preview_id_of(admin, machine, 2)
-    statuses = simulate(only: [], () => tasks.map_index(3, i => match i {
+    statuses = race_many(3, i => match i {
       0 => delete_machine(admin, trial, 2).status()
       1 => edit_step(admin, 2, 1, `{}`).status()
       else => save(admin, machine, 2, seen).status()
-    }))
+    })
 
     expect statuses.sorted() == [200, 204, 409]
     is_saved = statuses[2] == 200
@@ -2085,15 +2084,17 @@ test "when an undo comes at once with another change to its machine, only one of
     (admin, machine, _) = set_up_gate()
     _ = edit_config(admin, machine, 1, 1, `{"disk":"sad1"}`)
     seen = preview_id_of(admin, machine, 2)
-    statuses = simulate(only: [], () => tasks.map_index(2, i => {
-      if i == 0 { return undo(admin, machine, 2).status() }
-      match rival {
-        "undo" => undo(admin, machine, 2).status()
-        "edit" => edit_config(admin, machine, 2, 1, `{}`).status()
-        "upgrade" => save(admin, machine, 2, seen).status()
-        else => delete_machine(admin, machine, 2).status()
-      }
-    }))
+    statuses = race(
+      () => undo(admin, machine, 2),
+      () => {
+        match rival {
+          "undo" => undo(admin, machine, 2)
+          "edit" => edit_config(admin, machine, 2, 1, `{}`)
+          "upgrade" => save(admin, machine, 2, seen)
+          else => delete_machine(admin, machine, 2)
+        }
+      },
+    )
 
     is_undone = statuses[0] == 200 or rival == "undo"
     if rival == "deletion" and not is_undone {
@@ -2122,10 +2123,10 @@ test "of an undo and a boot or a step's edit at once that break a boot together,
     renaming: Str = `{"renames":{"a":"b"}}`
     _ = edit_config(admin, "/machines/1", 1, 1, `{"a":"1"}`)
     _ = if is_boot { edit_step(admin, 2, 1, renaming) } else { boot_at(gate, 2) }
-    statuses = simulate(only: [], () => tasks.map_index(2, i => {
-      if i == 0 { return undo(admin, "/machines/1", 2).status() }
-      if is_boot { boot_at(gate, 2).status() } else { edit_step(admin, 2, 1, renaming).status() }
-    }))
+    statuses = race(
+      () => undo(admin, "/machines/1", 2),
+      () => if is_boot { boot_at(gate, 2) } else { edit_step(admin, 2, 1, renaming) },
+    )
 
     expect statuses.sorted() == [200, 409]
     expect boot_at(gate, 2).status() == if is_boot { statuses[1] } else { 200 }
