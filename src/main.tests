@@ -1,6 +1,7 @@
 // These tests run the real server beside an empty database, on a simulated network and clock.
 import json
 import keys { FakeKeys }
+import sql { Sql }
 import tasks
 import server/access_test { Customer }
 import server/db { Schema }
@@ -19,9 +20,37 @@ const password: Str = "a password for tests"
 // The test database accepts any client, so its password is empty.
 with Keys, KeyChecks = FakeKeys.with_keys([("DATABASE_URL", "".bytes)])
 
+const first_owner: List<Text> = ["ADMIN_NAME=root", "ADMIN_PASSWORD={password}"]
+
 fn with_server(scene: fn()) {
-  settings: List<Text> = ["ADMIN_NAME=root", "ADMIN_PASSWORD={password}"]
-  test_db.run(main, database.Migrations.steps, settings: settings, scene)
+  test_db.run(main, database.Migrations.steps, settings: first_owner, scene)
+}
+
+// Each had only the first so many of the migrations in database.stet.
+table OlderBuild    | migrations: Int {
+  before_booted     | 16
+  before_last_edit  | 19
+  before_saved_from | 20
+}
+
+// Starts the server on a database that an older build left, with the rows that `inserts` add.
+fn with_server_after(build: OlderBuild, inserts: [Sql], scene: fn()) {
+  migrations = database.Migrations.steps[..build.migrations]
+  test_db.run(main, migrations, settings: first_owner, inserts: inserts, scene)
+}
+
+// Runs the statement without going through the server, and keeps its locks for `hold`. Returns how
+// many rows it reached.
+fn run_sql(statement: sql.Statement, hold: Duration = 0s) -> Int {
+  var connection = test_db.of_scene()
+  connection.idle_transaction_timeout = none
+  with db.Pool = db.new_pool(), db.Db = connection {
+    db.transaction_no_retry(tx => {
+      count = tx.execute_and_count(statement)
+      _ = tasks.sleep(hold)
+      count
+    })
+  }
 }
 
 fn try_login(name: Str, given: Str) -> Reply {
@@ -784,35 +813,25 @@ test "the database itself refuses a downgrade, a gap in the versions, or a chang
   with_server(() => {
     (admin, machine) = set_up_three_versions()
     _ = preview_and_save(admin, machine, 2)
-    with db.Pool = db.new_pool(), db.Db = test_db.of_scene() {
-      expect db.transaction(
-        tx => tx.execute("update machine set version = 1, revision = 3")
-      ) fails _
-      expect db.transaction(
-        tx => tx.execute("update upgrade_step set step = '\{}', revision = 2 where version = 2")
-      ) fails _
-      expect db.transaction(
-        tx => tx.execute("insert into upgrade_step (version, step) values (5, '\{}')")
-      ) fails _
-      db.transaction(tx => tx.execute("insert into upgrade_step (version, step) values (4, '\{}')"))
-      db.transaction(tx => tx.must_change("update machine set version = 3, revision = 3"))
-    }
+    expect run_sql("update machine set version = 1, revision = 3") fails _
+    expect run_sql("update upgrade_step set step = '\{}', revision = 2 where version = 2") fails _
+    expect run_sql("insert into upgrade_step (version, step) values (5, '\{}')") fails _
+    expect run_sql("insert into upgrade_step (version, step) values (4, '\{}')") > 0
+    expect run_sql("update machine set version = 3, revision = 3") > 0
   })
 }
 
 test "the database itself refuses an edit that isn't counted, or to delete a step" {
   with_server(() => {
     _ = set_up_three_versions()
-    with db.Pool = db.new_pool(), db.Db = test_db.of_scene() {
-      expect db.transaction(tx => tx.execute("update machine set keys = '\{}'")) fails _
-      expect db.transaction(tx => tx.execute("update machine set version = 2")) fails _
-      expect db.transaction(tx => tx.execute("update machine set revision = 0")) fails _
-      expect db.transaction(tx => tx.execute("update upgrade_step set step = '\{}'")) fails _
-      expect db.transaction(tx => tx.execute("update upgrade_step set revision = 0")) fails _
-      expect db.transaction(tx => tx.execute("delete from upgrade_step where version = 3")) fails _
-      db.transaction(tx => tx.must_change("update machine set keys = '\{}', revision = 2"))
-      db.transaction(tx => tx.must_change("update upgrade_step set step = '\{}', revision = 2"))
-    }
+    expect run_sql("update machine set keys = '\{}'") fails _
+    expect run_sql("update machine set version = 2") fails _
+    expect run_sql("update machine set revision = 0") fails _
+    expect run_sql("update upgrade_step set step = '\{}'") fails _
+    expect run_sql("update upgrade_step set revision = 0") fails _
+    expect run_sql("delete from upgrade_step where version = 3") fails _
+    expect run_sql("update machine set keys = '\{}', revision = 2") > 0
+    expect run_sql("update upgrade_step set step = '\{}', revision = 2") > 0
   })
 }
 
@@ -1187,12 +1206,11 @@ test "an edit to a step is checked against every machine of a large fleet" {
   with_server(() => {
     admin = log_in("root")
     _ = add_step(admin, 2, `{}`)
-    with db.Pool = db.new_pool(), db.Db = test_db.of_scene() {
-      db.transaction(tx => tx.execute("""
-        insert into machine (name, version, booted, keys)
-        select 'm' || n, 1, 2, json_build_object('a', '1', 'k' || n, '2') from generate_series(1, 250) n
-        """))
-    }
+    expect run_sql("""
+      insert into machine (name, version, booted, keys)
+      select 'm' || n, 1, 2, json_build_object('a', '1', 'k' || n, '2') from generate_series(1, 250) n
+      """)
+      == 250
 
     for id in [1, 100, 101, 200, 250] {
       step = "\{\"renames\":\{\"k{id}\":\"a\"}}"
@@ -1273,31 +1291,24 @@ test "of two edits at once that only break a boot together, one is refused" {
 test "the database itself refuses a boot that changes anything else, and an upgrade past one" {
   with_server(() => {
     _ = set_up_gate()
-    with db.Pool = db.new_pool(), db.Db = test_db.of_scene() {
-      expect db.transaction(tx => tx.execute("update machine set booted = 1, revision = 2")) fails _
-      expect db.transaction(tx => tx.execute("update machine set booted = 1, name = 'x'")) fails _
-      expect db.transaction(tx => tx.execute("update machine set booted = 1, keys = '\{}'")) fails _
-      db.transaction(tx => tx.must_change("update machine set booted = 1"))
-      expect db.transaction(
-        tx => tx.execute("update machine set version = 2, revision = 2")
-      ) fails _
-    }
+    expect run_sql("update machine set booted = 1, revision = 2") fails _
+    expect run_sql("update machine set booted = 1, name = 'x'") fails _
+    expect run_sql("update machine set booted = 1, keys = '\{}'") fails _
+    expect run_sql("update machine set booted = 1") > 0
+    expect run_sql("update machine set version = 2, revision = 2") fails _
   })
 }
 
 test "machines that were added before boots were recorded have no last boot" {
-  test_db.run(
-    main,
-    database.Migrations.steps[..16],
-    settings: ["ADMIN_NAME=root", "ADMIN_PASSWORD={password}"],
-    inserts: ["insert into machine (name, version, keys) values ('gate', 1, '\{\"a\":\"1\"}')"],
-    () => {
-      admin = log_in("root")
-      expect admin.get("/machines/1").json_at("booted") == "null"
-      expect boot_at(with_key(issue_key(admin, "/machines/1")), 1).json_at("keys") == `{"a":"1"}`
-      expect admin.get("/machines/1").int_at("booted") == 1
-    },
-  )
+  inserts: [Sql] = [
+    "insert into machine (name, version, keys) values ('gate', 1, '\{\"a\":\"1\"}')",
+  ]
+  with_server_after(:before_booted, inserts, () => {
+    admin = log_in("root")
+    expect admin.get("/machines/1").json_at("booted") == "null"
+    expect boot_at(with_key(issue_key(admin, "/machines/1")), 1).json_at("keys") == `{"a":"1"}`
+    expect admin.get("/machines/1").int_at("booted") == 1
+  })
 }
 
 // ## Boots that wait
@@ -1305,16 +1316,7 @@ test "machines that were added before boots were recorded have no last boot" {
 // A statement takes none of a test's time, so this makes an edit to the step last until `time` is
 // up.
 fn stall_step(version: Int, time: Duration) {
-  var connection = test_db.of_scene()
-  connection.idle_transaction_timeout = none
-  with db.Pool = db.new_pool(), db.Db = connection {
-    db.transaction_no_retry(tx => {
-      _ = tx.one<Int>(
-        "select version from upgrade_step where version = {version} for no key update"
-      )
-      _ = tasks.sleep(time)
-    })
-  }
+  _ = run_sql("select 1 from upgrade_step where version = {version} for no key update", hold: time)
 }
 
 fn after<R>(delay: Duration, f: fn() -> R) -> R {
@@ -1901,27 +1903,20 @@ test "a step isn't edited under a machine that's saved through it as the last ot
 }
 
 test "a step that an older build froze stays frozen" {
-  test_db.run(
-    main,
-    database.Migrations.steps[..20],
-    settings: ["ADMIN_NAME=root", "ADMIN_PASSWORD={password}"],
-    inserts: [
-      "insert into upgrade_step (version, is_frozen, step) values (2, true, '\{}'), (3, false, '\{}')",
-      "insert into machine (name, revision, version, keys) values ('gate', 2, 2, '\{}')",
-    ],
-    () => {
-      admin = log_in("root")
-      expect frozen_versions(admin) == [2]
-      expect preview_and_save(admin, "/machines/1", 3).status() == 200
-      expect frozen_versions(admin) == [2, 3]
-      expect delete_machine(admin, "/machines/1", 3).status() == 204
-      expect frozen_versions(admin) == [2]
-      expect_error(edit_step(admin, 2, 1, `{}`), 409, "step_frozen")
-      with db.Pool = db.new_pool(), db.Db = test_db.of_scene() {
-        expect db.transaction(tx => tx.execute("update upgrade_step set is_frozen = false")) fails _
-      }
-    },
-  )
+  inserts: [Sql] = [
+    "insert into upgrade_step (version, is_frozen, step) values (2, true, '\{}'), (3, false, '\{}')",
+    "insert into machine (name, revision, version, keys) values ('gate', 2, 2, '\{}')",
+  ]
+  with_server_after(:before_saved_from, inserts, () => {
+    admin = log_in("root")
+    expect frozen_versions(admin) == [2]
+    expect preview_and_save(admin, "/machines/1", 3).status() == 200
+    expect frozen_versions(admin) == [2, 3]
+    expect delete_machine(admin, "/machines/1", 3).status() == 204
+    expect frozen_versions(admin) == [2]
+    expect_error(edit_step(admin, 2, 1, `{}`), 409, "step_frozen")
+    expect run_sql("update upgrade_step set is_frozen = false") fails _
+  })
 }
 
 // ## Undoing an edit
@@ -2153,28 +2148,21 @@ test "whatever fails, an edit that was saved can be undone, and just once" {
 }
 
 test "an edit by an older build can't be undone, and nor can the one before it" {
-  test_db.run(
-    main,
-    database.Migrations.steps[..19],
-    settings: ["ADMIN_NAME=root", "ADMIN_PASSWORD={password}"],
-    inserts: ["insert into machine (name, revision, version, keys) values ('gate', 2, 1, '\{}')"],
-    () => {
-      admin = log_in("root")
-      expect_error(undo(admin, "/machines/1", 2), 409, "nothing_to_undo")
+  inserts: [Sql] = [
+    "insert into machine (name, revision, version, keys) values ('gate', 2, 1, '\{}')",
+  ]
+  with_server_after(:before_last_edit, inserts, () => {
+    admin = log_in("root")
+    expect_error(undo(admin, "/machines/1", 2), 409, "nothing_to_undo")
 
-      // An older build that's still serving makes the second of these edits.
-      _ = edit_config(admin, "/machines/1", 2, 1, `{"a":"1"}`)
-      with db.Pool = db.new_pool(), db.Db = test_db.of_scene() {
-        db.transaction(
-          tx => tx.must_change("update machine set keys = '\{\"a\":\"2\"}', revision = 4")
-        )
-      }
+    // An older build that's still serving makes the second of these edits.
+    _ = edit_config(admin, "/machines/1", 2, 1, `{"a":"1"}`)
+    expect run_sql("update machine set keys = '\{\"a\":\"2\"}', revision = 4") > 0
 
-      expect_error(undo(admin, "/machines/1", 4), 409, "nothing_to_undo")
-      _ = edit_config(admin, "/machines/1", 4, 1, `{"a":"3"}`)
-      expect_config(undo(admin, "/machines/1", 5), 6, `{"a":"2"}`)
-    },
-  )
+    expect_error(undo(admin, "/machines/1", 4), 409, "nothing_to_undo")
+    _ = edit_config(admin, "/machines/1", 4, 1, `{"a":"3"}`)
+    expect_config(undo(admin, "/machines/1", 5), 6, `{"a":"2"}`)
+  })
 }
 
 // ## The server beside a model
