@@ -1341,18 +1341,24 @@ fn on_copy(client: TestClient, is_second: Bool) -> TestClient {
 
 data Ask { version: AnyVersion, is_on_second: Bool }
 
-// Sends the boots a second apart, during a long edit to step 3 that leaves it empty.
-fn boot_during_edit(admin: TestClient, machine: TestClient, asks: [Ask]) -> List<Reply> {
+// An edit that leaves step 3 empty. It's sent after 1 second, and is under way until the 10th.
+fn long_edit(admin: TestClient) {
   revision = admin.get("/steps/3").int_at("revision")
-  (_, edited, replies) = tasks.all(
-    () => stall_step(3, 10s),
-    () => after(1s, () => edit_step(admin, 3, revision, `{}`)),
+  (_, edited) =
+    tasks.all(() => stall_step(3, 10s), () => after(1s, () => edit_step(admin, 3, revision, `{}`)))
+
+  expect edited.status() == 200
+}
+
+// Sends the boots a second apart, during a long edit.
+fn boot_during_edit(admin: TestClient, machine: TestClient, asks: [Ask]) -> List<Reply> {
+  (_, replies) = tasks.all(
+    () => long_edit(admin),
     () => tasks.map_index(asks.size, at => after(2s + 1s * at, () => {
       boot_at(on_copy(machine, asks[at].is_on_second), asks[at].version)
     })),
   )
 
-  expect edited.status() == 200
   replies
 }
 
@@ -1440,10 +1446,8 @@ test "after a refused boot, one at the usual version still doesn't wait for an e
     (admin, _, gate) = set_up_gate()
     _ = (add_step(admin, 3, `{}`), boot_at(gate, 1))
     expect_error(boot_at(gate, 4), 409, "unknown_version")
-    (_, (booted, waited)) = tasks.all(
-      () => boot_during_edit(admin, gate, []),
-      () => after(2s, () => timed(() => boot_at(gate, 1))),
-    )
+    (_, (booted, waited)) =
+      tasks.all(() => long_edit(admin), () => after(2s, () => timed(() => boot_at(gate, 1))))
 
     expect booted.json_at("keys") == `{"disk":"sda1"}` and waited < 1s
   })
@@ -1495,7 +1499,7 @@ test "a crowd of boots all go before an edit that's queued on another copy" {
     (admin, _, gate) = set_up_gate()
     _ = (add_step(admin, 3, `{}`), add_step(admin, 4, `{}`))
     _ = tasks.all(
-      () => boot_during_edit(admin, gate, []),
+      () => long_edit(admin),
       () => stall_step(4, 25s),
       () => after(2s, () => edit_step(on_copy(admin, true), 4, 1, `{}`)),
       () => tasks.map_index(crowd_size, _ => {
@@ -1537,7 +1541,7 @@ test "whatever is queued on either copy, a boot waits for one edit at most" (
       [Queued { waiter: :step_edit, is_crowd: false, is_on_second: is_next_on_second }] + queued
 
     _ = tasks.all(
-      () => boot_during_edit(admin, gate, []),
+      () => long_edit(admin),
       () => stall_step(4, 25s),
       () => tasks.map(all_queued, one => {
         (by, booting) = (on_copy(admin, one.is_on_second), on_copy(door, one.is_on_second))
