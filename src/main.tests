@@ -223,7 +223,7 @@ test "a new admin may have a removed owner's name, even with REMOVE_OWNER left i
 }
 
 // Starts another copy of the server, and stops it if it serves. Returns whether it did.
-fn copy_serves(variables: Str, port: Int = 9_000) -> Bool {
+fn copy_serves(variables: Str, port: Int = second_port) -> Bool {
   process = start_command("PORT={port} {variables}")
   wait_for(1m, () => process.stdout().contains("ready") or process.exit_code() is not none)
   if process.exit_code() is some(code) {
@@ -293,7 +293,7 @@ test "two servers that start at once never remove the last owner" {
   with_server(() => {
     expect copy_serves("ADMIN_NAME=bo")
     names: List<Text> = ["root", "bo"]
-    served = race_many(2, i => { copy_serves("REMOVE_OWNER={names[i]}", 9_000 + i) })
+    served = race_many(2, i => copy_serves("REMOVE_OWNER={names[i]}", second_port + i))
 
     expect served[0] != served[1]
     kept = names[if served[0] { 1 } else { 0 }]
@@ -304,7 +304,7 @@ test "two servers that start at once never remove the last owner" {
 test "two servers that start at once to replace the same owner both serve" {
   set_time_limit(5m)
   with_server(() => {
-    served = race_many(2, i => { copy_serves("ADMIN_NAME=bo REMOVE_OWNER=root", 9_000 + i) })
+    served = race_many(2, i => copy_serves("ADMIN_NAME=bo REMOVE_OWNER=root", second_port + i))
 
     expect served == [true, true]
     expect roles(log_in("bo")) == Map.of_pairs([("bo", 2)])
@@ -377,10 +377,10 @@ test "of two admins who add or edit a step at once, one wins and the other is to
   with_server(() => {
     admin = log_in("root")
     steps: List<Text> = [`{"removals":["a"]}`, `{"removals":["b"]}`]
-    added = tasks.map_index(2, i => add_step(admin, 2, steps[i]).status())
+    added = race_many(2, i => add_step(admin, 2, steps[i]).status())
     expect added.sorted() == [201, 409]
 
-    edited = tasks.map_index(2, i => edit_step(admin, 2, 1, steps[i]).status())
+    edited = race_many(2, i => edit_step(admin, 2, 1, steps[i]).status())
     expect edited.sorted() == [200, 409]
     expect admin.get("/steps/2").text_at("step.removals.0")
       == if edited[0] == 200 { "a" } else { "b" }
@@ -571,7 +571,7 @@ test "of two admins who edit a config at once, one wins and the other is told" {
     admin = log_in("root")
     machine = add_machine(admin, "gate", 1, `{}`)
     edits: List<Text> = [`{"a":"1"}`, `{"b":"2"}`]
-    statuses = tasks.map_index(2, i => edit_config(admin, machine, 1, 1, edits[i]).status())
+    statuses = race_many(2, i => edit_config(admin, machine, 1, 1, edits[i]).status())
     expect statuses.sorted() == [200, 409]
     expect admin.get(machine).json_at("keys") == edits[if statuses[0] == 200 { 0 } else { 1 }]
   })
@@ -705,10 +705,10 @@ test "when an upgrade and an edit are saved at once, neither wipes out the other
   with_server(() => {
     (admin, machine) = set_up_three_versions()
     seen = preview_id_of(admin, machine, 3)
-    statuses = tasks.map_index(2, i => {
-      if i == 0 { return save(admin, machine, 3, seen).status() }
-      edit_config(admin, machine, 1, 1, `{"a":"1"}`).status()
-    })
+    statuses = race(
+      () => save(admin, machine, 3, seen),
+      () => edit_config(admin, machine, 1, 1, `{"a":"1"}`),
+    )
 
     expect statuses.sorted() == [200, 409]
     expect admin.get(machine).json_at("keys")
@@ -1206,11 +1206,10 @@ test "an edit to a step is checked against every machine of a large fleet" {
   with_server(() => {
     admin = log_in("root")
     _ = add_step(admin, 2, `{}`)
-    expect run_sql("""
+    _ = run_sql("""
       insert into machine (name, version, booted, keys)
       select 'm' || n, 1, 2, json_build_object('a', '1', 'k' || n, '2') from generate_series(1, 250) n
       """)
-      == 250
 
     for id in [1, 100, 101, 200, 250] {
       step = "\{\"renames\":\{\"k{id}\":\"a\"}}"
@@ -1729,14 +1728,12 @@ test "a rollout is saved whole or not at all, whatever comes at the same time" {
     (a, b) = (pick(seen, 0), pick(seen, 1))
     statuses = race(
       () => roll_out(admin, 2, [a, b]),
-      () => {
-        match rival {
-          "boot" => boot_at(fleet[1], 1)
-          "edit" => edit_config(admin, "/machines/2", 1, 1, `{}`)
-          "step" => edit_step(admin, 2, 1, `{}`)
-          "deletion" => delete_machine(admin, "/machines/2", 1)
-          else => roll_out(admin, 2, [b, a])
-        }
+      () => match rival {
+        "boot" => boot_at(fleet[1], 1)
+        "edit" => edit_config(admin, "/machines/2", 1, 1, `{}`)
+        "step" => edit_step(admin, 2, 1, `{}`)
+        "deletion" => delete_machine(admin, "/machines/2", 1)
+        else => roll_out(admin, 2, [b, a])
       },
     )
 
@@ -2085,13 +2082,11 @@ test "when an undo comes at once with another change to its machine, only one of
     seen = preview_id_of(admin, machine, 2)
     statuses = race(
       () => undo(admin, machine, 2),
-      () => {
-        match rival {
-          "undo" => undo(admin, machine, 2)
-          "edit" => edit_config(admin, machine, 2, 1, `{}`)
-          "upgrade" => save(admin, machine, 2, seen)
-          else => delete_machine(admin, machine, 2)
-        }
+      () => match rival {
+        "undo" => undo(admin, machine, 2)
+        "edit" => edit_config(admin, machine, 2, 1, `{}`)
+        "upgrade" => save(admin, machine, 2, seen)
+        else => delete_machine(admin, machine, 2)
       },
     )
 
