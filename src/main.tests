@@ -1,6 +1,5 @@
 // These tests run the real server beside an empty database, on a simulated network and clock.
 import json
-import keys { FakeKeys }
 import sql { Sql }
 import tasks
 import server/access_test { Customer }
@@ -12,13 +11,16 @@ import server/scenarios {
 import server/test_db
 import server/two_worlds
 import ./fleet_model { Fleet, ModelMachine, ModelStep, Refused }
+import ./scenes/helpers/replies {
+  column, everything, expect_about, expect_bad_field, expect_error, frozen_versions,
+}
+import ./scenes/helpers/requests {
+  Pick, add_admin, add_machine, add_step, boot_at, delete_machine, edit_config, edit_step,
+  issue_key, log_in, password, pick, preview, preview_and_save, preview_id_of, preview_rollout,
+  probe, roll_out, save, try_add_machine, try_login, undo, with_key,
+}
 
 with scenarios
-
-const password: Str = "a password for tests"
-
-// The test database accepts any client, so its password is empty.
-with Keys, KeyChecks = FakeKeys.with_keys([("DATABASE_URL", "".bytes)])
 
 const first_owner: List<Text> = ["ADMIN_NAME=root", "ADMIN_PASSWORD={password}"]
 
@@ -53,35 +55,12 @@ fn run_sql(statement: sql.Statement, hold: Duration = 0s) -> Int {
   }
 }
 
-fn try_login(name: Str, given: Str) -> Reply {
-  anonymous().post("/login", json.object().put("name", name).put("password", given).finish())
-}
-
-fn log_in(name: Str) -> TestClient { as_user(name).with_login(try_login(name, password)) }
-
-fn expect_error(reply: Reply, status: Int, code: Str) {
-  expect reply.status() == status
-  expect reply.text_at("code") == code
-}
-
-fn expect_bad_field(reply: Reply, field: Str) {
-  expect reply.status() == 400
-  expect reply.text_at("field") == field
-}
-
 test "the first admin signs in with the password from the settings" {
   with_server(() => {
     expect try_login("root", password).text_at("token") != ""
     expect try_login("root", "some other password").status() == 401
     expect try_login("nobody", password).status() == 401
   })
-}
-
-// ## Admins
-
-fn add_admin(by: TestClient, name: Str, given: Str = password) -> Reply {
-  body = json.object().put("name", name).put("first_password", password).put("password", given)
-  by.post("/admins", body.finish())
 }
 
 test "a session ends at a logout or a new password" {
@@ -155,8 +134,6 @@ test "no owner can remove another" {
       and add_admin(log_in("root"), "bo").status() == 201
   })
 }
-
-// ## Removing an owner
 
 // Each admin's role, by name.
 fn roles(admin: TestClient) -> Map<Text, Int> {
@@ -311,16 +288,6 @@ test "two servers that start at once to replace the same owner both serve" {
   })
 }
 
-// ## Steps
-
-fn add_step(admin: TestClient, version: Int, step: Str) -> Reply {
-  admin.post("/steps", "\{\"version\":{version},\"step\":{step}}")
-}
-
-fn edit_step(admin: TestClient, version: Int, revision: Int, step: Str) -> Reply {
-  admin.put("/steps/{version}", "\{\"revision\":{revision},\"step\":{step}}")
-}
-
 test "steps are added in order, with no gaps" {
   with_server(() => {
     admin = log_in("root")
@@ -385,25 +352,6 @@ test "of two admins who add or edit a step at once, one wins and the other is to
     expect admin.get("/steps/2").text_at("step.removals.0")
       == if edited[0] == 200 { "a" } else { "b" }
   })
-}
-
-// ## Machines
-
-fn try_add_machine(admin: TestClient, name: Str, version: Int, held: Str) -> Reply {
-  admin.post("/machines", "\{\"name\":\"{name}\",\"version\":{version},\"keys\":{held}}")
-}
-
-// Returns the machine's path.
-fn add_machine(admin: TestClient, name: Str, version: Int, held: Str) -> Text {
-  "/machines/{try_add_machine(admin, name, version, held).int_at("id")}"
-}
-
-fn edit_config(admin: TestClient, machine: Str, revision: Int, version: Int, held: Str) -> Reply {
-  admin.put(machine, "\{\"revision\":{revision},\"version\":{version},\"keys\":{held}}")
-}
-
-fn delete_machine(admin: TestClient, machine: Str, revision: Int) -> Reply {
-  admin.delete("{machine}?revision={revision}")
 }
 
 test "an admin adds, edits and deletes a machine, which outlasts a restart" {
@@ -577,8 +525,6 @@ test "of two admins who edit a config at once, one wins and the other is told" {
   })
 }
 
-// ## Upgrades
-
 const first_keys: Str = `{"tty":"ttyS0,9600","quiet":"yes","root":"sda1"}`
 const second_keys: Str = `{"console":"ttyS0,9600","root":"sda1","timeout":"5"}`
 const third_keys: Str = `{"port":"ttyS0","baud":"9600","root":"sda1","timeout":"5"}`
@@ -594,23 +540,6 @@ fn set_up_three_versions() -> (TestClient, Text) {
   _ = add_step(admin, 3, `{"splits":{"console":{"separator":",","into":["port","baud"]}}}`)
   machine = add_machine(admin, "gate", 1, first_keys)
   (admin, machine)
-}
-
-fn preview(admin: TestClient, machine: Str, version: Int) -> Reply {
-  admin.get("{machine}/upgrade?version={version}")
-}
-
-fn preview_id_of(admin: TestClient, machine: Str, version: Int) -> Text {
-  preview(admin, machine, version).text_at("preview_id")
-}
-
-fn save(admin: TestClient, machine: Str, version: Int, preview_id: Str) -> Reply {
-  body = json.object().put("version", version).put("preview_id", preview_id)
-  admin.post("{machine}/upgrade", body.finish())
-}
-
-fn preview_and_save(admin: TestClient, machine: Str, version: Int) -> Reply {
-  save(admin, machine, version, preview_id_of(admin, machine, version))
 }
 
 test "a preview shows the diff and saves nothing, and saving it twice is saving it once" {
@@ -753,14 +682,6 @@ test "a step can be edited until a saved upgrade has gone through it" {
   })
 }
 
-fn frozen_versions(admin: TestClient) -> List<Int> {
-  listed = admin.get("/steps")
-  List
-    .filled_by(listed.int_at("items.size"), at => at)
-    .filter(at => listed.json_at("items.{at}.is_frozen") == "true")
-    .map(at => listed.int_at("items.{at}.version"))
-}
-
 test "a saved upgrade freezes every step that it went through, and no other" {
   with_server(() => {
     admin = log_in("root")
@@ -833,17 +754,6 @@ test "the database itself refuses an edit that isn't counted, or to delete a ste
     expect run_sql("update machine set keys = '\{}', revision = 2") > 0
     expect run_sql("update upgrade_step set step = '\{}', revision = 2") > 0
   })
-}
-
-// ## Booting
-
-fn issue_key(admin: TestClient, machine: Str, given: Str = password) -> Reply {
-  body = json.object().put("label", "factory").put("password", given)
-  admin.post("{machine}/api-keys", body.finish())
-}
-
-fn with_key(issued: Reply) -> TestClient {
-  as_user("machine").with_header("authorization", "Bearer {issued.text_at("key")}")
 }
 
 test "a machine gets its config at any version from the stored one on, and no upgrade is saved" {
@@ -1035,15 +945,6 @@ test "a key that's issued as its machine is deleted doesn't outlive it" {
   })
 }
 
-// ## Last boots
-
-fn boot_at(machine: TestClient, version: Int) -> Reply { machine.get("/boot?version={version}") }
-
-// One field of each of a reply's items, as JSON.
-fn column(listed: Reply, field: Str) -> List<Text> {
-  List.filled_by(listed.int_at("items.size"), at => listed.json_at("items.{at}.{field}"))
-}
-
 const disk_step: Str =
   `{"renames":{"disk":"root"},"splits":{"console":{"separator":",","into":["port","baud"]}}}`
 
@@ -1097,10 +998,6 @@ test "a machine's last boot can go down, outlasts a restart, and is shown wherev
   })
 }
 
-fn probe(machine: TestClient, version: Int) -> Reply {
-  machine.call("HEAD", "/boot?version={version}", "")
-}
-
 test "a HEAD gets the status that a boot would, and isn't one" {
   with_server(() => {
     (admin, machine, gate) = set_up_gate()
@@ -1114,17 +1011,6 @@ test "a HEAD gets the status that a boot would, and isn't one" {
     expect preview_rollout(admin, 2).text_at("items.0.status") == "waiting"
     expect_about(preview_and_save(admin, machine, 2), "breaks_boot", 1)
   })
-}
-
-fn expect_about(reply: Reply, code: Str, id: Int) {
-  expect_error(reply, 409, code)
-  expect reply.text_at("field") == "machines.{id}"
-}
-
-// All that an admin can see of the machines and the steps.
-fn everything(admin: TestClient) -> List<Text> {
-  ids = column(admin.get("/machines"), "id")
-  ids.map(id => admin.get("/machines/{id}").body) + [admin.get("/steps").body]
 }
 
 test "an edit or a saved upgrade that would break a machine's last boot changes nothing" {
@@ -1309,8 +1195,6 @@ test "machines that were added before boots were recorded have no last boot" {
     expect admin.get("/machines/1").int_at("booted") == 1
   })
 }
-
-// ## Boots that wait
 
 // A statement takes none of a test's time, so this makes an edit to the step last until `time` is
 // up.
@@ -1559,12 +1443,6 @@ test "whatever is queued on either copy, a boot waits for one edit at most" (
   }))
 }
 
-// ## Rollouts
-
-fn preview_rollout(admin: TestClient, version: Int) -> Reply {
-  admin.get("/rollout?version={version}")
-}
-
 fn changed_keys(listed: Reply, at: Int) -> List<Text> {
   List.filled_by(
     listed.int_at("items.{at}.changes.size"),
@@ -1625,20 +1503,6 @@ test "the pages of a rollout's preview have each machine that's below its versio
     second = admin.get("/rollout?version=3&limit=2&after={first.text_at("next")}")
     expect column(second, "id") == ["4"] and not second.contains(`"next"`)
   })
-}
-
-// A machine's id, and the `preview_id` to send for it.
-type Pick = (Int, Text)
-
-fn roll_out(admin: TestClient, version: Int, picks: [Pick]) -> Reply {
-  listed = picks.map(
-    ((id, preview_id)) => json.object().put("id", id).put("preview_id", preview_id).finish()
-  )
-  admin.post("/rollout", "\{\"version\":{version},\"machines\":[{listed.join(",")}]}")
-}
-
-fn pick(listed: Reply, at: Int) -> Pick {
-  (listed.int_at("items.{at}.id"), listed.text_at("items.{at}.preview_id"))
 }
 
 test "a rollout saves every machine as it was previewed, or none" {
@@ -1836,8 +1700,6 @@ test "a save that's waiting for its turn is refused once its admin has signed ou
   })
 }
 
-// ## Steps that thaw
-
 test "a step can be edited again once every machine that was saved through it is deleted" {
   with_server(() => {
     admin = log_in("root")
@@ -1920,8 +1782,6 @@ test "a step that an older build froze stays frozen" {
   })
 }
 
-// ## Undoing an edit
-
 fn kept_edits() -> List<List<Text?>> {
   test_db.rows("select machine_id, revision, version, keys::text from last_edit order by 1")
 }
@@ -1941,10 +1801,6 @@ test "only what a machine's latest edit replaced is kept, and only until the mac
     expect delete_machine(admin, machine, 3).status() == 204
     expect kept_edits() == [["2", "1", "2", `{"a":"1"}`]]
   })
-}
-
-fn undo(admin: TestClient, machine: Str, revision: Int) -> Reply {
-  admin.post("{machine}/undo", json.object().put("revision", revision).finish())
 }
 
 fn expect_config(reply: Reply, revision: Int, held: Str) {
@@ -2163,9 +2019,6 @@ test "an edit by an older build can't be undone, and nor can the one before it" 
     expect_config(undo(admin, "/machines/1", 5), 6, `{"a":"2"}`)
   })
 }
-
-// ## The server beside a model
-// In each round, an admin previews an upgrade, others make some changes, and the first then saves.
 
 type Which = gate | door
 type StepVersion = Int where 2 <= it <= 4
@@ -2446,8 +2299,6 @@ test "the server previews, saves and refuses the rollouts that the model does" (
     }
   })
 }
-
-// ## Access
 
 fn set_up_machine(name: Str) -> Customer {
   _ = add_admin(log_in("root"), "{name}-admin")
