@@ -11,6 +11,11 @@ import server/scenarios {
 import server/test_db
 import server/two_worlds
 import ./fleet_model { Fleet, ModelMachine, ModelStep, Refused }
+import ./scenes/helpers/direct { run_sql }
+import ./scenes/helpers/fleets {
+  disk_step, first_keys, many_keys, second_keys, set_up_four, set_up_gate, set_up_three_versions,
+  set_up_two_keys, third_keys,
+}
 import ./scenes/helpers/replies {
   column, everything, expect_about, expect_bad_field, expect_error, frozen_versions,
 }
@@ -18,6 +23,10 @@ import ./scenes/helpers/requests {
   Pick, add_admin, add_machine, add_step, boot_at, delete_machine, edit_config, edit_step,
   issue_key, log_in, password, pick, preview, preview_and_save, preview_id_of, preview_rollout,
   probe, roll_out, save, try_add_machine, try_login, undo, with_key,
+}
+import ./scenes/helpers/timing {
+  after, crowd_size, long_edit, on_copy, race, race_many, second_port, stall_step, timed,
+  with_second_copy,
 }
 
 with scenarios
@@ -39,20 +48,6 @@ table OlderBuild    | migrations: Int {
 fn with_server_after(build: OlderBuild, inserts: [Sql], scene: fn()) {
   migrations = database.Migrations.steps[..build.migrations]
   test_db.run(main, migrations, settings: first_owner, inserts: inserts, scene)
-}
-
-// Runs the statement without going through the server, and keeps its locks for `hold`. Returns how
-// many rows it reached.
-fn run_sql(statement: sql.Statement, hold: Duration = 0s) -> Int {
-  var connection = test_db.of_scene()
-  connection.idle_transaction_timeout = none
-  with db.Pool = db.new_pool(), db.Db = connection {
-    db.transaction_no_retry(tx => {
-      count = tx.execute_and_count(statement)
-      _ = tasks.sleep(hold)
-      count
-    })
-  }
 }
 
 test "the first admin signs in with the password from the settings" {
@@ -384,10 +379,6 @@ test "a machine is added at a version that exists, and edited at the version tha
   })
 }
 
-fn many_keys(count: Int) -> Text {
-  json.encode(Map.of_pairs(List.filled_by(count, n => ("k{n}", "v"))))
-}
-
 test "keys that couldn't all be kept as they were sent are refused" {
   with_server(() => {
     admin = log_in("root")
@@ -523,23 +514,6 @@ test "of two admins who edit a config at once, one wins and the other is told" {
     expect statuses.sorted() == [200, 409]
     expect admin.get(machine).json_at("keys") == edits[if statuses[0] == 200 { 0 } else { 1 }]
   })
-}
-
-const first_keys: Str = `{"tty":"ttyS0,9600","quiet":"yes","root":"sda1"}`
-const second_keys: Str = `{"console":"ttyS0,9600","root":"sda1","timeout":"5"}`
-const third_keys: Str = `{"port":"ttyS0","baud":"9600","root":"sda1","timeout":"5"}`
-
-// Returns a signed-in admin, and a machine at the first of three versions.
-fn set_up_three_versions() -> (TestClient, Text) {
-  admin = log_in("root")
-  _ = add_step(
-    admin,
-    2,
-    `{"renames":{"tty":"console"},"removals":["quiet"],"defaults":{"timeout":"5"}}`,
-  )
-  _ = add_step(admin, 3, `{"splits":{"console":{"separator":",","into":["port","baud"]}}}`)
-  machine = add_machine(admin, "gate", 1, first_keys)
-  (admin, machine)
 }
 
 test "a preview shows the diff and saves nothing, and saving it twice is saving it once" {
@@ -776,15 +750,6 @@ test "a machine gets its config at any version from the stored one on, and no up
   })
 }
 
-// Returns a signed-in admin, a machine whose `disk` step 2 renames, and a client that has its key.
-fn set_up_gate() -> (TestClient, Text, TestClient) {
-  admin = log_in("root")
-  _ = add_step(admin, 2, `{"renames":{"disk":"root"}}`)
-  machine = add_machine(admin, "gate", 1, `{"disk":"sda1"}`)
-  gate = with_key(issue_key(admin, machine))
-  (admin, machine, gate)
-}
-
 test "an edit can't take a config past a step" {
   with_server(() => {
     (admin, machine, gate) = set_up_gate()
@@ -945,26 +910,6 @@ test "a key that's issued as its machine is deleted doesn't outlive it" {
   })
 }
 
-const disk_step: Str =
-  `{"renames":{"disk":"root"},"splits":{"console":{"separator":",","into":["port","baud"]}}}`
-
-// Returns a signed-in admin, and a client for each of the machines a, b, c and d. Their ids are 1
-// to 4, and they're all at version 1. Step 2 is the last, and c can't take it.
-fn set_up_four() -> (TestClient, List<TestClient>) {
-  admin = log_in("root")
-  _ = add_step(admin, 2, disk_step)
-  configs: List<(Text, Text)> = [
-    ("a", `{"disk":"sda1","console":"ttyS0,9600"}`),
-    ("b", `{"disk":"sdb1"}`),
-    ("c", `{"console":"tty0"}`),
-    ("d", `{"disk":"sdd1"}`),
-  ]
-
-  fleet =
-    configs.map(((name, held)) => with_key(issue_key(admin, add_machine(admin, name, 1, held))))
-  (admin, fleet)
-}
-
 test "a boot that gets its config is recorded, and changes nothing else" {
   with_server(() => {
     (admin, fleet) = set_up_four()
@@ -1104,16 +1049,6 @@ test "an edit to a step is checked against every machine of a large fleet" {
   })
 }
 
-// Makes `count` calls at once. The test is run again with them in other orders.
-fn race_many<R>(count: Int, call: concurrent fn(Int) -> R) -> List<R> {
-  simulate(only: [], () => tasks.map_index(count, call))
-}
-
-// Like `race_many`, for two requests. Returns their statuses.
-fn race(first: concurrent fn() -> Reply, second: concurrent fn() -> Reply) -> List<Int> {
-  race_many(2, i => if i == 0 { first().status() } else { second().status() })
-}
-
 test "when a machine boots as an edit or a save would break that boot, only one of them happens" {
   set_time_limit(5m)
   is_upgrade = each(false, true)
@@ -1133,15 +1068,6 @@ test "when a machine boots as an edit or a save would break that boot, only one 
       == if statuses[0] == 200 { "{version}" } else { "null" }
     expect boot_at(gate, version).status() == statuses[0]
   })
-}
-
-// Returns a signed-in admin, and a client for a machine that has the keys a and b. Steps 2 and 3
-// do nothing.
-fn set_up_two_keys() -> (TestClient, TestClient) {
-  admin = log_in("root")
-  _ = (add_step(admin, 2, `{}`), add_step(admin, 3, `{}`))
-  gate = with_key(issue_key(admin, add_machine(admin, "gate", 1, `{"a":"1","b":"2"}`)))
-  (admin, gate)
 }
 
 test "when a machine boots as an edit to a step would break that boot, only one of them happens" {
@@ -1196,42 +1122,7 @@ test "machines that were added before boots were recorded have no last boot" {
   })
 }
 
-// A statement takes none of a test's time, so this makes an edit to the step last until `time` is
-// up.
-fn stall_step(version: Int, time: Duration) {
-  _ = run_sql("select 1 from upgrade_step where version = {version} for no key update", hold: time)
-}
-
-fn after<R>(delay: Duration, f: fn() -> R) -> R {
-  _ = tasks.sleep(delay)
-  f()
-}
-
-const second_port = 9_000
-
-// Runs the scene with a second copy of the server at `second_port`.
-fn with_second_copy(scene: fn()) {
-  process = start_command("PORT={second_port}")
-  wait_for(1m, () => process.stdout().contains("ready"))
-  scene()
-  process.signal(:term)
-  _ = process.wait_for_exit(1m)
-}
-
-fn on_copy(client: TestClient, is_second: Bool) -> TestClient {
-  if is_second { client.with_port(second_port) } else { client }
-}
-
 data Ask { version: AnyVersion, is_on_second: Bool }
-
-// An edit that leaves step 3 empty. It's sent after 1 second, and is under way until the 10th.
-fn long_edit(admin: TestClient) {
-  revision = admin.get("/steps/3").int_at("revision")
-  (_, edited) =
-    tasks.all(() => stall_step(3, 10s), () => after(1s, () => edit_step(admin, 3, revision, `{}`)))
-
-  expect edited.status() == 200
-}
 
 // Sends the boots a second apart, during a long edit.
 fn boot_during_edit(admin: TestClient, machine: TestClient, asks: [Ask]) -> List<Reply> {
@@ -1263,9 +1154,6 @@ test "a boot that was kept waiting doesn't overwrite a later one, unless that's 
     expect admin.get(machine).int_at("booted") == 2
   }))
 }
-
-// More than a server has connections to the database.
-const crowd_size = 20
 
 type Asks = List<Ask> where 2 <= it.size <= 4
 
@@ -1344,12 +1232,6 @@ test "a machine that's deleted as it boots gets its config, or is told that it's
     expect statuses[0] is 200 | 401 | 404 and statuses[1] == 204
     expect test_db.rows("select * from boot_order").is_empty()
   })
-}
-
-fn timed(f: fn() -> Reply) -> (Reply, Duration) {
-  began = Clock.monotonic()
-  reply = f()
-  (reply, Clock.monotonic() - began)
 }
 
 test "a boot waits for the edit that's under way, and not for those behind it" {
