@@ -2,14 +2,11 @@
 import json
 import sql { Sql }
 import tasks
-import server/access_test { Customer }
 import server/db { Schema }
 import server/scenarios {
-  Reply, TestClient, anonymous, as_user, checkpoint, day, kill, move_clock, set_peer, start,
-  start_command, wait, wait_for,
+  Reply, TestClient, anonymous, checkpoint, day, kill, move_clock, set_peer, start, wait,
 }
 import server/test_db
-import server/two_worlds
 import ./fleet_model { Fleet, ModelMachine, ModelStep, Refused }
 import ./scenes/helpers/direct { run_sql }
 import ./scenes/helpers/fleets {
@@ -25,262 +22,28 @@ import ./scenes/helpers/requests {
   probe, roll_out, save, try_add_machine, try_login, undo, with_key,
 }
 import ./scenes/helpers/timing {
-  after, crowd_size, long_edit, on_copy, race, race_many, second_port, stall_step, timed,
-  with_second_copy,
+  after, crowd_size, long_edit, on_copy, race, race_many, stall_step, timed, with_second_copy,
 }
 
 with scenarios
 
 const first_owner: List<Text> = ["ADMIN_NAME=root", "ADMIN_PASSWORD={password}"]
 
-fn with_server(scene: fn()) {
+pub fn with_server(scene: fn()) {
   test_db.run(main, database.Migrations.steps, settings: first_owner, scene)
 }
 
 // Each had only the first so many of the migrations in database.stet.
-table OlderBuild    | migrations: Int {
-  before_booted     | 16
-  before_last_edit  | 19
-  before_saved_from | 20
+pub table OlderBuild | migrations: Int {
+  before_booted      | 16
+  before_last_edit   | 19
+  before_saved_from  | 20
 }
 
 // Starts the server on a database that an older build left, with the rows that `inserts` add.
-fn with_server_after(build: OlderBuild, inserts: [Sql], scene: fn()) {
+pub fn with_server_after(build: OlderBuild, inserts: [Sql], scene: fn()) {
   migrations = database.Migrations.steps[..build.migrations]
   test_db.run(main, migrations, settings: first_owner, inserts: inserts, scene)
-}
-
-test "the first admin signs in with the password from the settings" {
-  with_server(() => {
-    expect try_login("root", password).text_at("token") != ""
-    expect try_login("root", "some other password").status() == 401
-    expect try_login("nobody", password).status() == 401
-  })
-}
-
-test "a session ends at a logout or a new password" {
-  with_server(() => {
-    (laptop, desk, phone) = (log_in("root"), log_in("root"), log_in("root"))
-    expect laptop.post("/logout", "").status() == 204
-    expect laptop.get("/steps").status() == 401 and desk.get("/steps").status() == 200
-
-    body = json.object().put("password", password).put("new_password", "a newer password")
-    renewed = as_user("root").with_login(desk.post("/password", body.finish()))
-    expect phone.get("/steps").status() == 401 and renewed.get("/steps").status() == 200
-    expect try_login("root", password).status() == 401
-    expect try_login("root", "a newer password").status() == 200
-  })
-}
-
-test "a session ends after 12 idle hours" {
-  with_server(() => {
-    (used, idle) = (log_in("root"), log_in("root"))
-    move_clock(12h - 1m)
-    expect used.get("/steps").status() == 200
-    move_clock(2m)
-    expect idle.get("/steps").status() == 401 and used.get("/steps").status() == 200
-  })
-}
-
-test "a session ends after 30 days, however much it's used" {
-  with_server(() => {
-    admin = log_in("root")
-    for _ in 0..72 {
-      move_clock(10h - 1s)
-      expect admin.get("/steps").status() == 200
-    }
-
-    move_clock(2m)
-    expect admin.get("/steps").status() == 401
-  })
-}
-
-test "only an owner adds and removes admins, and a removed admin's machines still boot" {
-  with_server(() => {
-    root = log_in("root")
-    (ann_id, bo_id) = (add_admin(root, "ann").text_at("id"), add_admin(root, "bo").text_at("id"))
-    expect add_admin(root, "ann").status() == 409
-    expect add_admin(root, "cy", "some other password").status() == 403
-
-    ann = log_in("ann")
-    gate = with_key(issue_key(ann, add_machine(ann, "gate", 1, `{}`)))
-    expect add_admin(ann, "cy").status() == 403 and ann.delete("/admins/{bo_id}").status() == 403
-    expect root.delete("/admins/{root.get("/admins").text_at("items.0.id")}").status() == 403
-
-    expect root.delete("/admins/{ann_id}").status() == 204
-    expect ann.get("/machines").status() == 401 and try_login("ann", password).status() == 401
-    expect root.get("/admins").int_at("items.size") == 2
-    expect boot_at(gate, 1).status() == 200
-  })
-}
-
-test "no owner can remove another" {
-  with_server(() => {
-    kill()
-    start(["ADMIN_NAME=second"])
-    second = log_in("second")
-    listed = second.get("/admins")
-    expect listed.int_at("items.size") == 2
-    for at in 0..2 {
-      expect second.delete("/admins/{listed.text_at("items.{at}.id")}").status() == 403
-    }
-
-    expect add_admin(second, "ann").status() == 201
-      and add_admin(log_in("root"), "bo").status() == 201
-  })
-}
-
-// Each admin's role, by name.
-fn roles(admin: TestClient) -> Map<Text, Int> {
-  listed = admin.get("/admins")
-  Map.of_pairs(List.filled_by(listed.int_at("items.size"), at => {
-    (listed.text_at("items.{at}.name"), listed.int_at("items.{at}.role"))
-  }))
-}
-
-test "an owner is replaced in one restart, and the keys that they issued go on working" {
-  with_server(() => {
-    root = log_in("root")
-    ann_id = add_admin(root, "ann").text_at("id")
-    gate = with_key(issue_key(root, add_machine(root, "gate", 1, `{}`)))
-
-    start(["ADMIN_NAME=root2", "REMOVE_OWNER=ROOT"])
-    expect root.get("/admins").status() == 401 and try_login("root", password).status() == 401
-    root2 = log_in("root2")
-    expect roles(root2) == Map.of_pairs([("ann", 1), ("root2", 2)])
-    expect boot_at(gate, 1).status() == 200
-
-    listed = root2.get("/admins")
-    for (added, removed) in [("root2", "ROOT"), ("root", ""), ("ROOT", "")] {
-      start(["ADMIN_NAME={added}", "REMOVE_OWNER={removed}"])
-      expect root2.get("/admins").body == listed.body
-    }
-
-    start(["ADMIN_NAME=root3"])
-    root3 = log_in("root3")
-    expect root3.delete("/admins/{listed.text_at("items.1.id")}").status() == 403
-    expect root3.delete("/admins/{ann_id}").status() == 204
-  })
-}
-
-test "REMOVE_OWNER removes neither the only owner nor an ordinary admin" {
-  with_server(() => {
-    root = log_in("root")
-    _ = add_admin(root, "ann")
-
-    kill()
-    refused = start_command("ADMIN_NAME= REMOVE_OWNER=root")
-    expect refused.wait_for_exit(1m) == 2
-    expect refused.stderr().contains("only owner") and refused.stdout() == ""
-
-    for (name, is_warned) in [("ann", true), ("nobody", true), ("", false)] {
-      since = checkpoint()
-      start(["ADMIN_NAME=", "REMOVE_OWNER={name}"])
-      expect since.was_logged("REMOVE_OWNER") == is_warned
-      expect roles(root) == Map.of_pairs([("root", 2), ("ann", 1)])
-    }
-
-    expect try_login("root", password).status() == 200
-      and try_login("ann", password).status() == 200
-  })
-}
-
-test "a new admin may have a removed owner's name, even with REMOVE_OWNER left in place" {
-  with_server(() => {
-    start(["ADMIN_NAME=root2", "REMOVE_OWNER=root"])
-    expect add_admin(log_in("root2"), "root").status() == 201
-    start([])
-    expect roles(log_in("root")) == Map.of_pairs([("root2", 2), ("root", 1)])
-  })
-}
-
-// Starts another copy of the server, and stops it if it serves. Returns whether it did.
-fn copy_serves(variables: Str, port: Int = second_port) -> Bool {
-  process = start_command("PORT={port} {variables}")
-  wait_for(1m, () => process.stdout().contains("ready") or process.exit_code() is not none)
-  if process.exit_code() is some(code) {
-    expect code == 2 and process.stderr().contains("only owner") and process.stdout() == ""
-    return false
-  }
-
-  process.signal(:term)
-  _ = process.wait_for_exit(1m)
-  true
-}
-
-type Person = root | ann | bo
-data Startup { added: Person?, removed: Person? }
-type Startups = List<Startup> where 1 <= it.size <= 5
-
-// The first copy serves throughout, and has to notice what the others do.
-test "after any startups, just those who weren't removed get in" (startups: Startups) {
-  set_time_limit(5m)
-  with_server(() => {
-    _ = add_admin(log_in("root"), "ann")
-    var expected = Map<Text, Int>(), sessions = Map<Text, TestClient>()
-    for (name, role) in [("root", 2), ("ann", 1)] {
-      expected[name] = role
-      sessions[name] = log_in(name)
-    }
-
-    for startup in startups {
-      (added, removed) = (startup.added?.name else "", startup.removed?.name else "")
-      is_new = added != "" and not sessions.has(added)
-      if is_new { expected[added] = 2 }
-      is_owner = expected.get(removed) == 2
-      is_refused = is_owner and expected.count((_, role) => role == 2) == 1
-      if is_owner and not is_refused { _ = expected.swap_remove(removed) }
-
-      expect copy_serves("ADMIN_NAME={added} REMOVE_OWNER={removed}") == not is_refused
-      if is_new {
-        sessions[added] = if expected.has(added) { log_in(added) } else { anonymous() }
-      }
-
-      for name, session in sessions {
-        status = if expected.has(name) { 200 } else { 401 }
-        expect session.get("/admins").status() == status
-        expect try_login(name, password).status() == status
-        if expected.has(name) { expect roles(session) == expected }
-      }
-    }
-  })
-}
-
-test "REMOVE_OWNER matches the spellings that a login does, and none brings the owner back" {
-  with_server(() => {
-    expect copy_serves("ADMIN_NAME='Émile B'")
-    spelling = each("Émile B", "éMILE b", " Émile B ", "E\u{301}mile B", "Emile B", "Émile  B", "%")
-    is_match = try_login(spelling, password).status() == 200
-    expect copy_serves("ADMIN_NAME= REMOVE_OWNER='{spelling}'")
-    expect roles(log_in("root")).has("Émile B") == not is_match
-    if is_match {
-      expect copy_serves("ADMIN_NAME='{spelling}'")
-      expect try_login(spelling, password).status() == 401
-    }
-  })
-}
-
-test "two servers that start at once never remove the last owner" {
-  set_time_limit(5m)
-  with_server(() => {
-    expect copy_serves("ADMIN_NAME=bo")
-    names: List<Text> = ["root", "bo"]
-    served = race_many(2, i => copy_serves("REMOVE_OWNER={names[i]}", second_port + i))
-
-    expect served[0] != served[1]
-    kept = names[if served[0] { 1 } else { 0 }]
-    expect roles(log_in(kept)) == Map.of_pairs([(kept, 2)])
-  })
-}
-
-test "two servers that start at once to replace the same owner both serve" {
-  set_time_limit(5m)
-  with_server(() => {
-    served = race_many(2, i => copy_serves("ADMIN_NAME=bo REMOVE_OWNER=root", second_port + i))
-
-    expect served == [true, true]
-    expect roles(log_in("bo")) == Map.of_pairs([("bo", 2)])
-  })
 }
 
 test "steps are added in order, with no gaps" {
@@ -836,38 +599,6 @@ test "a machine that boots while its upgrade is saved gets the same config eithe
   })
 }
 
-test "a key reaches only its own machine, until it's revoked or the machine is deleted" {
-  with_server(() => {
-    (admin, gate) = set_up_three_versions()
-    door = add_machine(admin, "door", 1, `{"root":"sdb1"}`)
-    (gate_key, spare, door_key) =
-      (issue_key(admin, gate), issue_key(admin, gate), issue_key(admin, door))
-    expect boot_at(with_key(door_key), 1).json_at("keys") == `{"root":"sdb1"}`
-
-    listed = admin.get("{gate}/api-keys")
-    expect listed.int_at("items.size") == 2 and not listed.contains(gate_key.text_at("key"))
-    expect admin.delete("{door}/api-keys/{spare.text_at("id")}").status() == 404
-    expect admin.delete("{gate}/api-keys/{gate_key.text_at("id")}").status() == 204
-    expect boot_at(with_key(gate_key), 1).status() == 401
-    expect boot_at(with_key(spare), 1).json_at("keys") == first_keys
-
-    _ = delete_machine(admin, door, 1)
-    _ = add_machine(admin, "door", 1, `{}`)
-    expect boot_at(with_key(door_key), 1).status() == 401
-  })
-}
-
-test "a key outlasts its issuer's session and password, and years without a boot" {
-  with_server(() => {
-    (admin, machine) = set_up_three_versions()
-    gate = with_key(issue_key(admin, machine))
-    body = json.object().put("password", password).put("new_password", "a newer password")
-    expect admin.post("/password", body.finish()).status() == 200
-    move_clock(day * 365 * 20)
-    expect boot_at(gate, 1).json_at("keys") == first_keys
-  })
-}
-
 // A machine that got a 401 or a 404 would take its key for revoked, or itself for deleted.
 test "while the database is down, callers are told to try again, and then they get in as before" {
   with_server(() => {
@@ -884,29 +615,6 @@ test "while the database is down, callers are told to try again, and then they g
     expect boot_at(gate, 1).json_at("keys") == first_keys
     expect boot_at(gate, 3).json_at("keys") == third_keys
     expect save(admin, machine, 2, seen).json_at("keys") == second_keys
-  })
-}
-
-test "issuing a key takes the admin's password, and a machine that exists" {
-  with_server(() => {
-    (admin, machine) = set_up_three_versions()
-    expect issue_key(admin, machine, "some other password").status() == 403
-    expect issue_key(admin, "/machines/999").status() == 404
-    expect admin.get("{machine}/api-keys").int_at("items.size") == 0
-  })
-}
-
-test "a key that's issued as its machine is deleted doesn't outlive it" {
-  set_time_limit(5m)
-  with_server(() => {
-    (admin, machine) = set_up_three_versions()
-    replies = race_many(2, i => {
-      if i == 0 { return issue_key(admin, machine) }
-      delete_machine(admin, machine, 1)
-    })
-
-    expect replies[1].status() == 204
-    if replies[0].status() != 404 { expect boot_at(with_key(replies[0]), 1).status() == 401 }
   })
 }
 
@@ -2179,87 +1887,5 @@ test "the server previews, saves and refuses the rollouts that the model does" (
       expect_same(reply, () => twins.model.roll_out(chosen, round.target, as_seen))
       twins.compare()
     }
-  })
-}
-
-fn set_up_machine(name: Str) -> Customer {
-  _ = add_admin(log_in("root"), "{name}-admin")
-  renewal = json.object().put("password", password).put("new_password", password).finish()
-  admin = as_user("admin").with_login(log_in("{name}-admin").post("/password", renewal))
-
-  step = `{"renames":{"a":"b","c":"d"},"removals":["e"],"defaults":{"f":"1","g":"2"},`
-    + `"splits":{"console":{"separator":",","into":["port","baud"]}}}`
-  version = admin.get("/steps").int_at("items.size") + 2
-  _ = add_step(admin, version, step)
-  _ = edit_step(admin, version, 1, step)
-  _ = add_step(admin, version + 1, `{}`)
-  _ = admin.get("/steps?after={admin.get("/steps?limit=1").text_at("next")}")
-
-  machine = add_machine(admin, name, 1, json.object().put("host", "{name}.example").finish())
-  booting = with_key(issue_key(admin, machine))
-  _ = boot_at(booting, 2)
-  _ = edit_config(admin, machine, 1, 1, json.object().put("host", "{name}.test").finish())
-  _ = undo(admin, machine, 2)
-  _ = edit_config(admin, machine, 3, 1, json.object().put("host", "{name}.invalid").finish())
-
-  // These are at the rollout's version already, so it works each time that it's sent.
-  spares = ["a", "b"].map(n => (try_add_machine(admin, "{name}-{n}", 1, `{}`).int_at("id"), Text()))
-  _ = roll_out(admin, 1, spares)
-  Customer {
-    people: [booting],
-    staff: [log_in("root"), admin],
-    staff_only: ["/steps/*", "/machines/*", "/rollout", "/admins/*", "/password", "/logout"],
-    never_changes: [
-      ([booting], "select id, name, revision, version, saved_from, keys::text from machine"),
-      ([booting], "select machine_id, revision, version, keys::text from last_edit"),
-      ([booting], "select version, revision, is_frozen, step::text from upgrade_step"),
-    ],
-  }
-}
-
-// This finds each route by itself, including any that's added later.
-test "each route keeps machines apart, and away from what's for admins" {
-  set_time_limit(5m)
-  access_test.run(with_server, set_up_machine, read_rows: test_db.rows)
-}
-
-test "a machine can't tell what's in another's config, even from a refusal" {
-  set_time_limit(5m)
-  two_worlds.run(with_server, worlds => {
-    (admin, gate) = set_up_three_versions()
-    door = with_key(issue_key(admin, add_machine(admin, "door", 1, `{"tty":"unsplit"}`)))
-    _ = worlds.secretly_either(
-      owner: admin,
-      outsiders: [door, anonymous()],
-      () => edit_config(admin, gate, 1, 1, `{"tty":"hunter2,1"}`),
-      () => {
-        _ = edit_config(admin, gate, 1, 1, `{"disk":"swordfish","root":"sdb"}`)
-        preview_and_save(admin, gate, 3)
-      },
-    )
-
-    // The door gets a config at the first two, and a refusal at the others.
-    worlds.also_get(["/boot?version=1", "/boot?version=2", "/boot?version=3", "/boot?version=4"])
-  })
-}
-
-test "a stranger gets nothing, and neither a session nor a key stands in for the other" {
-  with_server(() => {
-    (admin, machine) = set_up_three_versions()
-    for path in [
-      "/boot?version=1",
-      "/steps",
-      "/steps/2",
-      "/machines",
-      "/admins",
-      "/rollout?version=2",
-      machine,
-    ] {
-      expect anonymous().get(path).status() == 401
-    }
-
-    expect boot_at(admin, 1).status() == 401
-    expect add_step(with_key(issue_key(admin, machine)), 4, `{}`).status() == 401
-    expect admin.get("/steps/4").status() == 404
   })
 }
