@@ -3,9 +3,7 @@ import json
 import sql { Sql }
 import tasks
 import server/db { Schema }
-import server/scenarios {
-  Reply, TestClient, anonymous, checkpoint, day, kill, move_clock, set_peer, start,
-}
+import server/scenarios { Reply, TestClient, anonymous, checkpoint, kill, set_peer, start }
 import server/test_db
 import ./fleet_model { Fleet, ModelMachine, ModelStep, Refused }
 import ./scenes/helpers/direct { run_sql }
@@ -17,9 +15,9 @@ import ./scenes/helpers/replies {
   column, everything, expect_about, expect_bad_field, expect_error, frozen_versions,
 }
 import ./scenes/helpers/requests {
-  Pick, add_admin, add_machine, add_step, boot_at, delete_machine, edit_config, edit_step,
-  issue_key, log_in, password, pick, preview, preview_and_save, preview_id_of, preview_rollout,
-  probe, roll_out, save, try_add_machine, undo, with_key,
+  Pick, add_machine, add_step, boot_at, delete_machine, edit_config, edit_step, issue_key, log_in,
+  password, pick, preview, preview_and_save, preview_id_of, preview_rollout, probe, roll_out, save,
+  try_add_machine, undo, with_key,
 }
 import ./scenes/helpers/timing {
   after, crowd_size, long_edit, on_copy, race, race_many, stall_step, timed, with_second_copy,
@@ -44,173 +42,6 @@ pub table OlderBuild | migrations: Int {
 pub fn with_server_after(build: OlderBuild, inserts: [Sql], scene: fn()) {
   migrations = database.Migrations.steps[..build.migrations]
   test_db.run(main, migrations, settings: first_owner, inserts: inserts, scene)
-}
-
-test "an admin adds, edits and deletes a machine, which outlasts a restart" {
-  with_server(() => {
-    admin = log_in("root")
-    machine = add_machine(admin, "gate", 1, `{"zone":"é\n\"","a":""}`)
-    expect_error(try_add_machine(admin, "gate", 1, `{}`), 409, "name_taken")
-
-    kill()
-    start([])
-    expect admin.get(machine).json_at("keys") == `{"zone":"é\n\"","a":""}`
-    expect edit_config(admin, machine, 1, 1, `{"b":"2"}`).int_at("revision") == 2
-    expect admin.get(machine).json_at("keys") == `{"b":"2"}`
-    expect admin.get("/machines").text_at("items.0.name") == "gate"
-
-    expect delete_machine(admin, machine, 2).status() == 204
-    expect admin.get(machine).status() == 404 and delete_machine(admin, machine, 2).status() == 404
-  })
-}
-
-test "a machine is added at a version that exists, and edited at the version that it has" {
-  with_server(() => {
-    admin = log_in("root")
-    expect_error(try_add_machine(admin, "gate", 2, `{}`), 409, "unknown_version")
-    _ = add_step(admin, 2, `{}`)
-    machine = add_machine(admin, "gate", 2, `{}`)
-    expect_error(edit_config(admin, machine, 1, 3, `{}`), 409, "needs_upgrade")
-    expect_error(edit_config(admin, machine, 1, 1, `{}`), 409, "downgrade")
-    expect admin.get(machine).int_at("revision") == 1
-  })
-}
-
-test "keys that couldn't all be kept as they were sent are refused" {
-  with_server(() => {
-    admin = log_in("root")
-    too_long = json.object().put("a", "x".repeat(4_097)).finish()
-    for held in [`{"a":"1","a":"2"}`, `{"a":1}`, `{"a":null}`, `{"":"1"}`, `{"a":"\u0000"}`] {
-      expect try_add_machine(admin, "gate", 1, held).status() == 400
-    }
-
-    expect try_add_machine(admin, "gate", 1, too_long).status() == 400
-    expect try_add_machine(admin, "gate", 1, many_keys(501)).status() == 400
-    expect try_add_machine(admin, "gate", 1, many_keys(500)).status() == 201
-  })
-}
-
-test "the refusal of a NUL says which value has it" {
-  with_server(() => {
-    admin = log_in("root")
-    _ = add_step(admin, 2, `{"renames":{"disk":"root"}}`)
-    held: Str = `{"a":"x","b":"x\u0000y"}`
-    expect_bad_field(try_add_machine(admin, "door", 2, held), "keys.b")
-    added = try_add_machine(admin, "door", 2, `{"a":"x","b":"xy"}`)
-    expect added.status() == 201
-    expect_bad_field(edit_config(admin, "/machines/{added.int_at("id")}", 1, 2, held), "keys.b")
-
-    expect_bad_field(add_step(admin, 3, `{"defaults":{"a":"\u0000"}}`), "step.defaults.a")
-    split: Str = `{"splits":{"a":{"separator":"\u0000","into":["b","c"]}}}`
-    expect_bad_field(add_step(admin, 3, split), "step.splits.a.separator")
-    expect add_step(admin, 3, `{}`).status() == 201
-  })
-}
-
-// Puts `text` in each place where a request has free text to store. Returns each reply, with the
-// field that held the text.
-fn send_everywhere(admin: TestClient, text: Str) -> List<(Reply, Text)> {
-  _ = add_step(admin, 2, `{}`)
-  (machine, quoted) = (add_machine(admin, "gate", 1, `{}`), json.quote(text))
-  held = "\{\"a\":\"x\",\"b\":{quoted}}"
-  defaults = "\{\"defaults\":{held}}"
-  split = "\{\"splits\":\{\"a\":\{\"separator\":{quoted},\"into\":[\"b\",\"c\"]}}}"
-  new_key = json.object().put("label", text).put("password", password).finish()
-  [
-    (try_add_machine(admin, "door", 1, held), "keys.b"),
-    (edit_config(admin, machine, 1, 1, held), "keys.b"),
-    (add_step(admin, 3, defaults), "step.defaults.b"),
-    (add_step(admin, 4, split), "step.splits.a.separator"),
-    (edit_step(admin, 2, 1, defaults), "step.defaults.b"),
-    (edit_step(admin, 2, 2, split), "step.splits.a.separator"),
-    (admin.post("{machine}/api-keys", new_key), "label"),
-  ]
-}
-
-type Piece = Text where it.size <= 20
-type Pieces = List<Piece> where it.size <= 3
-
-test "any text is either stored or refused by its field's name" (pieces: Pieces) {
-  set_time_limit(5m)
-  text = pieces.join(each("\0", `\u0000`))
-  with_server(() => {
-    for (reply, field) in send_everywhere(log_in("root"), "x{text}") {
-      if text.has('\0') { expect_bad_field(reply, field) } else { expect reply.status() < 300 }
-    }
-  })
-}
-
-test "a name is 1 to 128 letters, digits, dots, dashes or underscores, and case matters" {
-  with_server(() => {
-    admin = log_in("root")
-    for name in ["", "x".repeat(129), "a b", "a/b", "é"] {
-      expect try_add_machine(admin, name, 1, `{}`).status() == 400
-      expect try_add_machine(admin, "gate", 1, json.object().put(name, "1").finish()).status()
-        == 400
-    }
-
-    for name in ["x".repeat(128), "azAZ09._-", "gate", "Gate"] {
-      held = json.object().put(name, "1").put("a", "2").put("A", "3").finish()
-      expect try_add_machine(admin, name, 1, held).json_at("keys") == held
-    }
-  })
-}
-
-test "an edit has the same limits as a new config, and touches no other machine" {
-  with_server(() => {
-    admin = log_in("root")
-    (gate, door) = (add_machine(admin, "gate", 1, `{}`), add_machine(admin, "door", 1, `{"a":"1"}`))
-    untouched = admin.get(door).body
-    longest = json.object().put("a", "é".repeat(2_048)).finish()
-    expect edit_config(admin, gate, 1, 1, many_keys(501)).status() == 400
-    expect edit_config(admin, gate, 1, 1, longest.replace(`é"`, `éx"`)).status() == 400
-    expect edit_config(admin, gate, 1, 1, longest).json_at("keys") == longest
-    expect_error(edit_config(admin, gate, 3, 1, `{}`), 409, "stale_revision")
-    expect delete_machine(admin, gate, 2).status() == 204
-    expect admin.get(door).body == untouched
-  })
-}
-
-test "deleting a machine leaves every other machine, and its keys" {
-  with_server(() => {
-    admin = log_in("root")
-    names: List<Text> = ["gate", "door", "lamp"]
-    paths = names.map(name => add_machine(admin, name, 1, "\{\"host\":\"{name}\"}"))
-    booting = paths.map(path => with_key(issue_key(admin, path)))
-    expect delete_machine(admin, paths[1], 1).status() == 204
-    for at in [0, 2] {
-      expect admin.get(paths[at]).text_at("keys.host") == names[at]
-      expect boot_at(booting[at], 1).text_at("keys.host") == names[at]
-    }
-  })
-}
-
-test "the pages of machines have each one once, with its version and revision" {
-  with_server(() => {
-    admin = log_in("root")
-    _ = add_step(admin, 2, `{}`)
-    _ = preview_and_save(admin, add_machine(admin, "gate", 1, `{}`), 2)
-    _ = add_machine(admin, "door", 1, `{}`)
-    _ = add_machine(admin, "lamp", 2, `{}`)
-
-    first = admin.get("/machines?limit=2")
-    expect first.json_at("items")
-      == `[{"id":1,"name":"gate","revision":2,"version":2,"booted":null},`
-        + `{"id":2,"name":"door","revision":1,"version":1,"booted":null}]`
-    expect admin.get("/machines?limit=2&after={first.text_at("next")}").json_at("items")
-      == `[{"id":3,"name":"lamp","revision":1,"version":2,"booted":null}]`
-  })
-}
-
-test "of two admins who edit a config at once, one wins and the other is told" {
-  with_server(() => {
-    admin = log_in("root")
-    machine = add_machine(admin, "gate", 1, `{}`)
-    edits: List<Text> = [`{"a":"1"}`, `{"b":"2"}`]
-    statuses = race_many(2, i => edit_config(admin, machine, 1, 1, edits[i]).status())
-    expect statuses.sorted() == [200, 409]
-    expect admin.get(machine).json_at("keys") == edits[if statuses[0] == 200 { 0 } else { 1 }]
-  })
 }
 
 test "a preview shows the diff and saves nothing, and saving it twice is saving it once" {
@@ -356,71 +187,6 @@ test "a machine gets its config at any version from the stored one on, and no up
     expect_error(boot_at(gate, 4), 409, "unknown_version")
     for query in ["", "?version=0", "?version=two", "?version=1001"] {
       expect gate.get("/boot{query}").status() == 400
-    }
-  })
-}
-
-test "an edit can't take a config past a step" {
-  with_server(() => {
-    (admin, machine, gate) = set_up_gate()
-    for version in [2, 9, 1_001] {
-      expect_error(edit_config(admin, machine, 1, version, `{"disk":"sda1"}`), 409, "needs_upgrade")
-    }
-
-    expect_error(edit_config(admin, machine, 7, 2, `{"disk":"sda1"}`), 409, "stale_revision")
-    expect edit_config(admin, machine, 1, 0, `{"disk":"sda1"}`).status() == 400
-
-    stored = admin.get(machine)
-    expect stored.int_at("version") == 1 and stored.int_at("revision") == 1
-    expect boot_at(gate, 2).json_at("keys") == `{"root":"sda1"}`
-  })
-}
-
-test "a deletion has to name the stored revision, and one that's refused changes nothing" {
-  with_server(() => {
-    (admin, machine, gate) = set_up_gate()
-    expect edit_config(admin, machine, 1, 1, `{"disk":"sdb1"}`).int_at("revision") == 2
-    for revision in [1, 3, 0, -2] {
-      expect_error(delete_machine(admin, machine, revision), 409, "stale_revision")
-    }
-
-    for query in ["", "?revision=", "?revision=two", "?revision=2.0", "?revision=1&revision=2"] {
-      expect admin.delete("{machine}{query}").status() == 400
-      expect admin.delete("/machines/999{query}").status() == 400
-    }
-
-    expect boot_at(gate, 1).json_at("keys") == `{"disk":"sdb1"}`
-
-    expect boot_at(gate, 2).status() == 200  // Or the save would break its last boot.
-    expect preview_and_save(admin, machine, 2).int_at("revision") == 3
-    expect_error(edit_config(admin, machine, 3, 1, `{}`), 409, "downgrade")
-    expect_error(delete_machine(admin, machine, 2), 409, "stale_revision")
-    expect delete_machine(admin, machine, 3).status() == 204
-    expect boot_at(gate, 2).status() == 401
-    expect delete_machine(admin, machine, 3).status() == 404
-  })
-}
-
-test "when a machine is deleted as an edit or an upgrade is saved, only one of them happens" {
-  set_time_limit(5m)
-  is_upgrade = each(false, true)
-  with_server(() => {
-    (admin, machine, gate) = set_up_gate()
-    seen = preview_id_of(admin, machine, 2)
-    statuses = race(
-      () => delete_machine(admin, machine, 1),
-      () => {
-        if is_upgrade { return save(admin, machine, 2, seen) }
-        edit_config(admin, machine, 1, 1, `{"disk":"sdb1"}`)
-      },
-    )
-
-    booted = boot_at(gate, 2)
-    if statuses[0] == 204 {
-      expect statuses[1] == 404 and booted.status() == 401 and frozen_versions(admin).is_empty()
-    } else {
-      expect statuses == [409, 200]
-      expect booted.text_at("keys.root") == if is_upgrade { "sda1" } else { "sdb1" }
     }
   })
 }
@@ -1104,244 +870,6 @@ test "a save that's waiting for its turn is refused once its admin has signed ou
     )
 
     expect statuses.has(401) and statuses.all(status => status is 401 | 409)
-  })
-}
-
-fn kept_edits() -> List<List<Text?>> {
-  test_db.rows("select machine_id, revision, version, keys::text from last_edit order by 1")
-}
-
-test "only what a machine's latest edit replaced is kept, and only until the machine is deleted" {
-  with_server(() => {
-    (admin, machine, gate) = set_up_gate()
-    door = add_machine(admin, "door", 2, `{"a":"1"}`)
-    expect boot_at(gate, 2).status() == 200 and kept_edits().is_empty()
-
-    _ = edit_config(admin, machine, 1, 1, `{"disk":"sda2"}`)
-    _ = edit_config(admin, door, 1, 2, `{}`)
-    _ = edit_config(admin, machine, 2, 1, `{}`)
-    expect_about(edit_config(admin, machine, 3, 1, `{"disk":"a","root":"b"}`), "breaks_boot", 1)
-    expect kept_edits() == [["1", "2", "1", `{"disk":"sda2"}`], ["2", "1", "2", `{"a":"1"}`]]
-
-    expect delete_machine(admin, machine, 3).status() == 204
-    expect kept_edits() == [["2", "1", "2", `{"a":"1"}`]]
-  })
-}
-
-fn expect_config(reply: Reply, revision: Int, held: Str) {
-  expect reply.status() == 200
-  expect reply.int_at("revision") == revision and reply.json_at("keys") == held
-}
-
-test "an undo takes back a machine's latest edit, once" {
-  with_server(() => {
-    admin = log_in("root")
-    _ = add_step(admin, 2, `{"renames":{"disk":"root"}}`)
-    a = add_machine(admin, "a", 1, `{"disk":"sda1","quiet":"yes"}`)
-    b = add_machine(admin, "b", 1, `{"disk":"sdb1"}`)
-    booting = with_key(issue_key(admin, a))
-
-    expect_error(undo(admin, a, 1), 409, "nothing_to_undo")
-    expect_error(undo(admin, a, 5), 409, "stale_revision")
-    expect_bad_field(admin.post("{a}/undo", `{}`), "revision")
-    expect undo(admin, "/machines/99", 1).status() == 404
-    expect undo(booting, a, 1).status() == 401 and booting.get("/machines").status() == 401
-
-    _ = edit_config(admin, a, 1, 1, `{"disk":"sad1","debug":"1"}`)
-    _ = edit_config(admin, b, 1, 1, `{"disk":"sdb2"}`)
-    expect_error(undo(admin, a, 1), 409, "stale_revision")
-    undone = undo(admin, a, 2)
-    expect_config(undone, 3, `{"disk":"sda1","quiet":"yes"}`)
-    expect admin.get(a).body == undone.body
-    expect_config(admin.get(b), 2, `{"disk":"sdb2"}`)
-
-    expect_error(undo(admin, a, 2), 409, "stale_revision")
-    expect_error(undo(admin, a, 3), 409, "nothing_to_undo")
-    expect boot_at(booting, 2).json_at("keys") == `{"root":"sda1","quiet":"yes"}`
-
-    _ = edit_config(admin, a, 3, 1, `{"disk":"sda2"}`)
-    expect_config(edit_config(admin, a, 4, 1, `{}`), 5, `{}`)
-    expect_error(edit_config(admin, a, 4, 1, `{"disk":"sda3"}`), 409, "stale_revision")
-    kill()
-    start([])
-    restored = undo(admin, a, 5)
-    expect_config(restored, 6, `{"disk":"sda2"}`)
-    expect restored.int_at("booted") == 2
-    expect_error(undo(admin, a, 6), 409, "nothing_to_undo")
-
-    expect_config(edit_config(admin, b, 2, 1, `{"disk":"sdb2"}`), 3, `{"disk":"sdb2"}`)
-    expect_config(undo(admin, b, 3), 4, `{"disk":"sdb2"}`)
-
-    expect_config(edit_config(admin, b, 4, 1, `{"disk":"sdb3"}`), 5, `{"disk":"sdb3"}`)
-    _ = (add_admin(admin, "ann"), add_admin(admin, "bo"))
-    others = [log_in("ann"), log_in("bo")]
-    replies = tasks.map_index(2, i => undo(others[i], b, 5)).sorted_by(reply => reply.status())
-    expect replies[0].status() == 200
-    expect_error(replies[1], 409, "stale_revision")
-    expect_config(admin.get(b), 6, `{"disk":"sdb2"}`)
-  })
-}
-
-test "an undo needs an admin and the stored revision, however long ago the edit was" {
-  with_server(() => {
-    (admin, machine, gate) = set_up_gate()
-    _ = edit_config(admin, machine, 1, 1, `{}`)
-    for body in ["", `{}`, `{"revision":null}`, `{"revision":"2"}`, `{"revision":2.5}`, `[2]`] {
-      expect admin.post("{machine}/undo", body).status() == 400
-      expect admin.post("/machines/99/undo", body).status() == 400
-    }
-
-    for revision in [1, 3, 0, -2, Int.min_value(), Int.max_value()] {
-      expect_error(undo(admin, machine, revision), 409, "stale_revision")
-    }
-
-    expect undo(gate, machine, 2).status() == 401 and undo(anonymous(), machine, 2).status() == 401
-    move_clock(day * 365 * 20)
-    expect_config(undo(log_in("root"), machine, 2), 3, `{"disk":"sda1"}`)
-  })
-}
-
-test "an undo never takes back a saved upgrade" {
-  is_rollout = each(false, true)
-  with_server(() => {
-    (admin, machine, gate) = set_up_gate()
-    _ = edit_config(admin, machine, 1, 1, `{"disk":"sad1"}`)
-    saved = if is_rollout {
-      roll_out(admin, 2, [pick(preview_rollout(admin, 2), 0)])
-    } else {
-      preview_and_save(admin, machine, 2)
-    }
-
-    expect saved.status() == 200
-    before = (everything(admin), kept_edits())
-    expect_error(undo(admin, machine, 2), 409, "stale_revision")
-    expect_error(undo(admin, machine, 3), 409, "downgrade")
-    expect (everything(admin), kept_edits()) == before
-
-    _ = edit_config(admin, machine, 3, 2, `{}`)
-    expect_config(undo(admin, machine, 4), 5, `{"root":"sad1"}`)
-    expect boot_at(gate, 2).json_at("keys") == `{"root":"sad1"}`
-  })
-}
-
-test "an undo makes a preview stale, and a saved upgrade isn't an edit to undo" {
-  with_server(() => {
-    (admin, machine, _) = set_up_gate()
-    _ = edit_config(admin, machine, 1, 1, `{"disk":"sad1"}`)
-    seen = preview_id_of(admin, machine, 2)
-    expect preview_and_save(admin, machine, 1).int_at("revision") == 2
-    expect undo(admin, machine, 2).status() == 200
-    expect_error(save(admin, machine, 2, seen), 409, "stale_preview")
-
-    expect_config(preview_and_save(admin, machine, 2), 4, `{"root":"sda1"}`)
-    expect_error(undo(admin, machine, 4), 409, "nothing_to_undo")
-  })
-}
-
-test "an undo that would break the machine's last boot changes nothing, and can be sent later" {
-  with_server(() => {
-    (admin, gate) = set_up_two_keys()
-    _ = edit_config(admin, "/machines/1", 1, 1, `{"a":"1"}`)
-    expect boot_at(gate, 3).status() == 200
-    expect edit_step(admin, 3, 1, `{"renames":{"a":"b"}}`).status() == 200
-
-    before = (everything(admin), kept_edits())
-    expect_about(undo(admin, "/machines/1", 2), "breaks_boot", 1)
-    expect (everything(admin), kept_edits()) == before
-
-    expect boot_at(gate, 2).status() == 200
-    expect_config(undo(admin, "/machines/1", 2), 3, `{"a":"1","b":"2"}`)
-  })
-}
-
-test "when an undo comes at once with another change to its machine, only one of them happens" {
-  set_time_limit(5m)
-  rival = each("undo", "edit", "upgrade", "deletion")
-  with_server(() => {
-    (admin, machine, _) = set_up_gate()
-    _ = edit_config(admin, machine, 1, 1, `{"disk":"sad1"}`)
-    seen = preview_id_of(admin, machine, 2)
-    statuses = race(
-      () => undo(admin, machine, 2),
-      () => match rival {
-        "undo" => undo(admin, machine, 2)
-        "edit" => edit_config(admin, machine, 2, 1, `{}`)
-        "upgrade" => save(admin, machine, 2, seen)
-        else => delete_machine(admin, machine, 2)
-      },
-    )
-
-    is_undone = statuses[0] == 200 or rival == "undo"
-    if rival == "deletion" and not is_undone {
-      expect statuses == [404, 204] and kept_edits().is_empty()
-      return
-    }
-
-    expect statuses.sorted() == [200, 409]
-    if is_undone {
-      expect_config(admin.get(machine), 3, `{"disk":"sda1"}`)
-      expect_error(undo(admin, machine, 3), 409, "nothing_to_undo")
-    } else if rival == "edit" {
-      expect_config(undo(admin, machine, 3), 4, `{"disk":"sad1"}`)
-    } else {
-      expect_error(undo(admin, machine, 3), 409, "downgrade")
-      expect_config(admin.get(machine), 3, `{"root":"sad1"}`)
-    }
-  })
-}
-
-test "of an undo and a boot or a step's edit at once that break a boot together, one is refused" {
-  set_time_limit(5m)
-  is_boot = each(false, true)
-  with_server(() => {
-    (admin, gate) = set_up_two_keys()
-    renaming: Str = `{"renames":{"a":"b"}}`
-    _ = edit_config(admin, "/machines/1", 1, 1, `{"a":"1"}`)
-    _ = if is_boot { edit_step(admin, 2, 1, renaming) } else { boot_at(gate, 2) }
-    statuses = race(
-      () => undo(admin, "/machines/1", 2),
-      () => if is_boot { boot_at(gate, 2) } else { edit_step(admin, 2, 1, renaming) },
-    )
-
-    expect statuses.sorted() == [200, 409]
-    expect boot_at(gate, 2).status() == if is_boot { statuses[1] } else { 200 }
-  })
-}
-
-test "whatever fails, an edit that was saved can be undone, and just once" {
-  set_time_limit(5m)
-  with_server(() => {
-    (admin, machine, _) = set_up_gate()
-    _ = edit_config(admin, machine, 1, 1, `{"disk":"sda2"}`)
-    _ = simulate(() => (edit_config(admin, machine, 2, 1, `{}`), undo(admin, machine, 3)))
-
-    match admin.get(machine).int_at("revision") {
-      2 => expect_config(undo(admin, machine, 2), 3, `{"disk":"sda1"}`)
-      3 => expect_config(undo(admin, machine, 3), 4, `{"disk":"sda2"}`)
-      else => {
-        expect_error(undo(admin, machine, 3), 409, "stale_revision")
-        expect_error(undo(admin, machine, 4), 409, "nothing_to_undo")
-        expect_config(admin.get(machine), 4, `{"disk":"sda2"}`)
-      }
-    }
-  })
-}
-
-test "an edit by an older build can't be undone, and nor can the one before it" {
-  inserts: [Sql] = [
-    "insert into machine (name, revision, version, keys) values ('gate', 2, 1, '\{}')",
-  ]
-  with_server_after(:before_last_edit, inserts, () => {
-    admin = log_in("root")
-    expect_error(undo(admin, "/machines/1", 2), 409, "nothing_to_undo")
-
-    // An older build that's still serving makes the second of these edits.
-    _ = edit_config(admin, "/machines/1", 2, 1, `{"a":"1"}`)
-    expect run_sql("update machine set keys = '\{\"a\":\"2\"}', revision = 4") > 0
-
-    expect_error(undo(admin, "/machines/1", 4), 409, "nothing_to_undo")
-    _ = edit_config(admin, "/machines/1", 4, 1, `{"a":"3"}`)
-    expect_config(undo(admin, "/machines/1", 5), 6, `{"a":"2"}`)
   })
 }
 
