@@ -7,8 +7,8 @@ import server/two_worlds
 import /src/main { with_server }
 import ./helpers/fleets { set_up_three_versions }
 import ./helpers/requests {
-  add_admin, add_machine, add_step, boot_at, edit_config, edit_step, issue_key, log_in, password,
-  preview_and_save, roll_out, try_add_machine, undo, with_key,
+  add_admin, add_machine, add_step, boot_at, change_password, edit_config, edit_step, issue_key,
+  log_in, password, preview_and_save, roll_out, try_add_machine, undo, with_key,
 }
 
 with scenarios
@@ -36,8 +36,7 @@ test "a stranger gets nothing, and neither a session nor a key stands in for the
 
 fn set_up_machine(name: Str) -> Customer {
   _ = add_admin(log_in("root"), "{name}-admin")
-  renewal = json.object().put("password", password).put("new_password", password).finish()
-  admin = as_user("admin").with_login(log_in("{name}-admin").post("/password", renewal))
+  admin = as_user("admin").with_login(change_password(log_in("{name}-admin"), password, password))
 
   step = `{"renames":{"a":"b","c":"d"},"removals":["e"],"defaults":{"f":"1","g":"2"},`
     + `"splits":{"console":{"separator":",","into":["port","baud"]}}}`

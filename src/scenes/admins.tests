@@ -5,7 +5,8 @@ import server/scenarios {
 }
 import /src/main { with_server }
 import ./helpers/requests {
-  add_admin, add_machine, boot_at, issue_key, log_in, password, try_login, with_key,
+  add_admin, add_machine, boot_at, change_password, issue_key, log_in, password, try_login,
+  with_key,
 }
 import ./helpers/timing { race_many, second_port }
 
@@ -27,11 +28,19 @@ test "a session ends at a logout or a new password" {
     expect laptop.post("/logout", "").status() == 204
     expect laptop.get("/steps").status() == 401 and desk.get("/steps").status() == 200
 
-    body = json.object().put("password", password).put("new_password", "a newer password")
-    renewed = as_user("root").with_login(desk.post("/password", body.finish()))
+    renewed = as_user("root").with_login(change_password(desk, password, "a newer password"))
     expect phone.get("/steps").status() == 401 and renewed.get("/steps").status() == 200
     expect try_login("root", password).status() == 401
     expect try_login("root", "a newer password").status() == 200
+  })
+}
+
+test "a change of password that gives the wrong one ends no session, and keeps the old one" {
+  with_server(() => {
+    (laptop, desk) = (log_in("root"), log_in("root"))
+    expect change_password(laptop, "some other password", "a newer password").status() == 403
+    expect laptop.get("/steps").status() == 200 and desk.get("/steps").status() == 200
+    expect try_login("root", password).status() == 200
   })
 }
 

@@ -3,7 +3,9 @@ import json
 import server/scenarios { day, move_clock }
 import /src/main { with_server }
 import ./helpers/fleets { first_keys, set_up_three_versions }
-import ./helpers/requests { add_machine, boot_at, delete_machine, issue_key, password, with_key }
+import ./helpers/requests {
+  add_machine, boot_at, change_password, delete_machine, issue_key, password, probe, with_key,
+}
 import ./helpers/timing { race_many }
 
 with scenarios
@@ -14,6 +16,32 @@ test "issuing a key takes the admin's password, and a machine that exists" {
     expect issue_key(admin, machine, "some other password").status() == 403
     expect issue_key(admin, "/machines/999").status() == 404
     expect admin.get("{machine}/api-keys").int_at("items.size") == 0
+  })
+}
+
+test "a request for a key that repeats an idempotency key issues none, and shows none" {
+  with_server(() => {
+    (admin, machine) = set_up_three_versions()
+    repeating = admin.with_header("idempotency-key", "first-key-for-gate")
+    (first, again) = (issue_key(repeating, machine), issue_key(repeating, machine))
+    expect first.status() == 201
+    expect again.status() == 409 and not again.contains(first.text_at("key"))
+
+    expect issue_key(admin, machine).status() == 201
+    expect admin.get("{machine}/api-keys").int_at("items.size") == 2
+  })
+}
+
+test "each of a machine's keys moves its last boot, until it's revoked" {
+  with_server(() => {
+    (admin, machine) = set_up_three_versions()
+    (first, other) = (issue_key(admin, machine), issue_key(admin, machine))
+    expect boot_at(with_key(first), 3).status() == 200 and admin.get(machine).int_at("booted") == 3
+    expect boot_at(with_key(other), 2).status() == 200 and admin.get(machine).int_at("booted") == 2
+
+    expect admin.delete("{machine}/api-keys/{first.text_at("id")}").status() == 204
+    expect probe(with_key(first), 3).status() == 401 and boot_at(with_key(first), 3).status() == 401
+    expect admin.get(machine).int_at("booted") == 2
   })
 }
 
@@ -42,8 +70,7 @@ test "a key outlasts its issuer's session and password, and years without a boot
   with_server(() => {
     (admin, machine) = set_up_three_versions()
     gate = with_key(issue_key(admin, machine))
-    body = json.object().put("password", password).put("new_password", "a newer password")
-    expect admin.post("/password", body.finish()).status() == 200
+    expect change_password(admin, password, "a newer password").status() == 200
     move_clock(day * 365 * 20)
     expect boot_at(gate, 1).json_at("keys") == first_keys
   })

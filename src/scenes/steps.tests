@@ -4,10 +4,12 @@ import server/scenarios { kill, start }
 import /src/main { with_server, with_server_after }
 import ./helpers/direct { run_sql }
 import ./helpers/fleets { first_keys, second_keys, set_up_gate, set_up_three_versions, third_keys }
-import ./helpers/replies { expect_error, frozen_versions }
+import ./helpers/replies {
+  column, expect_about, expect_bad_field, expect_error, frozen_in_page, frozen_versions,
+}
 import ./helpers/requests {
   add_machine, add_step, boot_at, delete_machine, edit_config, edit_step, issue_key, log_in, pick,
-  preview, preview_and_save, preview_id_of, preview_rollout, roll_out, save, with_key,
+  preview, preview_and_save, preview_id_of, preview_rollout, roll_out, save, undo, with_key,
 }
 import ./helpers/timing { race, race_many }
 
@@ -169,6 +171,52 @@ test "a deletion only thaws the steps that no other machine was saved through" {
     expect delete_machine(admin, x, 2).status() == 204
     expect edit_step(admin, 2, 1, `{}`).status() == 200
     expect_error(edit_step(admin, 3, 1, `{}`), 409, "step_frozen")
+  })
+}
+
+test "a step stays frozen through its machine's edit and undo, and not for a new one of that name" {
+  with_server(() => {
+    (admin, _, gate) = set_up_gate()
+    _ = (add_step(admin, 3, `{}`), boot_at(gate, 2))
+    b = add_machine(admin, "b", 1, `{}`)
+    expect preview_and_save(admin, b, 2).status() == 200 and frozen_versions(admin) == [2]
+    expect edit_config(admin, b, 2, 2, `{"x":"1"}`).status() == 200
+    expect frozen_versions(admin) == [2]
+    expect undo(admin, b, 3).status() == 200 and frozen_versions(admin) == [2]
+
+    expect_error(edit_step(admin, 2, 7, `{}`), 409, "step_frozen")
+    expect_bad_field(edit_step(admin, 2, 1, `{"defaults":{"x":"\u0000"}}`), "step.defaults.x")
+    expect edit_step(admin, 4, 1, `{}`).status() == 404
+
+    expect delete_machine(admin, b, 4).status() == 204
+    new_b = add_machine(admin, "b", 2, `{}`)
+    expect frozen_versions(admin).is_empty()
+    split_disk: Str = `{"splits":{"disk":{"separator":":","into":["bus","slot"]}}}`
+    expect_error(edit_step(admin, 2, 7, split_disk), 409, "stale_revision")
+    expect_about(edit_step(admin, 2, 1, split_disk), "breaks_boot", 1)
+    expect admin.get("/steps/2").int_at("revision") == 1
+
+    // The rollout leaves c alone, since it's at that version already.
+    _ = add_machine(admin, "c", 3, `{}`)
+    saved = roll_out(admin, 3, [(4, "x"), (3, preview_id_of(admin, new_b, 3))])
+    expect saved.status() == 200
+    expect column(saved, "name") == [`"c"`, `"b"`] and column(saved, "revision") == ["1", "2"]
+    expect frozen_versions(admin) == [3]
+  })
+}
+
+test "each page of the steps says which of them are frozen" {
+  with_server(() => {
+    admin = log_in("root")
+    for version in 2..=102 { expect add_step(admin, version, `{}`).status() == 201 }
+    _ = preview_and_save(admin, add_machine(admin, "b", 2, `{}`), 3)
+    _ = preview_and_save(admin, add_machine(admin, "d", 100, `{}`), 102)
+
+    first = admin.get("/steps")
+    second = admin.get("/steps?after={first.text_at("next")}")
+    expect column(first, "version") == List.filled_by(100, at => "{at + 2}")
+    expect column(second, "version") == ["102"] and not second.contains(`"next"`)
+    expect frozen_in_page(first) == [3, 101] and frozen_in_page(second) == [102]
   })
 }
 

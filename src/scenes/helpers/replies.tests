@@ -21,8 +21,9 @@ pub fn column(listed: Reply, field: Str) -> List<Text> {
   List.filled_by(listed.int_at("items.size"), at => listed.json_at("items.{at}.{field}"))
 }
 
-pub fn frozen_versions(admin: TestClient) -> List<Int> {
-  listed = admin.get("/steps")
+pub fn frozen_versions(admin: TestClient) -> List<Int> { frozen_in_page(admin.get("/steps")) }
+
+pub fn frozen_in_page(listed: Reply) -> List<Int> {
   List
     .filled_by(listed.int_at("items.size"), at => at)
     .filter(at => listed.json_at("items.{at}.is_frozen") == "true")

@@ -12,6 +12,11 @@ pub fn try_login(name: Str, given: Str) -> Reply {
 
 pub fn log_in(name: Str) -> TestClient { as_user(name).with_login(try_login(name, password)) }
 
+pub fn change_password(admin: TestClient, given: Str, new_password: Str) -> Reply {
+  body = json.object().put("password", given).put("new_password", new_password)
+  admin.post("/password", body.finish())
+}
+
 pub fn add_admin(by: TestClient, name: Str, given: Str = password) -> Reply {
   body = json.object().put("name", name).put("first_password", password).put("password", given)
   by.post("/admins", body.finish())
