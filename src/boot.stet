@@ -1,9 +1,10 @@
-// A machine fetches its config, at the version that its firmware understands.
+// A machine fetches its config, at the version that its firmware understands. Most boots only read
+// (`boot_as_before`). One that may change or settle `booted` goes on to `boot_in_order`.
 import error
 import server/db { Db, Tx }
 import server/http
 import server/verbs { Verbs }
-import ./access
+import ./access { OwnMachine }
 import ./boot_order
 import ./locks
 import ./machines { Machine }
@@ -51,18 +52,15 @@ fn fetch_config(caller: http.SignedIn<Text>, request: http.Request, wanted: Want
 
   (own, version) = (access.own_machine(caller), wanted.version)
   if request.method != "GET" { return db.snapshot(tx => look_up(edit tx, own, version)) }
-  if db.snapshot(tx => boot_as_before(edit tx, own, version)) is some(config) { return config }
 
   // As a route that writes, this would lock the key and then the machine. A deletion locks them in
   // the other order, so a machine that kept booting could put off its own deletion for good.
-  db.beside_the_request(() => {
-    number = db.transaction(tx => boot_order.arrive(edit tx, own, version))
-      else return db.snapshot(tx => look_up(edit tx, own, version))
-    Queue.boots.run(() => db.transaction(tx => boot_and_record(edit tx, own, version, number)))
-  })
+  db.snapshot(tx => boot_as_before(edit tx, own, version))
+    else db.beside_the_request(() => boot_in_order(own, version))
 }
 
-fn look_up(edit tx: Tx, own: access.OwnMachine, version: Version) -> Config {
+// The machine's config at that version. This records no boot.
+fn look_up(edit tx: Tx, own: OwnMachine, version: Version) -> Config {
   claim if fails { Tx.one<Machine> returned none or is_blocked(version) }
 
   machine = error.found(tx.one<Machine>("select * from {own}"))
@@ -71,7 +69,7 @@ fn look_up(edit tx: Tx, own: access.OwnMachine, version: Version) -> Config {
 
 // Most boots are at the version that's recorded, with no earlier one to overrule. Those take no
 // lock and write nothing. Returns none for any other.
-fn boot_as_before(edit tx: Tx, own: access.OwnMachine, version: Version) -> Config? {
+fn boot_as_before(edit tx: Tx, own: OwnMachine, version: Version) -> Config? {
   claim if fails { is_blocked(version) }
 
   machine =
@@ -79,7 +77,17 @@ fn boot_as_before(edit tx: Tx, own: access.OwnMachine, version: Version) -> Conf
   schema.upgraded(edit tx, machine.config(), version).config
 }
 
-fn boot_and_record(edit tx: Tx, own: access.OwnMachine, version: Version, number: Int) -> Config {
+// Takes a number before it waits for anything, so that the last boot to be asked for decides.
+fn boot_in_order(own: OwnMachine, version: Version) -> Config {
+  arrival = db.transaction(tx => boot_order.arrive(edit tx, own, version))
+  match arrival {
+    :decided => db.snapshot(tx => look_up(edit tx, own, version))
+    :undecided(number) =>
+      Queue.boots.run(() => db.transaction(tx => boot_and_record(edit tx, own, version, number)))
+  }
+}
+
+fn boot_and_record(edit tx: Tx, own: OwnMachine, version: Version, number: Int) -> Config {
   // A version is only recorded once the machine's config has been upgraded to it.
   claim before Db.write {
     any schema.upgraded returned upgraded { is_own_upgrade(upgraded.config, version) }
@@ -109,6 +117,6 @@ fn boot_and_record(edit tx: Tx, own: access.OwnMachine, version: Version, number
   upgraded.config
 }
 
-fn record(edit tx: Tx, own: access.OwnMachine, id: Int, version: Version) {
+fn record(edit tx: Tx, own: OwnMachine, id: Int, version: Version) {
   tx.must_change("update {own} set booted = {version} where id = {id}")
 }

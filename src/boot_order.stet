@@ -17,9 +17,13 @@ pub fn if_settled(own: OwnMachine) -> OwnMachine {
     """)
 }
 
-// Returns the boot's number. If `booted` is its version already, it's sure of a config (NOTES.md,
-// rule 9), so it decides here, and this returns none. Fails with 404 if the machine is gone.
-pub fn arrive(edit tx: Tx, own: OwnMachine, version: Version) -> Int? {
+pub type Arrival =
+  | decided         // `booted` is this boot's version already, so there's nothing left to record.
+  | undecided(Int)  // If the boot gets a config, it has to call `decide` with this number.
+
+// Gives a boot its number. One at the `booted` version is sure of a config (NOTES.md, rule 9), so
+// it decides at once. Fails with 404 if the machine is gone.
+pub fn arrive(edit tx: Tx, own: OwnMachine, version: Version) -> Arrival {
   number = error.found(tx.execute_one<Int>("""
     insert into {access.boot_order(own)} (machine_id) select id from {own} for key share
     on conflict (machine_id) do update set asked = boot_order.asked + 1 returning asked
@@ -27,7 +31,7 @@ pub fn arrive(edit tx: Tx, own: OwnMachine, version: Version) -> Int? {
 
   // That locked the row, so no earlier boot changes `booted` from here on.
   is_as_before = tx.one<Int>("select id from {own} where booted = {version}") is not none
-  if is_as_before and decide(edit tx, own, number) { none } else { number }
+  if is_as_before and decide(edit tx, own, number) { :decided } else { :undecided(number) }
 }
 
 // Call this for a boot that gets a config. Returns false if a later one has decided. Otherwise
