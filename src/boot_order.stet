@@ -3,11 +3,9 @@
 // their own, since a rollout can keep the machine's row locked for seconds.
 import error
 import sql { Row }
-import tasks
 import server/db { Tx }
 import server/row
 import ./access { Admin, OwnMachine }
-import ./locks
 import ./upgrade { Version }
 
 // The machine, unless one of its boots may still be waiting to decide.
@@ -44,29 +42,12 @@ pub fn decide(edit tx: Tx, own: OwnMachine, number: Int) -> Bool {
   changed > 0
 }
 
-// `decided` goes up with each boot that's recorded.
-data Backlog is Row { is_empty: Bool, decided: Int }
+// The fleet's boots that have a number and haven't decided. `decided` goes up with each that does.
+pub data Backlog is Row { is_empty: Bool, decided: Int }
 
-fn backlog(admin: Admin, edit tx: Tx) -> Backlog {
+pub fn backlog(admin: Admin, edit tx: Tx) -> Backlog {
   row.required(tx.one<Backlog>("""
     select count(*) filter (where asked > decided) = 0 as is_empty, coalesce(sum(decided), 0) as decided
     from {access.boot_order_for_admin(admin)}
     """))
-}
-
-const pause = 100ms
-const max_pauses = 20
-
-// Call this before an edit takes the steps. Only a few of the boots that the last edit held up are
-// waiting at the lock, and the rest are in some server's queue. One that was refused or gave up
-// looks like one of those, so this only waits while they're moving.
-pub fn let_waiting_boots_through(admin: Admin, edit tx: Tx) {
-  var before = backlog(admin, edit tx)
-  for _ in 0..max_pauses {
-    if before.is_empty { return }
-    _ = tasks.sleep(pause)
-    now = backlog(admin, edit tx)
-    if now.decided == before.decided and locks.try_take_steps(edit tx) { return }
-    before = now
-  }
 }

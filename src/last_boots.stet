@@ -26,7 +26,7 @@ pub fn check(steps: Steps, machine: Machine, config: Config, edit work: Work) {
   }
 }
 
-// Call this after writing the step, with `locks.take_steps`. It fails as `check` does for the
+// Call this after writing the step, with the steps taken. It fails as `check` does for the
 // lowest id that the step would break, which rolls the write back.
 pub fn check_step(admin: Admin, edit tx: Tx, version: Version) {
   // The steps are read again here, as they now are.

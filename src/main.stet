@@ -61,8 +61,12 @@ claim before machines.save_config(_, _, _, machine, _, _) inside db.transaction 
 // The steps are locked for each such write, and its handler claims to read them after that.
 claim before machines.save_config inside db.transaction { locks.hold_steps returned _ }
 
-// These each claim to wait for the other writers first, so no line of them forms ahead of a boot.
-claim never uses locks.take_steps except [schema.add_step, schema.replace_step]
+// A step's writer waits for the others first, so no line of them forms ahead of a boot.
+claim never uses locks.lock_steps except [schema.add_step, schema.replace_step]
+
+claim before locks.lock_steps inside schema.add_step, schema.replace_step {
+  locks.wait_for_other_writers returned _
+}
 
 // A config is checked against its machine's last boot by every stored step on the way there.
 claim before machines.save_config(_, _, steps, machine, _, _) inside db.transaction {

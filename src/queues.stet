@@ -1,5 +1,7 @@
-// A transaction that waits for a lock keeps one of this server's 14 connections for transactions.
-// So those that may wait or work for long queue here first, which leaves some for arriving boots.
+// A server has 16 connections to the database, unless SQL_POOL says otherwise. The library keeps
+// two for statements outside a transaction, which leaves 14. A transaction keeps its connection
+// while it waits for a lock, so those that may wait or work for long queue here first. The queues
+// let in 12 at once, so they always leave two for arriving boots and other short transactions.
 import error
 import tasks
 import server/http

@@ -8,7 +8,6 @@ import server/owned
 import server/row
 import server/verbs { Verbs }
 import ./access { Admin }
-import ./boot_order
 import ./last_boots
 import ./locks
 import ./nul
@@ -207,10 +206,7 @@ fn add_in_turn(admin: Admin, new: NewStep) -> Created<ShownStep> {
 }
 
 fn add_step(admin: Admin, edit tx: Tx, new: NewStep) -> Created<ShownStep> {
-  claim before locks.take_steps { locks.wait_for_other_writers returned _ }
-
   nul.refuse_in_step("step", new.step)
-  locks.wait_for_other_writers(edit tx)
   locks.take_steps(edit tx)
   next = latest_version(edit tx) + 1
   if new.version != next {
@@ -242,8 +238,7 @@ fn replace_step(admin: Admin, edit tx: Tx, version: Version, edited: StepEdit) -
     }
   }
 
-  claim before find_step { locks.take_steps returned _ }
-  claim before locks.take_steps { locks.wait_for_other_writers returned _ }
+  claim before find_step { locks.lock_steps returned _ }
 
   // The fleet is checked against the step as it's written.
   claim before Db.write { last_boots.check_step never called }
@@ -252,9 +247,7 @@ fn replace_step(admin: Admin, edit tx: Tx, version: Version, edited: StepEdit) -
   }
 
   nul.refuse_in_step("step", edited.step)
-  locks.wait_for_other_writers(edit tx)
-  boot_order.let_waiting_boots_through(admin, edit tx)
-  locks.take_steps(edit tx)
+  locks.take_steps_after_boots(admin, edit tx)
   stored = find_step(admin, edit tx, version)
   if stored.is_frozen {
     fail error.conflict("A saved upgrade has used this step. Add a new one.", code: "step_frozen")
