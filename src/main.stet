@@ -25,6 +25,7 @@ import ./previews
 import ./refusals
 import ./rollouts
 import ./schema
+import ./step_routes
 
 // Only these write the machines, their boots, their last edits and the steps, so that a new route
 // can't go round their claims.
@@ -37,12 +38,12 @@ claim never uses Db.write except [
   machines.add_machine,
   machines.save_config,
   machines.delete_machine,
-  schema.add_step,
-  schema.replace_step,
+  step_routes.add_step,
+  step_routes.replace_step,
 ]
 
 // Nothing else writes a step's row, so saves of different machines can't deadlock on one.
-claim never uses access.steps_for_admin except [schema.add_step, schema.replace_step]
+claim never uses access.steps_for_admin except [step_routes.add_step, step_routes.replace_step]
 
 // A stored config is only replaced by an admin's edit, its undo or an approved upgrade, and only in
 // the transaction that locked and read it.
@@ -62,9 +63,9 @@ claim before machines.save_config(_, _, _, machine, _, _) inside db.transaction 
 claim before machines.save_config inside db.transaction { locks.hold_steps returned _ }
 
 // A step's writer waits for the others first, so no line of them forms ahead of a boot.
-claim never uses locks.lock_steps except [schema.add_step, schema.replace_step]
+claim never uses locks.lock_steps except [step_routes.add_step, step_routes.replace_step]
 
-claim before locks.lock_steps inside schema.add_step, schema.replace_step {
+claim before locks.lock_steps inside step_routes.add_step, step_routes.replace_step {
   locks.wait_for_other_writers returned _
 }
 
@@ -111,7 +112,7 @@ fn add_routes(edit router: http.Router<Text>) {
   router.ignore_idempotency_keys()
 
   admins.add_routes(edit router)
-  schema.add_routes(edit router)
+  step_routes.add_routes(edit router)
   machines.add_routes(edit router)
   last_edits.add_routes(edit router)
   previews.add_routes(edit router)
