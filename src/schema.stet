@@ -11,7 +11,7 @@ import ./work { Work }
 import ./access
 
 // `version` is the one that the step leads to, and `revision` goes up at each edit.
-data StoredStep is Row { version: Version, revision: Int, step: json.AsText<Step> }
+pub data StoredStep is Row { version: Version, revision: Int, step: json.AsText<Step> }
 
 pub fn latest_version(edit tx: Tx) -> Version {
   row.required(tx.one<Version?>("select max(version) from {access.steps()}")) else first_version

@@ -12,7 +12,7 @@ import ./last_boots
 import ./locks
 import ./nul
 import ./queues { Queue }
-import ./schema
+import ./schema { StoredStep }
 import ./step { Step }
 import ./upgrade { Version }
 
@@ -23,23 +23,37 @@ pub fn add_routes(edit router: http.Router<Text>) {
   router.with(schema.many_upgrades, group => group.write("PUT /steps/:version", replace_in_turn))
 }
 
-data ShownStep is Json, Row {
+data ShownStep is Row {
   version: Version,
   revision: Int,
-  is_frozen: Bool,
+  is_frozen_now: Bool,
   step: json.AsText<Step>,
 }
 
+ShownStep is Json { is_frozen_now as "is_frozen" }
+
 // While a machine that was saved through a step exists, every other has to go through the same one.
-// That's worked out from the machines, so that no save or deletion has to write a step.
+// That's worked out from the machines, so that no save or deletion has to write a step. The column
+// `is_frozen` only marks the steps that an older build froze for good.
 fn shown_steps(admin: Admin) -> sql.Rows<ShownStep> {
   """
     select version, revision, step, is_frozen or coalesce(version <@ (
       select range_agg(int8range(saved_from, machine.version, '(]'))
       from {access.machines_for_admin(admin)} where saved_from is not null
-    ), false) as is_frozen
+    ), false) as is_frozen_now
     from {access.steps()}
     """
+}
+
+// A step that's just been written can't be frozen. It's new, or else it was found not to be, and no
+// machine is saved while its writer has the steps.
+fn just_written(take written: StoredStep) -> ShownStep {
+  ShownStep {
+    version: written.version,
+    revision: written.revision,
+    is_frozen_now: false,
+    step: written.step,
+  }
 }
 
 fn list_steps(admin: Admin, paging: owned.Wanted<100>) -> Page<ShownStep> {
@@ -64,12 +78,12 @@ fn add_step(admin: Admin, edit tx: Tx, new: NewStep) -> Created<ShownStep> {
     fail error.conflict("The next version is {next}.", code: "not_next_version")
   }
 
-  added = row.required(tx.execute_one<ShownStep>("""
+  added = row.required(tx.execute_one<StoredStep>("""
     insert into {access.steps_for_admin(admin)} (version, step)
     values ({new.version}, {json.AsText(new.step)}) returning *
     """))
   check_quota(edit tx)
-  Created(added)
+  Created(just_written(added))
 }
 
 data StepEdit is Json { revision: Int, step: Step }
@@ -85,7 +99,7 @@ fn replace_step(admin: Admin, edit tx: Tx, version: Version, edited: StepEdit) -
   // Only a step that isn't frozen is replaced, and only at the revision that the admin last read.
   claim before Db.write {
     any find_step(_, _, asked) returned stored {
-      asked == version and not stored.is_frozen and stored.revision == edited.revision
+      asked == version and not stored.is_frozen_now and stored.revision == edited.revision
     }
   }
 
@@ -100,7 +114,7 @@ fn replace_step(admin: Admin, edit tx: Tx, version: Version, edited: StepEdit) -
   nul.refuse_in_step("step", edited.step)
   locks.take_steps_after_boots(admin, edit tx)
   stored = find_step(admin, edit tx, version)
-  if stored.is_frozen {
+  if stored.is_frozen_now {
     fail error.conflict("A saved upgrade has used this step. Add a new one.", code: "step_frozen")
   }
 
@@ -108,14 +122,14 @@ fn replace_step(admin: Admin, edit tx: Tx, version: Version, edited: StepEdit) -
     fail error.conflict("The step has changed since you read it.", code: "stale_revision")
   }
 
-  replaced = row.required(tx.execute_one<ShownStep>("""
+  replaced = row.required(tx.execute_one<StoredStep>("""
     update {access.steps_for_admin(admin)}
     set step = {json.AsText(edited.step)}, revision = revision + 1
     where version = {version} returning *
     """))
   check_quota(edit tx)
   last_boots.check_step(admin, edit tx, version)
-  replaced
+  just_written(replaced)
 }
 
 // One upgrade may read every step, so together they have to fit in a request's memory and time.
