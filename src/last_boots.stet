@@ -7,7 +7,7 @@ import ./machines { Machine }
 import ./refusals
 import ./schema { Steps }
 import ./upgrade { Config, Version, first_version, last_version }
-import ./work { Work, max_machines }
+import ./work { Tally, Work, max_machines }
 
 // Whether the machine has never booted, or these steps take this config to its last boot's version.
 pub spec fn still_boots(steps: Steps, machine: Machine, config: Config) -> Bool {
@@ -16,11 +16,11 @@ pub spec fn still_boots(steps: Steps, machine: Machine, config: Config) -> Bool 
 }
 
 // Fails with 409 if the machine's last boot would be refused, once it had this config and steps.
-pub fn check(steps: Steps, machine: Machine, config: Config, edit work: Work) {
+pub fn check(steps: Steps, machine: Machine, config: Config, edit tally: Tally) {
   claim succeeds == still_boots(steps, machine, config)
 
   booted = machine.booted else return
-  _ = steps.upgraded(config, booted, edit work) catch e {
+  _ = steps.upgraded(config, booted, edit tally) catch e {
     why = "would be refused at version {booted}, which it last booted, with {e.code}: {e.public_message()}"
     fail refusals.about_machine(error.conflict(code: "breaks_boot"), machine.id, why)
   }
@@ -45,15 +45,15 @@ pub fn check_step(admin: Admin, edit tx: Tx, version: Version) {
   if ids.is_empty() { return }
 
   // This fails if the limit has left any out.
-  var work = Work()
-  work.add_machines(ids.size)
-  work.check(edit tx)
+  var tally = Tally()
+  tally.add(Work.of_machines(ids.size))
+  tally.check_and_pause(edit tx)
 
   steps = schema.read_steps(edit tx, first_version, last_version)
   for group in ids.chunks(max_batch_size) {
     is_small = stored_bytes(admin, edit tx, group) <= max_batch_bytes
     for batch in group.chunks(if is_small { max_batch_size } else { 1 }) {
-      check_batch(admin, edit tx, steps, batch, edit work)
+      check_batch(admin, edit tx, steps, batch, edit tally)
     }
   }
 }
@@ -69,7 +69,7 @@ fn stored_bytes(admin: Admin, edit tx: Tx, ids: [Int]) -> Int {
     """))
 }
 
-fn check_batch(admin: Admin, edit tx: Tx, steps: Steps, ids: [Int], edit work: Work) {
+fn check_batch(admin: Admin, edit tx: Tx, steps: Steps, ids: [Int], edit tally: Tally) {
   claim if succeeds {
     any Tx.all<Machine> returned batch {
       every machine in batch { still_boots(steps, machine, machine.config()) }
@@ -82,8 +82,8 @@ fn check_batch(admin: Admin, edit tx: Tx, steps: Steps, ids: [Int], edit work: W
   for at, machine in batch {
     invariant every done in batch[..at] { still_boots(steps, done, done.config()) }
 
-    check(steps, machine, machine.config(), edit work)
-    work.add_json(machine.keys.value)
-    work.check(edit tx)
+    check(steps, machine, machine.config(), edit tally)
+    tally.add(Work.of_json(machine.keys.value))
+    tally.check_and_pause(edit tx)
   }
 }

@@ -13,7 +13,7 @@ import ./queues { Queue }
 import ./schema
 import ./step { Keys }
 import ./upgrade { Config, Version }
-import ./work { Work }
+import ./work { Tally }
 
 pub fn add_routes(edit router: http.Router<Text>) {
   router.with(schema.long_upgrades, group => group.write("POST /machines/:id/undo", undo_in_turn))
@@ -100,6 +100,6 @@ fn undo(admin: Admin, edit tx: Tx, id: Int, sent: Undo) -> Machine {
 
   steps = machine.read_steps(edit tx, machine.version)
   config = Config { version: replaced.version, keys: replaced.keys.value }
-  var work = Work()
-  machines.save_config(admin, edit tx, steps, machine, config, edit work)
+  var tally = Tally()
+  machines.save_config(admin, edit tx, steps, machine, config, edit tally)
 }

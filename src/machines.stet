@@ -17,7 +17,7 @@ import ./queues { Queue }
 import ./schema { Steps }
 import ./step { Keys, Name, max_keys }
 import ./upgrade { Config, Version, first_version }
-import ./work { Work }
+import ./work { Tally, Work }
 
 // The largest config fits, even if JSON escapes every byte of it.
 const whole_configs = http.Options { max_body: 16 << 20, cpu: 2s }
@@ -86,7 +86,7 @@ pub fn save_config(
   steps: Steps,
   machine: Machine,
   config: Config,
-  edit work: Work,
+  edit tally: Tally,
 ) -> Machine {
   proved require config.version >= machine.version
   claim before Db.write { last_boots.still_boots(steps, machine, config) }
@@ -94,8 +94,8 @@ pub fn save_config(
   // A config that still boots is only refused by the database.
   claim if fails and last_boots.still_boots(steps, machine, config) { Db.write called }
 
-  last_boots.check(steps, machine, config, edit work)
-  work.add_save(config.keys)
+  last_boots.check(steps, machine, config, edit tally)
+  tally.add(Work.of_saving(config.keys))
   row.required(tx.execute_one<Machine>("""
     update {access.machines_for_admin(admin)}
     set version = {config.version}, keys = {json.AsText(config.keys)}, revision = revision + 1
@@ -176,8 +176,8 @@ fn replace_config(admin: Admin, edit tx: Tx, id: Int, edited: ConfigEdit) -> Mac
   steps = machine.read_steps(edit tx, machine.version)
   config = Config { version: machine.version, keys: edited.keys }
   last_edits.remember(admin, edit tx, machine)
-  var work = Work()
-  save_config(admin, edit tx, steps, machine, config, edit work)
+  var tally = Tally()
+  save_config(admin, edit tx, steps, machine, config, edit tally)
 }
 
 // Unlike `lock`, this doesn't read the keys, which may be megabytes.

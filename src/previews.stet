@@ -11,7 +11,7 @@ import ./machines { Machine }
 import ./queues { Queue }
 import ./schema { Steps, Upgraded }
 import ./upgrade { Config, Version }
-import ./work { Work }
+import ./work { Tally }
 
 pub fn add_routes(edit router: http.Router<Text>) {
   router.with(schema.long_upgrades, group => {
@@ -65,11 +65,11 @@ pub spec fn shows(shown: Preview, steps: Steps, machine: Machine, target: Versio
 }
 
 // Fails with 409 if the upgrade is refused.
-pub fn of(steps: Steps, machine: Machine, target: Version, edit work: Work) -> Preview {
+pub fn of(steps: Steps, machine: Machine, target: Version, edit tally: Tally) -> Preview {
   claim if succeeds { shows(result, steps, machine, target) }
   claim fails == steps.refuse(machine.config(), target)
 
-  upgraded = steps.upgraded(machine.config(), target, edit work)
+  upgraded = steps.upgraded(machine.config(), target, edit tally)
   Preview {
     preview_id: preview_id(machine, upgraded),
     from: machine.version,
@@ -101,8 +101,8 @@ fn preview(admin: Admin, edit tx: Tx, id: Int, target: Target) -> Preview {
 
   machine = machines.find(admin, edit tx, id)
   steps = schema.read_steps(edit tx, machine.version, target.version)
-  var work = Work()
-  of(steps, machine, target.version, edit work)
+  var tally = Tally()
+  of(steps, machine, target.version, edit tally)
 }
 
 pub data Approval is Json { version: Version, preview_id: Text }
@@ -150,8 +150,8 @@ fn save(admin: Admin, edit tx: Tx, id: Int, approval: Approval) -> Machine {
   if approval.version == machine.version { return machine }
 
   steps = machine.read_steps(edit tx, approval.version)
-  var work = Work()
-  save_upgrade(admin, edit tx, steps, machine, approval, edit work)
+  var tally = Tally()
+  save_upgrade(admin, edit tx, steps, machine, approval, edit tally)
 }
 
 // For a machine that's locked, and isn't at that version. `steps` has to reach its last boot too.
@@ -161,7 +161,7 @@ pub fn save_upgrade(
   steps: Steps,
   machine: Machine,
   approval: Approval,
-  edit work: Work,
+  edit tally: Tally,
 ) -> Machine {
   proved require machine.version != approval.version
 
@@ -180,10 +180,10 @@ pub fn save_upgrade(
     any machines.save_config returned saved { identical(result, saved) }
   }
 
-  upgraded = steps.upgraded(machine.config(), approval.version, edit work)
+  upgraded = steps.upgraded(machine.config(), approval.version, edit tally)
   if approval.preview_id != preview_id(machine, upgraded) {
     fail error.conflict("That isn't the current preview of this upgrade.", code: "stale_preview")
   }
 
-  machines.save_config(admin, edit tx, steps, machine, upgraded.config, edit work)
+  machines.save_config(admin, edit tx, steps, machine, upgraded.config, edit tally)
 }

@@ -17,7 +17,7 @@ import ./refusals
 import ./schema { Steps }
 import ./step { Name }
 import ./upgrade { Version, first_version, last_version }
-import ./work { Work }
+import ./work { Tally, Work }
 
 // The longest list fits, however its JSON is laid out.
 const long_lists = http.Options { max_body: 1 << 20 }
@@ -42,7 +42,7 @@ Status is Json { tag = :member("status") }
 data Item { id: Int, name: Name, version: Version, booted: Version?, status: Flat<Status> }
 Item is Json { writes_null = true }
 
-fn status_of(steps: Steps, machine: Machine, target: Version, edit work: Work) -> Status {
+fn status_of(steps: Steps, machine: Machine, target: Version, edit tally: Tally) -> Status {
   // It's refused just if its own preview is. Otherwise it has that preview's id and changes.
   claim (result is :refused(_)) == steps.refuse(machine.config(), target)
   claim if result is :ready(planned) | :waiting(planned) {
@@ -57,7 +57,7 @@ fn status_of(steps: Steps, machine: Machine, target: Version, edit work: Work) -
     (result is :ready(_)) == (machine.booted is some(booted) and booted >= target)
   }
 
-  own = previews.of(steps, machine, target, edit work) catch e {
+  own = previews.of(steps, machine, target, edit tally) catch e {
     field = error.field_of(e)
     return :refused(Refused { code: e.code, field: if field.is_empty() { none } else { field } })
   }
@@ -82,16 +82,16 @@ fn preview(admin: Admin, edit tx: Tx, target: Target, paging: owned.Wanted<1_000
   page = tx.page<Found>(below, "id", wanted)
   steps = schema.read_steps(edit tx, first_version, target.version)
 
-  var items = List<Item>(), work = Work()
+  var items = List<Item>(), tally = Tally()
   for found in page.items {
-    if work.done > max_page_work {
+    if tally.units > max_page_work {
       // Only the library can make a cursor, so ask it for a page that ends where this one does.
       shorter = tx.page<Found>(below, "id", PageRequest { after: wanted.after, limit: items.size })
       return Page { items, next: shorter.next }
     }
 
     machine = machines.find(admin, edit tx, found.id)
-    status = Flat(status_of(steps, machine, target.version, edit work))
+    status = Flat(status_of(steps, machine, target.version, edit tally))
     item = Item {
       id: machine.id,
       name: machine.name,
@@ -100,8 +100,8 @@ fn preview(admin: Admin, edit tx: Tx, target: Target, paging: owned.Wanted<1_000
       status,
     }
 
-    work.add_json(machine.keys.value)
-    work.add_json(item)
+    tally.add(Work.of_json(machine.keys.value))
+    tally.add(Work.of_json(item))
     items.push(item)
   }
 
@@ -153,16 +153,16 @@ fn save(admin: Admin, edit tx: Tx, rollout: Rollout) -> Saved {
   machines.lock_in_order(admin, edit tx, rollout.machines.map(approved => approved.id))
   steps = schema.read_steps(edit tx, first_version, last_version)
 
-  var items = List<Listed>(), work = Work()
+  var items = List<Listed>(), tally = Tally()
   for approved in rollout.machines {
     approval = Approval { version: rollout.version, preview_id: approved.preview_id }
-    saved = save_one(admin, edit tx, steps, approved.id, approval, edit work) catch e {
+    saved = save_one(admin, edit tx, steps, approved.id, approval, edit tally) catch e {
       if e.status is not 404 | 409 { fail e }
       fail refusals.naming_machine(e, approved.id)
     }
 
     items.push(saved.listed())
-    work.check(edit tx)
+    tally.check_and_pause(edit tx)
   }
 
   Saved { items }
@@ -174,7 +174,7 @@ fn save_one(
   steps: Steps,
   id: Int,
   approval: Approval,
-  edit work: Work,
+  edit tally: Tally,
 ) -> Machine {
   // A success means that it was stored, unless the config was at that version already.
   claim if succeeds {
@@ -183,8 +183,8 @@ fn save_one(
   }
 
   machine = machines.lock(admin, edit tx, id)
-  work.add_machines(1)
-  work.add_json(machine.keys.value)
+  tally.add(Work.of_machines(1))
+  tally.add(Work.of_json(machine.keys.value))
   if machine.version == approval.version { return machine }
-  previews.save_upgrade(admin, edit tx, steps, machine, approval, edit work)
+  previews.save_upgrade(admin, edit tx, steps, machine, approval, edit tally)
 }

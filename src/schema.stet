@@ -7,7 +7,7 @@ import server/http
 import server/row
 import ./step { Step, max_keys }
 import ./upgrade { Config, Refusal, Version, first_version }
-import ./work { Work }
+import ./work { Tally }
 import ./access
 
 // `version` is the one that the step leads to, and `revision` goes up at each edit.
@@ -86,18 +86,18 @@ pub proof fn any_edit_changes_the_total(seen: [StoredStep], now: [StoredStep]) {
 
 // Whether these steps give this upgrade of the config.
 pub spec fn Steps.give(self, config: Config, target: Version, given: Upgraded) -> Bool {
-  identical(upgrade.upgrade(@declared, config, target), :upgraded(given.config))
+  identical(upgrade.upgrade(@declared, config, target).outcome, :upgraded(given.config))
     and given.step_revisions == @revisions.sum(((version, revision)) => {
       if config.version < version <= target { revision } else { 0 }
     })
 }
 
 pub spec fn Steps.refuse(self, config: Config, target: Version) -> Bool {
-  upgrade.upgrade(@declared, config, target) is :refused(_)
+  upgrade.upgrade(@declared, config, target).outcome is :refused(_)
 }
 
 // Saves nothing, and fails with 409 if the upgrade is refused.
-pub fn Steps.upgraded(self, config: Config, target: Version, edit work: Work) -> Upgraded {
+pub fn Steps.upgraded(self, config: Config, target: Version, edit tally: Tally) -> Upgraded {
   claim if succeeds { @give(config, target, result) }
   claim fails == @refuse(config, target)
 
@@ -105,10 +105,9 @@ pub fn Steps.upgraded(self, config: Config, target: Version, edit work: Work) ->
     if config.version < version <= target { revision } else { 0 }
   })
 
-  var cost = 0
-  outcome = upgrade.upgrade_and_count(@declared, config, target, edit cost)
-  work.add(cost)
-  match take outcome {
+  attempt = upgrade.upgrade(@declared, config, target)
+  tally.add(attempt.work)
+  match take attempt.outcome {
     :upgraded(after) => Upgraded { config: after, step_revisions }
     :refused(refusal) => fail error_for(refusal)
   }
@@ -133,8 +132,8 @@ pub fn upgraded(edit tx: Tx, config: Config, target: Version) -> Upgraded {
   claim if succeeds { stored_steps_give(config, target, result) }
   claim if fails { stored_steps_fail(config, target) }
 
-  var work = Work()
-  read_steps(edit tx, config.version, target).upgraded(config, target, edit work)
+  var tally = Tally()
+  read_steps(edit tx, config.version, target).upgraded(config, target, edit tally)
 }
 
 pub fn error_for(refusal: Refusal) -> error.Error {

@@ -102,13 +102,6 @@ pub spec fn Step.has_conflict(self, before: Keys, conflict: Conflict) -> Bool {
   }
 }
 
-// What it cost to apply the step and get these keys, in work.stet's units.
-pub fn Step.work_for(self, after: Keys) -> Int {
-  var bytes = 0
-  for name, value in after { bytes += name.size + value.size }
-  1 + after.size + bytes / 512 + @removals.size + @defaults.size
-}
-
 pub fn Step.apply(self, before: Keys) -> Applied {
   // No key is dropped silently.
   claim if result is :applied(after) {

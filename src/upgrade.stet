@@ -1,6 +1,7 @@
 // Upgrading a config through each version's step in turn.
 import json { Json }
 import ./step { Conflict, Keys, Name, Step }
+import ./work { Work }
 
 pub const first_version = 1
 pub const last_version = 1_000
@@ -15,6 +16,9 @@ pub type Steps = Map<Int, Step>
 pub type Refusal = downgrade | no_step(Version) | conflict(Version, Conflict)
 
 pub type Outcome = upgraded(Config) | refused(Refusal)
+
+// `work` is for the steps that were applied, even if a later one then refused the upgrade.
+pub data Attempt { outcome: Outcome, work: Work }
 
 // Whether this really keeps the keys from going on to version `next`.
 spec fn is_blocked(steps: Steps, before: Keys, next: Int, refusal: Refusal) -> Bool {
@@ -59,31 +63,31 @@ spec fn stepwise(steps: Steps, config: Config, target: Version) -> Outcome {
   }
 }
 
-pub fn upgrade(steps: Steps, config: Config, target: Version) -> Outcome {
-  claim identical(result, stepwise(steps, config, target))
+pub fn upgrade(steps: Steps, config: Config, target: Version) -> Attempt {
+  claim identical(result.outcome, stepwise(steps, config, target))
 
   // A config is never downgraded, and only reaches the version that was asked for.
-  claim (result is :refused(:downgrade)) == (target < config.version)
-  claim if result is :upgraded(after) { after.version == target }
+  claim (result.outcome is :refused(:downgrade)) == (target < config.version)
+  claim if result.outcome is :upgraded(after) { after.version == target }
 
   // One that's already there is returned unchanged.
-  claim if target == config.version { identical(result, :upgraded(config)) }
+  claim if target == config.version { identical(result.outcome, :upgraded(config)) }
 
   // A key keeps its name and its value, unless a step on the way declares otherwise.
-  claim if result is :upgraded(after) {
+  claim if result.outcome is :upgraded(after) {
     every name, value in config.keys {
       after.keys.get(name) == value or is_declared(steps, name, config.version, target)
     }
   }
 
   // One that succeeds has ended with the target's own step, applied as it's declared.
-  claim if config.version < target and result is :upgraded(after) {
+  claim if config.version < target and result.outcome is :upgraded(after) {
     stepwise(steps, config, target - 1) is :upgraded(previous)
       and follows(steps, previous.keys, after)
   }
 
   // One that can be done is done: it's only refused at a version where something really stops it.
-  claim if config.version <= target and result is :refused(refusal) {
+  claim if config.version <= target and result.outcome is :refused(refusal) {
     any reached: Version {
       config.version <= reached < target
         and stepwise(steps, config, reached) is :upgraded(stuck)
@@ -91,15 +95,8 @@ pub fn upgrade(steps: Steps, config: Config, target: Version) -> Outcome {
     }
   }
 
-  var work = 0
-  upgrade_and_count(steps, config, target, edit work)
-}
-
-// Does what `upgrade` says, and adds the cost of each step that it takes to `work`.
-pub fn upgrade_and_count(steps: Steps, config: Config, target: Version, edit work: Int) -> Outcome {
-  claim identical(result, stepwise(steps, config, target))
-
-  if target < config.version { return :refused(:downgrade) }
+  var work = Work.zero()
+  if target < config.version { return Attempt { outcome: :refused(:downgrade), work } }
 
   var current = copy config
   while current.version < target {
@@ -115,17 +112,17 @@ pub fn upgrade_and_count(steps: Steps, config: Config, target: Version, edit wor
 
     match advance(steps, current, current.version + 1) {
       :upgraded(next) => {
-        work += steps[next.version].work_for(next.keys)
+        work.add(Work.of_step(steps[next.version], next.keys))
         current = next
       }
       :refused(refusal) => {
         proof refusal_is_final(steps, config, current.version + 1, target)
-        return :refused(refusal)
+        return Attempt { outcome: :refused(refusal), work }
       }
     }
   }
 
-  :upgraded(current)
+  Attempt { outcome: :upgraded(current), work }
 }
 
 // Whether a step between these two versions renames, splits or removes the key.
@@ -141,8 +138,8 @@ proof fn refusal_is_final(steps: Steps, config: Config, at: Version, target: Ver
 }
 
 pub proof fn upgrading_again_changes_nothing(steps: Steps, config: Config, target: Version) {
-  claim if upgrade(steps, config, target) is :upgraded(once) {
-    identical(upgrade(steps, once, target), :upgraded(once))
+  claim if upgrade(steps, config, target).outcome is :upgraded(once) {
+    identical(upgrade(steps, once, target).outcome, :upgraded(once))
   }
 }
 
@@ -150,9 +147,10 @@ pub proof fn upgrading_again_changes_nothing(steps: Steps, config: Config, targe
 pub proof fn upgrades_compose(steps: Steps, config: Config, middle: Version, target: Version) {
   require config.version <= middle <= target
 
-  claim match upgrade(steps, config, middle) {
-    :upgraded(halfway) => identical(upgrade(steps, config, target), upgrade(steps, halfway, target))
-    :refused(refusal) => identical(upgrade(steps, config, target), :refused(refusal))
+  claim match upgrade(steps, config, middle).outcome {
+    :upgraded(halfway) =>
+      identical(upgrade(steps, config, target).outcome, upgrade(steps, halfway, target).outcome)
+    :refused(refusal) => identical(upgrade(steps, config, target).outcome, :refused(refusal))
   }
 
   match stepwise(steps, config, middle) {

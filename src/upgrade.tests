@@ -14,17 +14,18 @@ fn sample_steps() -> Steps {
 
 test "a config goes through each step on the way, and no others" {
   (steps, first) = (sample_steps(), config(1, `{"tty":"S0,9600"}`))
-  expect upgrade(steps, first, 1) == :upgraded(first)
-  expect upgrade(steps, first, 2) == :upgraded(config(2, `{"console":"S0,9600","timeout":"5"}`))
-  expect upgrade(steps, first, 4) == :upgraded(config(4, `{"port":"S0","baud":"9600"}`))
-  expect upgrade(steps, config(2, `{"tty":"x"}`), 3) == :upgraded(config(3, `{"tty":"x"}`))
+  expect upgrade(steps, first, 1).outcome == :upgraded(first)
+  expect upgrade(steps, first, 2).outcome
+    == :upgraded(config(2, `{"console":"S0,9600","timeout":"5"}`))
+  expect upgrade(steps, first, 4).outcome == :upgraded(config(4, `{"port":"S0","baud":"9600"}`))
+  expect upgrade(steps, config(2, `{"tty":"x"}`), 3).outcome == :upgraded(config(3, `{"tty":"x"}`))
 }
 
 test "a refusal says which step stopped the upgrade" {
   steps = sample_steps()
-  expect upgrade(steps, config(3, `{}`), 2) == :refused(:downgrade)
-  expect upgrade(steps, config(3, `{}`), 1_000) == :refused(:no_step(5))
-  expect upgrade(steps, config(1, `{"tty":"S0"}`), 4)
+  expect upgrade(steps, config(3, `{}`), 2).outcome == :refused(:downgrade)
+  expect upgrade(steps, config(3, `{}`), 1_000).outcome == :refused(:no_step(5))
+  expect upgrade(steps, config(1, `{"tty":"S0"}`), 4).outcome
     == :refused(:conflict(3, :bad_split("console")))
 }
 
@@ -36,9 +37,11 @@ test "a config has to fit at every version that it passes through" {
 
   var keys = Keys()
   for n in 0..499 { keys["k{n}"] = "" }
-  expect upgrade(steps, Config { version: 1, keys }, 3) == :upgraded(Config { version: 3, keys })
+  expect upgrade(steps, Config { version: 1, keys }, 3).outcome
+    == :upgraded(Config { version: 3, keys })
   keys["last"] = ""
-  expect upgrade(steps, Config { version: 1, keys }, 3) == :refused(:conflict(2, :too_many_keys))
+  expect upgrade(steps, Config { version: 1, keys }, 3).outcome
+    == :refused(:conflict(2, :too_many_keys))
 }
 
 // ## A plain model
@@ -109,7 +112,7 @@ test "an upgrade agrees with the model" (start: Map<Letter, Contents>, history: 
   for model in history.first_items(20) {
     version = steps.size + 2
     steps[version] = model.to_step() else continue
-    outcome = upgrade(steps, first, version)
+    outcome = upgrade(steps, first, version).outcome
     entries = model.run(entries) else {
       expect outcome is :refused(:conflict(at, _)) and at == version
       return
