@@ -5,18 +5,18 @@ import server/row
 import ./access { Admin }
 import ./machines { Machine }
 import ./refusals
-import ./schema { Steps }
+import ./schema { StoredSteps }
 import ./upgrade { Config, Version, first_version, last_version }
 import ./work { Tally, Work, max_machines }
 
 // Whether the machine has never booted, or these steps take this config to its last boot's version.
-pub spec fn still_boots(steps: Steps, machine: Machine, config: Config) -> Bool {
+pub spec fn still_boots(steps: StoredSteps, machine: Machine, config: Config) -> Bool {
   booted = machine.booted else return true
   not steps.refuse(config, booted)
 }
 
 // Fails with 409 if the machine's last boot would be refused, once it had this config and steps.
-pub fn check(steps: Steps, machine: Machine, config: Config, edit tally: Tally) {
+pub fn check(steps: StoredSteps, machine: Machine, config: Config, edit tally: Tally) {
   claim succeeds == still_boots(steps, machine, config)
 
   booted = machine.booted else return
@@ -69,7 +69,7 @@ fn stored_bytes(admin: Admin, edit tx: Tx, ids: [Int]) -> Int {
     """))
 }
 
-fn check_batch(admin: Admin, edit tx: Tx, steps: Steps, ids: [Int], edit tally: Tally) {
+fn check_batch(admin: Admin, edit tx: Tx, steps: StoredSteps, ids: [Int], edit tally: Tally) {
   claim if succeeds {
     any Tx.all<Machine> returned batch {
       every machine in batch { still_boots(steps, machine, machine.config()) }

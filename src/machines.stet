@@ -14,7 +14,7 @@ import ./last_edits
 import ./locks
 import ./nul
 import ./queues { Queue }
-import ./schema { Steps }
+import ./schema { StoredSteps }
 import ./step { Keys, Name, max_keys }
 import ./upgrade { Config, Version, first_version }
 import ./work { Tally, Work }
@@ -53,7 +53,7 @@ pub fn Machine.config(self) -> Config {
 }
 
 // The steps that take its config to the target, and on to the version that it last booted.
-pub fn Machine.read_steps(self, edit tx: Tx, target: Version) -> Steps {
+pub fn Machine.read_steps(self, edit tx: Tx, target: Version) -> StoredSteps {
   schema.read_steps(edit tx, @version, max(target, @booted else target))
 }
 
@@ -83,7 +83,7 @@ pub spec fn was_found(id: Int, machine: Machine) -> Bool {
 pub fn save_config(
   admin: Admin,
   edit tx: Tx,
-  steps: Steps,
+  steps: StoredSteps,
   machine: Machine,
   config: Config,
   edit tally: Tally,

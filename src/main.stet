@@ -78,7 +78,7 @@ claim before machines.save_config(_, _, steps, machine, _, _) inside db.transact
 
 // A stored version only changes by an upgrade, through every stored step on the way.
 claim before machines.save_config(_, _, _, machine, config, _) inside db.transaction {
-  config.version == machine.version or any schema.Steps.upgraded returned upgraded {
+  config.version == machine.version or any schema.StoredSteps.upgraded returned upgraded {
     schema.stored_steps_give(machine.config(), config.version, upgraded)
       and identical(config, upgraded.config)
   }

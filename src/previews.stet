@@ -9,7 +9,7 @@ import ./diff
 import ./locks
 import ./machines { Machine }
 import ./queues { Queue }
-import ./schema { Steps, Upgraded }
+import ./schema { StoredSteps, Upgraded }
 import ./upgrade { Config, Version }
 import ./work { Tally }
 
@@ -37,7 +37,7 @@ fn preview_id(machine: Machine, upgraded: Upgraded) -> Text {
 
 // Whether the stored steps take the machine's config to `after`, in the upgrade that has this id.
 spec fn is_upgrade(machine: Machine, target: Version, id: Str, after: Config) -> Bool {
-  any Steps.upgraded returned upgraded {
+  any StoredSteps.upgraded returned upgraded {
     schema.stored_steps_give(machine.config(), target, upgraded)
       and identical(after, upgraded.config)
       and id == preview_id(machine, upgraded)
@@ -54,8 +54,8 @@ pub data Preview is Json {
 }
 
 // Whether it shows the machine's upgrade by these steps, as a diff and with that upgrade's id.
-pub spec fn shows(shown: Preview, steps: Steps, machine: Machine, target: Version) -> Bool {
-  any Steps.upgraded returned upgraded {
+pub spec fn shows(shown: Preview, steps: StoredSteps, machine: Machine, target: Version) -> Bool {
+  any StoredSteps.upgraded returned upgraded {
     steps.give(machine.config(), target, upgraded)
       and shown.preview_id == preview_id(machine, upgraded)
       and shown.from == machine.version
@@ -65,7 +65,7 @@ pub spec fn shows(shown: Preview, steps: Steps, machine: Machine, target: Versio
 }
 
 // Fails with 409 if the upgrade is refused.
-pub fn of(steps: Steps, machine: Machine, target: Version, edit tally: Tally) -> Preview {
+pub fn of(steps: StoredSteps, machine: Machine, target: Version, edit tally: Tally) -> Preview {
   claim if succeeds { shows(result, steps, machine, target) }
   claim fails == steps.refuse(machine.config(), target)
 
@@ -83,7 +83,7 @@ fn preview(admin: Admin, edit tx: Tx, id: Int, target: Target) -> Preview {
   claim if succeeds {
     any machines.find(_, _, asked) returned machine {
       asked == id
-        and any Steps.upgraded returned upgraded {
+        and any StoredSteps.upgraded returned upgraded {
           is_upgrade(machine, target.version, result.preview_id, upgraded.config)
             and result.from == machine.version
             and result.to == target.version
@@ -135,7 +135,7 @@ fn save(admin: Admin, edit tx: Tx, id: Int, approval: Approval) -> Machine {
       or machines.save_config failed _
       or any machines.lock returned machine {
         schema.stored_steps_fail(machine.config(), approval.version)
-          or any Steps.upgraded returned upgraded {
+          or any StoredSteps.upgraded returned upgraded {
             approval.preview_id != preview_id(machine, upgraded)
           }
       }
@@ -158,7 +158,7 @@ fn save(admin: Admin, edit tx: Tx, id: Int, approval: Approval) -> Machine {
 pub fn save_upgrade(
   admin: Admin,
   edit tx: Tx,
-  steps: Steps,
+  steps: StoredSteps,
   machine: Machine,
   approval: Approval,
   edit tally: Tally,
@@ -169,7 +169,7 @@ pub fn save_upgrade(
   claim before machines.save_config(_, _, used, replaced, config, _) {
     identical(used, steps)
       and identical(replaced, machine)
-      and any Steps.upgraded returned upgraded {
+      and any StoredSteps.upgraded returned upgraded {
         steps.give(machine.config(), approval.version, upgraded)
           and identical(config, upgraded.config)
           and approval.preview_id == preview_id(machine, upgraded)

@@ -14,7 +14,7 @@ import ./machines { Listed, Machine }
 import ./previews { Approval, Target }
 import ./queues { Queue }
 import ./refusals
-import ./schema { Steps }
+import ./schema { StoredSteps }
 import ./step { Name }
 import ./upgrade { Version, first_version, last_version }
 import ./work { Tally, Work }
@@ -42,7 +42,7 @@ Status is Json { tag = :member("status") }
 data Item { id: Int, name: Name, version: Version, booted: Version?, status: Flat<Status> }
 Item is Json { writes_null = true }
 
-fn status_of(steps: Steps, machine: Machine, target: Version, edit tally: Tally) -> Status {
+fn status_of(steps: StoredSteps, machine: Machine, target: Version, edit tally: Tally) -> Status {
   // It's refused just if its own preview is. Otherwise it has that preview's id and changes.
   claim (result is :refused(_)) == steps.refuse(machine.config(), target)
   claim if result is :ready(planned) | :waiting(planned) {
@@ -171,7 +171,7 @@ fn save(admin: Admin, edit tx: Tx, rollout: Rollout) -> Saved {
 fn save_one(
   admin: Admin,
   edit tx: Tx,
-  steps: Steps,
+  steps: StoredSteps,
   id: Int,
   approval: Approval,
   edit tally: Tally,

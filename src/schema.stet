@@ -6,7 +6,7 @@ import server/db { Tx }
 import server/http
 import server/row
 import ./step { Step, max_keys }
-import ./upgrade { Config, Refusal, Version, first_version }
+import ./upgrade { Config, Refusal, Steps, Version, first_version }
 import ./work { Tally }
 import ./access
 
@@ -29,9 +29,9 @@ pub fn check_version_exists(edit tx: Tx, version: Version) {
 
 // The steps that lead from one version to another, as they were read. They can upgrade any number
 // of configs. Each step's version and revision are in `revisions`.
-pub type Steps { declared: upgrade.Steps, revisions: List<(Version, Int)> }
+pub type StoredSteps { declared: Steps, revisions: List<(Version, Int)> }
 
-pub fn read_steps(edit tx: Tx, from: Version, to: Version) -> Steps {
+pub fn read_steps(edit tx: Tx, from: Version, to: Version) -> StoredSteps {
   claim if succeeds {
     any Tx.all<StoredStep> returned rows {
       identical(result.declared, by_version(rows))
@@ -42,10 +42,10 @@ pub fn read_steps(edit tx: Tx, from: Version, to: Version) -> Steps {
   rows =
     tx.all<StoredStep>("select * from {access.steps()} where version > {from} and version <= {to}")
   revisions = rows.map(stored => (stored.version, stored.revision))
-  Steps { declared: by_version(rows), revisions }
+  StoredSteps { declared: by_version(rows), revisions }
 }
 
-fn by_version(take rows: List<StoredStep>) -> upgrade.Steps {
+fn by_version(take rows: List<StoredStep>) -> Steps {
   // `read_steps` and its claim both call this, so it needs claims of its own.
   claim every stored in rows { result.has(stored.version) }
   claim every version, declared in result {
@@ -54,7 +54,7 @@ fn by_version(take rows: List<StoredStep>) -> upgrade.Steps {
     }
   }
 
-  var steps = upgrade.Steps()
+  var steps = Steps()
   for StoredStep { version, step: declared, .. } in take rows { steps[version] = declared.value }
   steps
 }
@@ -85,19 +85,19 @@ pub proof fn any_edit_changes_the_total(seen: [StoredStep], now: [StoredStep]) {
 }
 
 // Whether these steps give this upgrade of the config.
-pub spec fn Steps.give(self, config: Config, target: Version, given: Upgraded) -> Bool {
+pub spec fn StoredSteps.give(self, config: Config, target: Version, given: Upgraded) -> Bool {
   identical(upgrade.upgrade(@declared, config, target).outcome, :upgraded(given.config))
     and given.step_revisions == @revisions.sum(((version, revision)) => {
       if config.version < version <= target { revision } else { 0 }
     })
 }
 
-pub spec fn Steps.refuse(self, config: Config, target: Version) -> Bool {
+pub spec fn StoredSteps.refuse(self, config: Config, target: Version) -> Bool {
   upgrade.upgrade(@declared, config, target).outcome is :refused(_)
 }
 
 // Saves nothing, and fails with 409 if the upgrade is refused.
-pub fn Steps.upgraded(self, config: Config, target: Version, edit tally: Tally) -> Upgraded {
+pub fn StoredSteps.upgraded(self, config: Config, target: Version, edit tally: Tally) -> Upgraded {
   claim if succeeds { @give(config, target, result) }
   claim fails == @refuse(config, target)
 
@@ -127,7 +127,7 @@ pub spec fn stored_steps_fail(config: Config, target: Version) -> Bool {
   }
 }
 
-// Like `Steps.upgraded`, by the steps that are stored.
+// Like `StoredSteps.upgraded`, by the steps that are stored.
 pub fn upgraded(edit tx: Tx, config: Config, target: Version) -> Upgraded {
   claim if succeeds { stored_steps_give(config, target, result) }
   claim if fails { stored_steps_fail(config, target) }
