@@ -21,10 +21,7 @@ pub fn add_routes(edit router: http.Router<Text>) {
 // Whether this is the config that was read, upgraded by the stored steps to that version.
 spec fn is_own_upgrade(sent: Config, version: Version) -> Bool {
   any Tx.one<Machine> returned some(machine) {
-    any schema.upgraded returned upgraded {
-      schema.stored_steps_give(machine.config(), version, upgraded)
-        and identical(sent, upgraded.config)
-    }
+    schema.stored_steps_give(machine.config(), version, sent)
   }
 }
 
@@ -64,7 +61,7 @@ fn look_up(edit tx: Tx, own: OwnMachine, version: Version) -> Config {
   claim if fails { Tx.one<Machine> returned none or is_blocked(version) }
 
   machine = error.found(tx.one<Machine>("select * from {own}"))
-  schema.upgraded(edit tx, machine.config(), version).config
+  config_at(edit tx, machine, version)
 }
 
 // Most boots are at the version that's recorded, with no earlier one to overrule. Those take no
@@ -74,7 +71,7 @@ fn boot_as_before(edit tx: Tx, own: OwnMachine, version: Version) -> Config? {
 
   machine =
     try tx.one<Machine>("select * from {boot_order.if_settled(own)} where booted = {version}")
-  schema.upgraded(edit tx, machine.config(), version).config
+  config_at(edit tx, machine, version)
 }
 
 // Takes a number before it waits for anything, so that the last boot to be asked for decides.
@@ -90,7 +87,7 @@ fn boot_in_order(own: OwnMachine, version: Version) -> Config {
 fn boot_and_record(edit tx: Tx, own: OwnMachine, version: Version, number: Int) -> Config {
   // A version is only recorded once the machine's config has been upgraded to it.
   claim before Db.write {
-    any schema.upgraded returned upgraded { is_own_upgrade(upgraded.config, version) }
+    any config_at returned config { is_own_upgrade(config, version) }
   }
 
   // It's recorded just if no later boot has been.
@@ -112,11 +109,20 @@ fn boot_and_record(edit tx: Tx, own: OwnMachine, version: Version, number: Int) 
 
   locks.hold_steps(edit tx)
   machine = error.found(tx.one<Machine>("select * from {own} for no key update"))
-  upgraded = schema.upgraded(edit tx, machine.config(), version)
+  config = config_at(edit tx, machine, version)
   if boot_order.decide(edit tx, own, number) { record(edit tx, own, machine.id, version) }
-  upgraded.config
+  config
 }
 
 fn record(edit tx: Tx, own: OwnMachine, id: Int, version: Version) {
   tx.must_change("update {own} set booted = {version} where id = {id}")
+}
+
+// Upgrades the machine's config by the stored steps. Fails with 409 if that's refused.
+fn config_at(edit tx: Tx, machine: Machine, version: Version) -> Config {
+  claim if succeeds { schema.stored_steps_give(machine.config(), version, result) }
+  claim if fails { schema.stored_steps_fail(machine.config(), version) }
+
+  steps = schema.read_steps(edit tx, machine.version, version)
+  schema.config_or_fail(steps.attempt(machine.config(), version).outcome)
 }

@@ -6,7 +6,7 @@ import ./access { Admin }
 import ./machines { Machine }
 import ./refusals
 import ./schema { StoredSteps }
-import ./upgrade { Config, Version, first_version, last_version }
+import ./upgrade { Attempt, Config, Version, first_version, last_version }
 import ./work { Tally, Work, max_machines }
 
 // Whether the machine has never booted, or these steps take this config to its last boot's version.
@@ -16,14 +16,18 @@ pub spec fn still_boots(steps: StoredSteps, machine: Machine, config: Config) ->
 }
 
 // Fails with 409 if the machine's last boot would be refused, once it had this config and steps.
-pub fn check(steps: StoredSteps, machine: Machine, config: Config, edit tally: Tally) {
+// Otherwise returns the work that it took to find out.
+pub fn check(steps: StoredSteps, machine: Machine, config: Config) -> Work {
   claim succeeds == still_boots(steps, machine, config)
 
-  booted = machine.booted else return
-  _ = steps.upgraded(config, booted, edit tally) catch e {
+  booted = machine.booted else return Work.zero()
+  Attempt { outcome, work } = steps.attempt(config, booted)
+  _ = schema.config_or_fail(outcome) catch e {
     why = "would be refused at version {booted}, which it last booted, with {e.code}: {e.public_message()}"
     fail refusals.about_machine(error.conflict(code: "breaks_boot"), machine.id, why)
   }
+
+  work
 }
 
 // Call this after writing the step, with the steps taken. It fails as `check` does for the
@@ -82,7 +86,7 @@ fn check_batch(admin: Admin, edit tx: Tx, steps: StoredSteps, ids: [Int], edit t
   for at, machine in batch {
     invariant every done in batch[..at] { still_boots(steps, done, done.config()) }
 
-    check(steps, machine, machine.config(), edit tally)
+    tally.add(check(steps, machine, machine.config()))
     tally.add(Work.of_json(machine.keys.value))
     tally.check_and_pause(edit tx)
   }

@@ -13,7 +13,6 @@ import ./queues { Queue }
 import ./schema
 import ./step { Keys }
 import ./upgrade { Config, Version }
-import ./work { Tally }
 
 pub fn add_routes(edit router: http.Router<Text>) {
   router.with(schema.long_upgrades, group => group.write("POST /machines/:id/undo", undo_in_turn))
@@ -54,7 +53,7 @@ fn undo_in_turn(admin: Admin, id: Int, sent: Undo) -> Machine {
 fn undo(admin: Admin, edit tx: Tx, id: Int, sent: Undo) -> Machine {
   // What's stored is what was kept for that machine, from just before the revision that the admin
   // last read. So nothing is taken back but one change, which they've seen.
-  claim before machines.save_config(_, _, _, machine, config, _) {
+  claim before machines.save_config(_, _, _, machine, config) {
     machines.was_found(id, machine)
       and machine.revision == sent.revision
       and any take_replaced(_, _, asked) returned some(replaced) {
@@ -66,7 +65,7 @@ fn undo(admin: Admin, edit tx: Tx, id: Int, sent: Undo) -> Machine {
   }
 
   claim if succeeds {
-    any machines.save_config returned saved { identical(result, saved) }
+    any machines.save_config returned saved { identical(result, saved.machine) }
   }
 
   // An undo of the machine's latest change, at the stored revision, only fails in `save_config`.
@@ -100,6 +99,5 @@ fn undo(admin: Admin, edit tx: Tx, id: Int, sent: Undo) -> Machine {
 
   steps = machine.read_steps(edit tx, machine.version)
   config = Config { version: replaced.version, keys: replaced.keys.value }
-  var tally = Tally()
-  machines.save_config(admin, edit tx, steps, machine, config, edit tally)
+  machines.save_config(admin, edit tx, steps, machine, config).machine
 }

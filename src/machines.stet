@@ -17,7 +17,7 @@ import ./queues { Queue }
 import ./schema { StoredSteps }
 import ./step { Keys, Name, max_keys }
 import ./upgrade { Config, Version, first_version }
-import ./work { Tally, Work }
+import ./work { Work }
 
 // The largest config fits, even if JSON escapes every byte of it.
 const whole_configs = http.Options { max_body: 16 << 20, cpu: 2s }
@@ -79,6 +79,9 @@ pub spec fn was_found(id: Int, machine: Machine) -> Bool {
   any lock(_, _, asked) returned found { asked == id and identical(found, machine) }
 }
 
+// A machine as it was saved, and the work that it took to check its last boot.
+pub data Checked { machine: Machine, work: Work }
+
 // Every change to a stored config goes through here. `steps` has to reach the machine's last boot.
 pub fn save_config(
   admin: Admin,
@@ -86,21 +89,20 @@ pub fn save_config(
   steps: StoredSteps,
   machine: Machine,
   config: Config,
-  edit tally: Tally,
-) -> Machine {
+) -> Checked {
   proved require config.version >= machine.version
   claim before Db.write { last_boots.still_boots(steps, machine, config) }
 
   // A config that still boots is only refused by the database.
   claim if fails and last_boots.still_boots(steps, machine, config) { Db.write called }
 
-  last_boots.check(steps, machine, config, edit tally)
-  tally.add(Work.of_saving(config.keys))
-  row.required(tx.execute_one<Machine>("""
+  work = last_boots.check(steps, machine, config)
+  saved = row.required(tx.execute_one<Machine>("""
     update {access.machines_for_admin(admin)}
     set version = {config.version}, keys = {json.AsText(config.keys)}, revision = revision + 1
     where id = {machine.id} returning *
     """))
+  Checked { machine: saved, work }
 }
 
 pub data Listed is Row { id: Int, name: Name, revision: Int, version: Version, booted: Version? }
@@ -146,7 +148,7 @@ fn replace_in_turn(admin: Admin, id: Int, edited: ConfigEdit) -> Machine {
 
 fn replace_config(admin: Admin, edit tx: Tx, id: Int, edited: ConfigEdit) -> Machine {
   // What's stored is what was sent, and it only replaces the revision that the admin last read.
-  claim before save_config(_, _, _, machine, config, _) {
+  claim before save_config(_, _, _, machine, config) {
     was_found(id, machine)
       and machine.revision == edited.revision
       and config.version == edited.version
@@ -154,12 +156,12 @@ fn replace_config(admin: Admin, edit tx: Tx, id: Int, edited: ConfigEdit) -> Mac
   }
 
   // It first asks for what it replaces to be kept.
-  claim before save_config(_, _, _, machine, _, _) {
+  claim before save_config(_, _, _, machine, _) {
     any last_edits.remember(_, _, kept) returned _ { identical(kept, machine) }
   }
 
   claim if succeeds {
-    any save_config returned saved { identical(result, saved) }
+    any save_config returned saved { identical(result, saved.machine) }
   }
 
   claim before schema.read_steps { locks.hold_steps returned _ }
@@ -176,8 +178,7 @@ fn replace_config(admin: Admin, edit tx: Tx, id: Int, edited: ConfigEdit) -> Mac
   steps = machine.read_steps(edit tx, machine.version)
   config = Config { version: machine.version, keys: edited.keys }
   last_edits.remember(admin, edit tx, machine)
-  var tally = Tally()
-  save_config(admin, edit tx, steps, machine, config, edit tally)
+  save_config(admin, edit tx, steps, machine, config).machine
 }
 
 // Unlike `lock`, this doesn't read the keys, which may be megabytes.

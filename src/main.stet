@@ -55,7 +55,7 @@ claim never uses machines.save_config except [
 
 claim never uses previews.save_upgrade except [previews.save, rollouts.save]
 
-claim before machines.save_config(_, _, _, machine, _, _) inside db.transaction {
+claim before machines.save_config(_, _, _, machine, _) inside db.transaction {
   any machines.lock returned found { identical(found, machine) }
 }
 
@@ -70,18 +70,16 @@ claim before locks.lock_steps inside step_routes.add_step, step_routes.replace_s
 }
 
 // A config is checked against its machine's last boot by every stored step on the way there.
-claim before machines.save_config(_, _, steps, machine, _, _) inside db.transaction {
+claim before machines.save_config(_, _, steps, machine, _) inside db.transaction {
   any schema.read_steps(_, from, to) returned stored {
     identical(stored, steps) and from <= machine.version and (machine.booted else to) <= to
   }
 }
 
 // A stored version only changes by an upgrade, through every stored step on the way.
-claim before machines.save_config(_, _, _, machine, config, _) inside db.transaction {
-  config.version == machine.version or any schema.StoredSteps.upgraded returned upgraded {
-    schema.stored_steps_give(machine.config(), config.version, upgraded)
-      and identical(config, upgraded.config)
-  }
+claim before machines.save_config(_, _, _, machine, config) inside db.transaction {
+  config.version == machine.version
+    or schema.stored_steps_give(machine.config(), config.version, config)
 }
 
 // Only an edit leaves something to undo, and only an undo uses that up.

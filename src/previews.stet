@@ -9,9 +9,9 @@ import ./diff
 import ./locks
 import ./machines { Machine }
 import ./queues { Queue }
-import ./schema { StoredSteps, Upgraded }
-import ./upgrade { Config, Version }
-import ./work { Tally }
+import ./schema { StoredSteps }
+import ./upgrade { Attempt, Config, Version }
+import ./work { Work }
 
 pub fn add_routes(edit router: http.Router<Text>) {
   router.with(schema.long_upgrades, group => {
@@ -21,28 +21,18 @@ pub fn add_routes(edit router: http.Router<Text>) {
 }
 
 // Names all that an upgrade's result depends on, so two upgrades with one id have one diff.
-fn preview_id(machine: Machine, upgraded: Upgraded) -> Text {
+fn preview_id(steps: StoredSteps, machine: Machine, target: Version) -> Text {
   // Each of the four can be read back from it, so it changes if any of them does.
-  claim if machine.id >= 0 and machine.revision >= 0 and upgraded.step_revisions >= 0 {
-    result.bytes.parts('-').map(part => parsed_int(part)) == [
-      some(machine.id),
-      some(machine.revision),
-      some(upgraded.config.version),
-      some(upgraded.step_revisions),
-    ]
+  spec step_revisions = steps.revisions_between(machine.version, target)
+  claim if machine.id >= 0 and machine.revision >= 0 and step_revisions >= 0 {
+    result.bytes.parts('-').map(part => parsed_int(part))
+      == [some(machine.id), some(machine.revision), some(target), some(step_revisions)]
   }
 
-  "{machine.id}-{machine.revision}-{upgraded.config.version}-{upgraded.step_revisions}"
+  "{machine.id}-{machine.revision}-{target}-{steps.revisions_between(machine.version, target)}"
 }
 
-// Whether the stored steps take the machine's config to `after`, in the upgrade that has this id.
-spec fn is_upgrade(machine: Machine, target: Version, id: Str, after: Config) -> Bool {
-  any StoredSteps.upgraded returned upgraded {
-    schema.stored_steps_give(machine.config(), target, upgraded)
-      and identical(after, upgraded.config)
-      and id == preview_id(machine, upgraded)
-  }
-}
+// ## Previewing
 
 pub data Target is http.Query { version: Version }
 
@@ -55,40 +45,35 @@ pub data Preview is Json {
 
 // Whether it shows the machine's upgrade by these steps, as a diff and with that upgrade's id.
 pub spec fn shows(shown: Preview, steps: StoredSteps, machine: Machine, target: Version) -> Bool {
-  any StoredSteps.upgraded returned upgraded {
-    steps.give(machine.config(), target, upgraded)
-      and shown.preview_id == preview_id(machine, upgraded)
-      and shown.from == machine.version
-      and shown.to == target
-      and shown.changes == diff.between(machine.keys.value, upgraded.config.keys)
-  }
+  steps.attempt(machine.config(), target).outcome is :upgraded(after)
+    and shown.preview_id == preview_id(steps, machine, target)
+    and shown.from == machine.version
+    and shown.to == target
+    and shown.changes == diff.between(machine.keys.value, after.keys)
 }
 
-// Fails with 409 if the upgrade is refused.
-pub fn of(steps: StoredSteps, machine: Machine, target: Version, edit tally: Tally) -> Preview {
-  claim if succeeds { shows(result, steps, machine, target) }
-  claim fails == steps.refuse(machine.config(), target)
+// `after` is the machine's config as these steps have upgraded it.
+pub fn of(steps: StoredSteps, machine: Machine, after: Config) -> Preview {
+  claim if steps.give(machine.config(), after.version, after) {
+    shows(result, steps, machine, after.version)
+  }
 
-  upgraded = steps.upgraded(machine.config(), target, edit tally)
   Preview {
-    preview_id: preview_id(machine, upgraded),
+    preview_id: preview_id(steps, machine, after.version),
     from: machine.version,
-    to: upgraded.config.version,
-    changes: diff.between(machine.keys.value, upgraded.config.keys),
+    to: after.version,
+    changes: diff.between(machine.keys.value, after.keys),
   }
 }
 
 fn preview(admin: Admin, edit tx: Tx, id: Int, target: Target) -> Preview {
-  // It shows the diff from the stored config to its upgrade by the stored steps, and that one's id.
+  // It shows that machine's upgrade by the stored steps.
   claim if succeeds {
     any machines.find(_, _, asked) returned machine {
-      asked == id
-        and any StoredSteps.upgraded returned upgraded {
-          is_upgrade(machine, target.version, result.preview_id, upgraded.config)
-            and result.from == machine.version
-            and result.to == target.version
-            and result.changes == diff.between(machine.keys.value, upgraded.config.keys)
-        }
+      asked == id and any schema.read_steps returned steps {
+        schema.were_read(steps, machine.version, target.version)
+          and shows(result, steps, machine, target.version)
+      }
     }
   }
 
@@ -101,9 +86,11 @@ fn preview(admin: Admin, edit tx: Tx, id: Int, target: Target) -> Preview {
 
   machine = machines.find(admin, edit tx, id)
   steps = schema.read_steps(edit tx, machine.version, target.version)
-  var tally = Tally()
-  of(steps, machine, target.version, edit tally)
+  after = schema.config_or_fail(steps.attempt(machine.config(), target.version).outcome)
+  of(steps, machine, after)
 }
+
+// ## Saving
 
 pub data Approval is Json { version: Version, preview_id: Text }
 
@@ -113,14 +100,16 @@ fn save_in_turn(admin: Admin, id: Int, approval: Approval) -> Machine {
 
 fn save(admin: Admin, edit tx: Tx, id: Int, approval: Approval) -> Machine {
   // What's stored is that machine's upgrade by the stored steps, and has the id that was approved.
-  claim before machines.save_config(_, _, _, machine, config, _) {
+  claim before machines.save_config(_, _, steps, machine, config) {
     machines.was_found(id, machine)
-      and is_upgrade(machine, approval.version, approval.preview_id, config)
+      and schema.were_read(steps, machine.version, approval.version)
+      and steps.give(machine.config(), approval.version, config)
+      and approval.preview_id == preview_id(steps, machine, approval.version)
   }
 
   // A success means that it was stored, unless the config was at that version already.
   claim if succeeds {
-    (any machines.save_config returned saved { identical(result, saved) })
+    (any machines.save_config returned saved { identical(result, saved.machine) })
       or (machines.was_found(id, result) and result.version == approval.version)
   }
 
@@ -135,8 +124,8 @@ fn save(admin: Admin, edit tx: Tx, id: Int, approval: Approval) -> Machine {
       or machines.save_config failed _
       or any machines.lock returned machine {
         schema.stored_steps_fail(machine.config(), approval.version)
-          or any StoredSteps.upgraded returned upgraded {
-            approval.preview_id != preview_id(machine, upgraded)
+          or any schema.read_steps returned steps {
+            approval.preview_id != preview_id(steps, machine, approval.version)
           }
       }
   }
@@ -150,8 +139,8 @@ fn save(admin: Admin, edit tx: Tx, id: Int, approval: Approval) -> Machine {
   if approval.version == machine.version { return machine }
 
   steps = machine.read_steps(edit tx, approval.version)
-  var tally = Tally()
-  save_upgrade(admin, edit tx, steps, machine, approval, edit tally)
+  (saved, _) = save_upgrade(admin, edit tx, steps, machine, approval)
+  saved
 }
 
 // For a machine that's locked, and isn't at that version. `steps` has to reach its last boot too.
@@ -161,29 +150,28 @@ pub fn save_upgrade(
   steps: StoredSteps,
   machine: Machine,
   approval: Approval,
-  edit tally: Tally,
-) -> Machine {
+) -> (Machine, Work) {
   proved require machine.version != approval.version
 
   // What's stored is the machine's upgrade by these steps, and has the id that was approved.
-  claim before machines.save_config(_, _, used, replaced, config, _) {
+  claim before machines.save_config(_, _, used, replaced, config) {
     identical(used, steps)
       and identical(replaced, machine)
-      and any StoredSteps.upgraded returned upgraded {
-        steps.give(machine.config(), approval.version, upgraded)
-          and identical(config, upgraded.config)
-          and approval.preview_id == preview_id(machine, upgraded)
-      }
+      and steps.give(machine.config(), approval.version, config)
+      and approval.preview_id == preview_id(steps, machine, approval.version)
   }
 
   claim if succeeds {
-    any machines.save_config returned saved { identical(result, saved) }
+    any machines.save_config returned saved { identical(result.0, saved.machine) }
   }
 
-  upgraded = steps.upgraded(machine.config(), approval.version, edit tally)
-  if approval.preview_id != preview_id(machine, upgraded) {
+  Attempt { outcome, work } = steps.attempt(machine.config(), approval.version)
+  config = schema.config_or_fail(outcome)
+  if approval.preview_id != preview_id(steps, machine, approval.version) {
     fail error.conflict("That isn't the current preview of this upgrade.", code: "stale_preview")
   }
 
-  machines.save_config(admin, edit tx, steps, machine, upgraded.config, edit tally)
+  var saved = machines.save_config(admin, edit tx, steps, machine, config)
+  saved.work.add(work)
+  (saved.machine, saved.work)
 }

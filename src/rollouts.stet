@@ -16,7 +16,7 @@ import ./queues { Queue }
 import ./refusals
 import ./schema { StoredSteps }
 import ./step { Name }
-import ./upgrade { Version, first_version, last_version }
+import ./upgrade { Attempt, Version, first_version, last_version }
 import ./work { Tally, Work }
 
 // The longest list fits, however its JSON is laid out.
@@ -57,11 +57,14 @@ fn status_of(steps: StoredSteps, machine: Machine, target: Version, edit tally: 
     (result is :ready(_)) == (machine.booted is some(booted) and booted >= target)
   }
 
-  own = previews.of(steps, machine, target, edit tally) catch e {
+  Attempt { outcome, work } = steps.attempt(machine.config(), target)
+  tally.add(work)
+  after = schema.config_or_fail(outcome) catch e {
     field = error.field_of(e)
     return :refused(Refused { code: e.code, field: if field.is_empty() { none } else { field } })
   }
 
+  own = previews.of(steps, machine, after)
   planned = Planned { preview_id: own.preview_id, changes: own.changes }
   if machine.booted is some(booted) and booted >= target {
     :ready(planned)
@@ -126,7 +129,7 @@ fn save_in_turn(admin: Admin, rollout: Rollout) -> Saved {
 // It's one transaction, so a refusal rolls back the machines that came before it.
 fn save(admin: Admin, edit tx: Tx, rollout: Rollout) -> Saved {
   // Only a machine that's in the list is saved, and only with its own `preview_id`.
-  claim before previews.save_upgrade(_, _, _, machine, approval, _) {
+  claim before previews.save_upgrade(_, _, _, machine, approval) {
     approval.version == rollout.version and any approved in rollout.machines {
       machines.was_found(approved.id, machine) and approval.preview_id == approved.preview_id
     }
@@ -178,7 +181,7 @@ fn save_one(
 ) -> Machine {
   // A success means that it was stored, unless the config was at that version already.
   claim if succeeds {
-    (any previews.save_upgrade returned saved { identical(result, saved) })
+    (any previews.save_upgrade returned saved { identical(result, saved.0) })
       or (machines.was_found(id, result) and result.version == approval.version)
   }
 
@@ -186,5 +189,8 @@ fn save_one(
   tally.add(Work.of_machines(1))
   tally.add(Work.of_json(machine.keys.value))
   if machine.version == approval.version { return machine }
-  previews.save_upgrade(admin, edit tx, steps, machine, approval, edit tally)
+  (saved, work) = previews.save_upgrade(admin, edit tx, steps, machine, approval)
+  tally.add(work)
+  tally.add(Work.of_saving(saved.keys.value))
+  saved
 }

@@ -6,8 +6,7 @@ import server/db { Tx }
 import server/http
 import server/row
 import ./step { Step, max_keys }
-import ./upgrade { Config, Refusal, Steps, Version, first_version }
-import ./work { Tally }
+import ./upgrade { Attempt, Config, Outcome, Refusal, Steps, Version, first_version }
 import ./access
 
 // `version` is the one that the step leads to, and `revision` goes up at each edit.
@@ -26,6 +25,8 @@ pub const many_upgrades = http.Options { cpu: 30s }
 pub fn check_version_exists(edit tx: Tx, version: Version) {
   if version > latest_version(edit tx) { fail error_for(:no_step(version)) }
 }
+
+// ## Reading
 
 // The steps that lead from one version to another, as they were read. They can upgrade any number
 // of configs. Each step's version and revision are in `revisions`.
@@ -59,9 +60,84 @@ fn by_version(take rows: List<StoredStep>) -> Steps {
   steps
 }
 
-// `step_revisions` is the total over the steps that were used. A revision only goes up, so it
+// Whether these were read from the database, and have every stored step between the two versions.
+pub spec fn were_read(steps: StoredSteps, from: Version, to: Version) -> Bool {
+  any read_steps(_, low, high) returned stored {
+    low <= from and to <= high and identical(stored, steps)
+  }
+}
+
+// ## Upgrading
+
+// Whether these steps upgrade the config to `after`, at the target version.
+pub spec fn StoredSteps.give(self, config: Config, target: Version, after: Config) -> Bool {
+  identical(upgrade.upgrade(@declared, config, target).outcome, :upgraded(after))
+}
+
+pub spec fn StoredSteps.refuse(self, config: Config, target: Version) -> Bool {
+  upgrade.upgrade(@declared, config, target).outcome is :refused(_)
+}
+
+// Whether the steps from the config's version to the target were read, and give this upgrade.
+pub spec fn stored_steps_give(config: Config, target: Version, after: Config) -> Bool {
+  any read_steps(_, from, to) returned steps {
+    from <= config.version and target <= to and steps.give(config, target, after)
+  }
+}
+
+// Whether those steps were read and refuse the upgrade, or couldn't be read.
+pub spec fn stored_steps_fail(config: Config, target: Version) -> Bool {
+  read_steps failed _ or any read_steps(_, from, to) returned steps {
+    from <= config.version and target <= to and steps.refuse(config, target)
+  }
+}
+
+// Tries the upgrade by these steps, and saves nothing.
+pub fn StoredSteps.attempt(self, config: Config, target: Version) -> Attempt {
+  upgrade.upgrade(@declared, config, target)
+}
+
+// Fails with 409 if the upgrade was refused.
+pub fn config_or_fail(take outcome: Outcome) -> Config {
+  claim if succeeds { identical(outcome, :upgraded(result)) }
+  claim fails == (outcome is :refused(_))
+
+  match take outcome {
+    :upgraded(after) => after
+    :refused(refusal) => fail error_for(refusal)
+  }
+}
+
+pub fn error_for(refusal: Refusal) -> error.Error {
+  match refusal {
+    :downgrade => error.conflict("The stored config is newer than that.", code: "downgrade")
+    :no_step(version) =>
+      error.conflict("No step leads to version {version}.", code: "unknown_version")
+    :conflict(version, :collision(name)) => error.with_field(
+      error.conflict("would get two values in version {version}", code: "collision"),
+      "keys.{name}",
+    )
+    :conflict(version, :bad_split(name)) => error.with_field(
+      error.conflict("has the wrong number of pieces for version {version}", code: "bad_split"),
+      "keys.{name}",
+    )
+    :conflict(version, :too_many_keys) =>
+      error.conflict("Version {version} would have over {max_keys} keys.", code: "too_many_keys")
+  }
+}
+
+// ## Noticing an edit to a step
+
+// The total of the revisions of the steps between two versions. A revision only goes up, so this
 // changes whenever one of them is edited.
-pub data Upgraded { config: Config, step_revisions: Int }
+pub fn StoredSteps.revisions_between(self, from: Version, to: Version) -> Int {
+  // `previews.preview_id` calls this for both code and claims, so it needs a claim of its own.
+  claim result == @revisions.sum(((version, revision)) => {
+    if from < version <= to { revision } else { 0 }
+  })
+
+  @revisions.sum(((version, revision)) => if from < version <= to { revision } else { 0 })
+}
 
 spec fn total_revisions(rows: [StoredStep]) -> Int { rows.sum(stored => stored.revision) }
 
@@ -81,75 +157,5 @@ pub proof fn any_edit_changes_the_total(seen: [StoredStep], now: [StoredStep]) {
 
   if seen.size > 0 {
     any_edit_changes_the_total(seen[..seen.size - 1], now[..seen.size - 1])
-  }
-}
-
-// Whether these steps give this upgrade of the config.
-pub spec fn StoredSteps.give(self, config: Config, target: Version, given: Upgraded) -> Bool {
-  identical(upgrade.upgrade(@declared, config, target).outcome, :upgraded(given.config))
-    and given.step_revisions == @revisions.sum(((version, revision)) => {
-      if config.version < version <= target { revision } else { 0 }
-    })
-}
-
-pub spec fn StoredSteps.refuse(self, config: Config, target: Version) -> Bool {
-  upgrade.upgrade(@declared, config, target).outcome is :refused(_)
-}
-
-// Saves nothing, and fails with 409 if the upgrade is refused.
-pub fn StoredSteps.upgraded(self, config: Config, target: Version, edit tally: Tally) -> Upgraded {
-  claim if succeeds { @give(config, target, result) }
-  claim fails == @refuse(config, target)
-
-  step_revisions = @revisions.sum(((version, revision)) => {
-    if config.version < version <= target { revision } else { 0 }
-  })
-
-  attempt = upgrade.upgrade(@declared, config, target)
-  tally.add(attempt.work)
-  match take attempt.outcome {
-    :upgraded(after) => Upgraded { config: after, step_revisions }
-    :refused(refusal) => fail error_for(refusal)
-  }
-}
-
-// Whether the steps from the config's version to the target were read, and give this upgrade.
-pub spec fn stored_steps_give(config: Config, target: Version, given: Upgraded) -> Bool {
-  any read_steps(_, from, to) returned steps {
-    from <= config.version and target <= to and steps.give(config, target, given)
-  }
-}
-
-// Whether those steps were read and refuse the upgrade, or couldn't be read.
-pub spec fn stored_steps_fail(config: Config, target: Version) -> Bool {
-  read_steps failed _ or any read_steps(_, from, to) returned steps {
-    from <= config.version and target <= to and steps.refuse(config, target)
-  }
-}
-
-// Like `StoredSteps.upgraded`, by the steps that are stored.
-pub fn upgraded(edit tx: Tx, config: Config, target: Version) -> Upgraded {
-  claim if succeeds { stored_steps_give(config, target, result) }
-  claim if fails { stored_steps_fail(config, target) }
-
-  var tally = Tally()
-  read_steps(edit tx, config.version, target).upgraded(config, target, edit tally)
-}
-
-pub fn error_for(refusal: Refusal) -> error.Error {
-  match refusal {
-    :downgrade => error.conflict("The stored config is newer than that.", code: "downgrade")
-    :no_step(version) =>
-      error.conflict("No step leads to version {version}.", code: "unknown_version")
-    :conflict(version, :collision(name)) => error.with_field(
-      error.conflict("would get two values in version {version}", code: "collision"),
-      "keys.{name}",
-    )
-    :conflict(version, :bad_split(name)) => error.with_field(
-      error.conflict("has the wrong number of pieces for version {version}", code: "bad_split"),
-      "keys.{name}",
-    )
-    :conflict(version, :too_many_keys) =>
-      error.conflict("Version {version} would have over {max_keys} keys.", code: "too_many_keys")
   }
 }
