@@ -50,10 +50,10 @@ claim never uses access.steps_for_admin except [step_routes.add_step, step_route
 claim never uses machines.save_config except [
   last_edits.undo,
   machines.replace_config,
-  previews.save_upgrade,
+  previews.save_one,
 ]
 
-claim never uses previews.save_upgrade except [previews.save, rollouts.save]
+claim never uses previews.save_one except [previews.save, rollouts.save]
 
 claim before machines.save_config(_, _, _, machine, _) inside db.transaction {
   any machines.lock returned found { identical(found, machine) }

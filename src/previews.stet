@@ -99,18 +99,47 @@ fn save_in_turn(admin: Admin, id: Int, approval: Approval) -> Machine {
 }
 
 fn save(admin: Admin, edit tx: Tx, id: Int, approval: Approval) -> Machine {
-  // What's stored is that machine's upgrade by the stored steps, and has the id that was approved.
+  // It passes on the request and the answer, so `save_one`'s claims hold of the route.
+  claim before save_one(_, _, asked, approved, all_steps) {
+    locks.hold_steps returned _ and asked == id and approved == approval and all_steps is none
+  }
+
+  claim if succeeds {
+    any save_one returned saved { identical(result, saved.machine) }
+  } else {
+    locks.hold_steps failed _ or save_one failed _
+  }
+
+  locks.hold_steps(edit tx)
+  save_one(admin, edit tx, id, approval, all_steps: none).machine
+}
+
+// `replaced` is the machine as it was, or none if it was left alone. `work` is for the steps that
+// its config was taken through.
+pub data Save { machine: Machine, replaced: Machine?, work: Work }
+
+// Saves a machine's upgrade, for its own route or for a rollout. Call it with the steps held. A
+// rollout reads `all_steps` once for its whole list. Without them, this reads the few that it
+// needs.
+pub fn save_one(
+  admin: Admin,
+  edit tx: Tx,
+  id: Int,
+  approval: Approval,
+  all_steps: read StoredSteps?,
+) -> Save {
+  // What's stored is that machine's upgrade by those steps, and has the id that was approved.
   claim before machines.save_config(_, _, steps, machine, config) {
     machines.was_found(id, machine)
-      and schema.were_read(steps, machine.version, approval.version)
+      and are_steps_for(machine, approval.version, steps, all_steps)
       and steps.give(machine.config(), approval.version, config)
       and approval.preview_id == preview_id(steps, machine, approval.version)
   }
 
   // A success means that it was stored, unless the config was at that version already.
   claim if succeeds {
-    (any machines.save_config returned saved { identical(result, saved.machine) })
-      or (machines.was_found(id, result) and result.version == approval.version)
+    (any machines.save_config returned saved { identical(result.machine, saved.machine) })
+      or (machines.was_found(id, result.machine) and result.machine.version == approval.version)
   }
 
   claim if any machines.lock returned machine { machine.version == approval.version } {
@@ -119,51 +148,48 @@ fn save(admin: Admin, edit tx: Tx, id: Int, approval: Approval) -> Machine {
 
   // An upgrade that can be done, and has the approved id, only fails in `save_config`.
   claim if fails {
-    locks.hold_steps failed _
-      or machines.lock failed _
+    machines.lock failed _
+      or schema.read_steps failed _
       or machines.save_config failed _
-      or any machines.lock returned machine {
-        schema.stored_steps_fail(machine.config(), approval.version)
-          or any schema.read_steps returned steps {
-            approval.preview_id != preview_id(steps, machine, approval.version)
-          }
+      or any approved_upgrade(steps, machine, approved) failed _ {
+        machines.was_found(id, machine)
+          and are_steps_for(machine, approval.version, steps, all_steps)
+          and approved == approval
       }
   }
 
-  claim before schema.read_steps { locks.hold_steps returned _ }
-
-  locks.hold_steps(edit tx)
   machine = machines.lock(admin, edit tx, id)
 
   // There's nothing to save or to approve, as when a save is sent again after a lost reply.
-  if approval.version == machine.version { return machine }
+  if approval.version == machine.version {
+    return Save { machine, replaced: none, work: Work.zero() }
+  }
 
-  steps = machine.read_steps(edit tx, approval.version)
-  (saved, _) = save_upgrade(admin, edit tx, steps, machine, approval)
-  saved
+  steps = all_steps else machine.read_steps(edit tx, approval.version)
+  (config, work) = approved_upgrade(steps, machine, approval)
+  saved = machines.save_config(admin, edit tx, steps, machine, config)
+  Save { machine: saved.machine, replaced: machine, work: work.plus(saved.work) }
 }
 
-// For a machine that's locked, and isn't at that version. `steps` has to reach its last boot too.
-pub fn save_upgrade(
-  admin: Admin,
-  edit tx: Tx,
-  steps: StoredSteps,
+// Whether these are the steps that were passed in, or else the stored ones on the machine's way.
+spec fn are_steps_for(
   machine: Machine,
-  approval: Approval,
-) -> (Machine, Work) {
-  proved require machine.version != approval.version
-
-  // What's stored is the machine's upgrade by these steps, and has the id that was approved.
-  claim before machines.save_config(_, _, used, replaced, config) {
-    identical(used, steps)
-      and identical(replaced, machine)
-      and steps.give(machine.config(), approval.version, config)
-      and approval.preview_id == preview_id(steps, machine, approval.version)
+  target: Version,
+  steps: StoredSteps,
+  all_steps: read StoredSteps?,
+) -> Bool {
+  if all_steps is some(given) {
+    identical(steps, given)
+  } else {
+    schema.were_read(steps, machine.version, target)
   }
+}
 
-  claim if succeeds {
-    any machines.save_config returned saved { identical(result.0, saved.machine) }
-  }
+// Fails with 409 if the upgrade is refused, or isn't the one that was approved.
+fn approved_upgrade(steps: StoredSteps, machine: Machine, approval: Approval) -> (Config, Work) {
+  claim fails
+    == (steps.refuse(machine.config(), approval.version)
+      or approval.preview_id != preview_id(steps, machine, approval.version))
 
   Attempt { outcome, work } = steps.attempt(machine.config(), approval.version)
   config = schema.config_or_fail(outcome)
@@ -171,7 +197,5 @@ pub fn save_upgrade(
     fail error.conflict("That isn't the current preview of this upgrade.", code: "stale_preview")
   }
 
-  var saved = machines.save_config(admin, edit tx, steps, machine, config)
-  saved.work.add(work)
-  (saved.machine, saved.work)
+  (config, work)
 }

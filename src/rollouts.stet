@@ -11,7 +11,7 @@ import ./access { Admin }
 import ./diff
 import ./locks
 import ./machines { Listed, Machine }
-import ./previews { Approval, Target }
+import ./previews { Approval, Save, Target }
 import ./queues { Queue }
 import ./refusals
 import ./schema { StoredSteps }
@@ -129,20 +129,18 @@ fn save_in_turn(admin: Admin, rollout: Rollout) -> Saved {
 // It's one transaction, so a refusal rolls back the machines that came before it.
 fn save(admin: Admin, edit tx: Tx, rollout: Rollout) -> Saved {
   // Only a machine that's in the list is saved, and only with its own `preview_id`.
-  claim before previews.save_upgrade(_, _, _, machine, approval) {
+  claim before previews.save_one(_, _, id, approval, _) {
     approval.version == rollout.version and any approved in rollout.machines {
-      machines.was_found(approved.id, machine) and approval.preview_id == approved.preview_id
+      id == approved.id and approval.preview_id == approved.preview_id
     }
   }
 
   // No refusal is passed over, and no machine is.
-  claim if succeeds {
-    machines.lock never failed and previews.save_upgrade never failed
-  }
+  claim if succeeds { previews.save_one never failed }
 
   claim if succeeds {
     every approved in rollout.machines {
-      any save_one(_, _, _, id, approval, _) returned _ {
+      any previews.save_one(_, _, id, approval, _) returned _ {
         id == approved.id
           and approval.version == rollout.version
           and approval.preview_id == approved.preview_id
@@ -159,38 +157,26 @@ fn save(admin: Admin, edit tx: Tx, rollout: Rollout) -> Saved {
   var items = List<Listed>(), tally = Tally()
   for approved in rollout.machines {
     approval = Approval { version: rollout.version, preview_id: approved.preview_id }
-    saved = save_one(admin, edit tx, steps, approved.id, approval, edit tally) catch e {
+    saved = previews.save_one(admin, edit tx, approved.id, approval, steps) catch e {
       if e.status is not 404 | 409 { fail e }
       fail refusals.naming_machine(e, approved.id)
     }
 
-    items.push(saved.listed())
+    items.push(saved.machine.listed())
+    count(saved, edit tally)
     tally.check_and_pause(edit tx)
   }
 
   Saved { items }
 }
 
-fn save_one(
-  admin: Admin,
-  edit tx: Tx,
-  steps: StoredSteps,
-  id: Int,
-  approval: Approval,
-  edit tally: Tally,
-) -> Machine {
-  // A success means that it was stored, unless the config was at that version already.
-  claim if succeeds {
-    (any previews.save_upgrade returned saved { identical(result, saved.0) })
-      or (machines.was_found(id, result) and result.version == approval.version)
-  }
-
-  machine = machines.lock(admin, edit tx, id)
+fn count(saved: Save, edit tally: Tally) {
   tally.add(Work.of_machines(1))
-  tally.add(Work.of_json(machine.keys.value))
-  if machine.version == approval.version { return machine }
-  (saved, work) = previews.save_upgrade(admin, edit tx, steps, machine, approval)
-  tally.add(work)
-  tally.add(Work.of_saving(saved.keys.value))
-  saved
+  tally.add(saved.work)
+  if saved.replaced is some(before) {
+    tally.add(Work.of_json(before.keys.value))
+    tally.add(Work.of_saving(saved.machine.keys.value))
+  } else {
+    tally.add(Work.of_json(saved.machine.keys.value))
+  }
 }

@@ -112,7 +112,7 @@ pub fn upgrade(steps: Steps, config: Config, target: Version) -> Attempt {
 
     match advance(steps, current, current.version + 1) {
       :upgraded(next) => {
-        work.add(Work.of_step(steps[next.version], next.keys))
+        work = work.plus(Work.of_step(steps[next.version], next.keys))
         current = next
       }
       :refused(refusal) => {

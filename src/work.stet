@@ -35,7 +35,7 @@ pub fn Work.of_saving(keys: Keys) -> Work {
   Work { units: json.encode(keys).size / saved_bytes_per_unit }
 }
 
-pub fn Work.add(edit self, more: Work) { @units += more.units }
+pub fn Work.plus(self, more: Work) -> Work { Work { units: @units + more.units } }
 
 // This takes several seconds, and a boot may have to wait that long for the request's locks. The
 // time varies with the configs, the steps and the hardware.
