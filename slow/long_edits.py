@@ -11,7 +11,7 @@ import time
 from concurrent.futures import ThreadPoolExecutor
 
 sys.path.insert(0, os.path.join(os.path.dirname(__file__), "..", "test"))
-from served import PASSWORD, PORT, call, log_in, send, server, sql
+from served import PORT, call, issue_key, log_in, send, server, sql
 
 SCHEMA, LAST, SECONDS, CROWD = "long_edits", 201, 10, 200
 COPIES = [PORT, PORT + 1]
@@ -25,7 +25,7 @@ def defaulting(value):
 def add_with_key(name):
     new = {"name": name, "version": 1, "keys": {"disk": "sda1"}}
     path = f"/machines/{call(admin, 'POST', '/machines', new, 201)['id']}"
-    return path, call(admin, "POST", path + "/api-keys", {"label": "a", "password": PASSWORD}, 201)["key"]
+    return path, issue_key(admin, path)
 
 
 def add_many(first_id, count, booted):
@@ -87,7 +87,7 @@ def boot_behind_rollouts():
 
     def roll_out(first):
         machines = [{"id": n, "preview_id": preview_id.replace(str(first_id), str(n), 1)} for n in range(first, first + size)]
-        call(admin, "POST", "/rollout", {"version": LAST, "machines": machines})
+        call(admin, "POST", "/rollout", {"version": LAST, "machines": machines}, timeout=600)
 
     start = time.monotonic()
     rollouts = [pool.submit(roll_out, first_id + n * size) for n in range(count)]

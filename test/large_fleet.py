@@ -1,52 +1,16 @@
 #!/usr/bin/env python3
-"""Runs the built server on the ticket's fleet: 10,000 machines of 50 short keys, each booted 10
-versions above its stored one. Some keep booting throughout. Then it tries what's too much work."""
+"""Runs the built server on 10,000 machines of 50 short keys, each booted 10 versions above its
+stored one. Some keep booting throughout. A page of a preview, a rollout and an edit to a step each
+have to take under 10 seconds. Then it tries what's too much work."""
 import contextlib
-import http.client
+import functools
 import json
-import os
-import subprocess
 import threading
-import time
 
-PASSWORD = "a password for tests"
+from served import call, issue_key, log_in, pages, rollout, server, sql, timed
+
 MACHINES, KEYS, TARGET, SECONDS = 10_000, 50, 11, 10
-
-
-def call(token, method, path, body=None, status=200):
-    headers = {"content-type": "application/json"}
-    if token:
-        headers["authorization"] = "Bearer " + token
-    connection = http.client.HTTPConnection("127.0.0.1", int(os.environ["PORT"]), timeout=60)
-    with contextlib.closing(connection):
-        connection.request(method, path, None if body is None else json.dumps(body), headers)
-        reply = connection.getresponse()
-        text = reply.read()
-    assert reply.status == status, (method, path, reply.status, text[:300])
-    return json.loads(text) if text else None
-
-
-def timed(token, method, path, body=None, status=200):
-    start = time.monotonic()
-    reply = call(token, method, path, body, status)
-    seconds = time.monotonic() - start
-    print(f"{method} {path}: {status} in {seconds:.2f} s", flush=True)
-    assert seconds < SECONDS
-    return reply
-
-
-def sql(statement):
-    """Adds and changes machines far faster than a request and a password hash for each would."""
-    subprocess.run(["psql", "-qc", statement, os.environ["DATABASE_URL"]], check=True)
-
-
-def wait_for_server():
-    for _ in range(600):
-        try:
-            return http.client.HTTPConnection("127.0.0.1", int(os.environ["PORT"])).connect()
-        except OSError:
-            time.sleep(0.1)
-    raise SystemExit("the server didn't start")
+in_time = functools.partial(timed, max_seconds=SECONDS)
 
 
 def step_to(version):
@@ -83,16 +47,7 @@ def booting(api_keys):
 
 
 def preview(admin, version):
-    page = timed(admin, "GET", f"/rollout?version={version}")
-    yield page["items"]
-    while "next" in page:
-        page = timed(admin, "GET", f"/rollout?version={version}&after={page['next']}")
-        yield page["items"]
-
-
-def rollout(version, items):
-    machines = [{"id": item["id"], "preview_id": item["preview_id"]} for item in items]
-    return {"version": version, "machines": machines}
+    return list(pages(admin, f"/rollout?version={version}", in_time))
 
 
 def check_largest_configs(admin):
@@ -105,25 +60,24 @@ def check_largest_configs(admin):
     new = [{"name": f"large{n}", "version": version - 1, "keys": keys} for n in range(count)]
     ids = [call(admin, "POST", "/machines", machine, 201)["id"] for machine in new]
 
-    pages = list(preview(admin, version))
-    items = [item for page in pages for item in page]
-    assert len(pages) > 1 and [item["id"] for item in items] == ids
+    previewed = preview(admin, version)
+    items = [item for page in previewed for item in page]
+    assert len(previewed) > 1 and [item["id"] for item in items] == ids
     assert all(len(item["changes"]) == 1_000 for item in items)
 
-    assert timed(admin, "POST", "/rollout", rollout(version, items), 409)["code"] == "too_large"
+    assert in_time(admin, "POST", "/rollout", rollout(version, items), 409)["code"] == "too_large"
     assert all(item["revision"] == 1 for item in call(admin, "GET", "/machines")["items"])
     assert not call(admin, "GET", f"/steps/{version}")["is_frozen"]
-    timed(admin, "POST", "/rollout", rollout(version, items[:4]))
+    in_time(admin, "POST", "/rollout", rollout(version, items[:4]))
 
 
 def check():
-    admin = call(None, "POST", "/login", {"name": "root", "password": PASSWORD})["token"]
+    admin = log_in()
     for version in range(2, TARGET + 2):
         call(admin, "POST", "/steps", {"version": version, "step": step_to(version)}, 201)
     sql(f"""insert into machine (name, version, booted, keys)
         select 'm' || n, 1, {TARGET}, '{json.dumps(keys_at(1))}' from generate_series(1, {MACHINES}) n""")
-    new_key = {"label": "a", "password": PASSWORD}
-    api_keys = [call(admin, "POST", f"/machines/{n}/api-keys", new_key, 201)["key"] for n in range(1, 5)]
+    api_keys = [issue_key(admin, f"/machines/{n}") for n in range(1, 5)]
 
     last = {"revision": 1, "version": 1, "keys": {**keys_at(1), "odd": "1"}}
     call(admin, "PUT", f"/machines/{MACHINES}", last)
@@ -131,21 +85,21 @@ def check():
     # There are more callers than the server has connections to the database.
     with booting(api_keys * 5):
         for revision in (1, 2):
-            timed(admin, "PUT", "/steps/5", {"revision": revision, "step": step_to(5)})
+            in_time(admin, "PUT", "/steps/5", {"revision": revision, "step": step_to(5)})
         edit = {"revision": 3, "step": {"renames": {"odd": "key_0"}}}
-        assert timed(admin, "PUT", "/steps/5", edit, 409)["field"] == f"machines.{MACHINES}"
+        assert in_time(admin, "PUT", "/steps/5", edit, 409)["field"] == f"machines.{MACHINES}"
 
         edit = {"revision": 3, "step": {"removals": [str(n) for n in range(6_000)]}}
-        assert timed(admin, "PUT", "/steps/5", edit, 409)["code"] == "too_large"
+        assert in_time(admin, "PUT", "/steps/5", edit, 409)["code"] == "too_large"
         assert call(admin, "GET", "/steps/5")["revision"] == 3
 
-        pages = list(preview(admin, TARGET))
-        assert [len(page) for page in pages] == [1_000] * 10
-        assert [item["id"] for page in pages for item in page] == list(range(1, MACHINES + 1))
-        assert all(item["status"] == "ready" for page in pages for item in page)
+        previewed = preview(admin, TARGET)
+        assert [len(page) for page in previewed] == [1_000] * 10
+        assert [item["id"] for page in previewed for item in page] == list(range(1, MACHINES + 1))
+        assert all(item["status"] == "ready" for page in previewed for item in page)
 
         for _ in range(2):
-            saved = timed(admin, "POST", "/rollout", rollout(TARGET, pages[0]))["items"]
+            saved = in_time(admin, "POST", "/rollout", rollout(TARGET, previewed[0]))["items"]
             assert [(item["id"], item["revision"]) for item in saved] == [(n + 1, 2) for n in range(1_000)]
         assert call(admin, "GET", "/machines/1000")["keys"] == keys_at(TARGET)
         assert call(admin, "GET", "/machines/1001")["version"] == 1
@@ -153,11 +107,5 @@ def check():
     check_largest_configs(admin)
 
 
-settings = {**os.environ, "ADMIN_NAME": "root", "ADMIN_PASSWORD": PASSWORD}
-server = subprocess.Popen([os.environ["PROGRAM"]], env=settings)
-try:
-    wait_for_server()
+with server():
     check()
-finally:
-    server.terminate()
-    server.wait()

@@ -2,49 +2,11 @@
 """Runs the built server on the most that its limits allow: 1,000 versions whose steps fill the
 schema's quota, and a config of 500 keys with the longest names and values."""
 import json
-import os
-import subprocess
-import time
-import urllib.error
-import urllib.request
 
-PASSWORD = "a password for tests"
+from served import call, issue_key, log_in, rollout, server, timed
+
 LAST_VERSION, KEYS, VALUE_BYTES = 1000, 500, 4096
 STEP_BYTES, SCHEMA_BYTES = 65536, 4 << 20
-
-
-def call(token, method, path, body=None, status=200):
-    request = urllib.request.Request(
-        os.environ["URL"] + path,
-        method=method,
-        data=None if body is None else json.dumps(body, separators=(",", ":")).encode(),
-        headers={"content-type": "application/json"},
-    )
-    if token:
-        request.add_header("authorization", "Bearer " + token)
-    try:
-        reply = urllib.request.urlopen(request, timeout=60)
-    except urllib.error.HTTPError as refusal:
-        reply = refusal
-    text = reply.read()
-    assert reply.status == status, (method, path, reply.status, text[:300])
-    return json.loads(text) if text else None
-
-
-def timed(token, method, path, body=None, status=200):
-    start = time.monotonic()
-    reply = call(token, method, path, body, status)
-    print(f"{method} {path}: {time.monotonic() - start:.2f} s", flush=True)
-    return reply
-
-
-def wait_for_server():
-    for _ in range(600):
-        try:
-            return urllib.request.urlopen(os.environ["URL"] + "/healthz", timeout=5)
-        except OSError:
-            time.sleep(0.1)
-    raise SystemExit("the server didn't start")
 
 
 def name(n):
@@ -60,7 +22,7 @@ def step_of_size(size):
 
 
 def check():
-    admin = call(None, "POST", "/login", {"name": "root", "password": PASSWORD})["token"]
+    admin = log_in()
     step, largest_step = step_of_size(SCHEMA_BYTES // LAST_VERSION), step_of_size(STEP_BYTES)
     call(admin, "POST", "/steps", {"version": 2, "step": largest_step}, 201)
     for version in range(3, LAST_VERSION):
@@ -83,7 +45,7 @@ def check():
     added = timed(admin, "POST", "/machines", {"name": "gate", "version": 1, "keys": before}, 201)
     machine = f"/machines/{added['id']}"
     timed(admin, "PUT", machine, {"revision": 1, "version": 1, "keys": before})
-    key = call(admin, "POST", machine + "/api-keys", {"label": "a", "password": PASSWORD}, 201)["key"]
+    key = issue_key(admin, machine)
     assert timed(key, "GET", f"/boot?version={LAST_VERSION}")["keys"] == after
 
     # One machine is never too much work, even when its whole boot has to be checked.
@@ -100,9 +62,8 @@ def check():
 
     twin = call(admin, "POST", "/machines", {"name": "door", "version": 1, "keys": before}, 201)
     [item] = timed(admin, "GET", f"/rollout?version={LAST_VERSION}")["items"]
-    assert item["changes"] == preview["changes"]
-    picked = {"id": twin["id"], "preview_id": item["preview_id"]}
-    timed(admin, "POST", "/rollout", {"version": LAST_VERSION, "machines": [picked]})
+    assert item["id"] == twin["id"] and item["changes"] == preview["changes"]
+    timed(admin, "POST", "/rollout", rollout(LAST_VERSION, [item]))
     assert call(admin, "GET", f"/machines/{twin['id']}")["keys"] == after
 
     assert timed(admin, "GET", machine)["keys"] == after
@@ -112,11 +73,5 @@ def check():
     timed(admin, "DELETE", machine + "?revision=6", status=204)
 
 
-settings = {**os.environ, "ADMIN_NAME": "root", "ADMIN_PASSWORD": PASSWORD}
-server = subprocess.Popen([os.environ["PROGRAM"]], env=settings)
-try:
-    wait_for_server()
+with server():
     check()
-finally:
-    server.terminate()
-    server.wait()

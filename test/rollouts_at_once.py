@@ -3,17 +3,9 @@
 import time
 from concurrent.futures import ThreadPoolExecutor
 
-from served import call, log_in, server, sql
+from served import call, log_in, pages, rollout, server, sql
 
 MACHINES, TARGET, SECONDS = 10_000, 12, 10
-
-
-def pages(admin, path):
-    page = call(admin, "GET", path)
-    yield page["items"]
-    while "next" in page:
-        page = call(admin, "GET", f"{path}&after={page['next']}")
-        yield page["items"]
 
 
 def check(schema, is_mixed):
@@ -30,8 +22,7 @@ def check(schema, is_mixed):
             items.sort(key=lambda item: -item["version"])
 
     def roll_out(items):
-        machines = [{"id": item["id"], "preview_id": item["preview_id"]} for item in items]
-        call(admin, "POST", "/rollout", {"version": TARGET, "machines": machines})
+        call(admin, "POST", "/rollout", rollout(TARGET, items))
 
     start = time.monotonic()
     with ThreadPoolExecutor(len(lists)) as pool:
